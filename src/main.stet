@@ -1,0 +1,47 @@
+// inspect FILE
+//
+// Shows a file as bytes, code points and characters until the user quits.
+import cli
+import io
+import screen_io { ScreenIo }
+import terminal
+import extra/term_ui as ui
+import ./app { App }
+import ./view
+
+// Shows FILE as bytes, code points and characters, and explains what's odd in it.
+data Options { file: cli.File }
+
+Options is cli.Cli { file as "FILE" }
+
+// How long the program has to finish after a signal such as SIGTERM.
+const time_to_stop = 5s
+
+// Takes over the terminal, runs the view until it ends, and then puts the terminal back.
+fn run_on_screen(edit app: App) -> ui.Ending {
+  // The mouse is left to the terminal, so that a code point can be selected and copied.
+  options = ui.Options { uses_mouse: false }
+  (ending, received) = terminal.full_screen(time_to_stop, screen => with ScreenIo = screen.io() {
+    ui.run(edit app, options, (edit draft, edit provider) => with ui.View = edit provider {
+      view.show(edit draft)
+    })
+  })
+
+  // If a signal stopped the program, it exits by that signal once main has returned.
+  if received is some(signal) { Signals.exit_with_signal(signal) }
+  ending
+}
+
+fn main() -> u8 {
+  options = cli.read<Options>("inspect") catch e { return cli.report(e) }
+  bytes = io.read(options.file.path()) catch e { return io.report(1, "inspect: {e}") }
+  var app = App.new(options.file.text(), bytes)
+  ending = run_on_screen(edit app) catch e {
+    return io.report(1, "inspect: can't use the terminal: {e}")
+  }
+
+  match ending {
+    :quit => 0
+    :interrupted => 130  // as a shell reports Ctrl-C
+  }
+}
