@@ -1,0 +1,109 @@
+// Reads UTF-8 one sequence at a time, and says what's wrong with each bad one.
+//
+// A sequence is a lead byte and the continuation bytes that it calls for. Its value is judged only
+// once it's whole, so `C0 AF` is one overlong slash and not two unrelated bad bytes.
+
+pub type Fault =
+  | stray           // a continuation byte that no lead byte calls for
+  | impossible      // F8 to FF, which begin nothing
+  | truncated(Int)  // holds the size that the lead byte calls for
+  | overlong(Int)   // this and the rest hold the value that the bytes spell
+  | surrogate(Int)
+  | too_large(Int)
+
+pub type Value = valid(Char) | broken(Fault)
+pub type SequenceSize = Int where 1 <= it <= 4
+pub data Sequence { size: SequenceSize, value: Value }
+
+// Reads the sequence that begins at `at`.
+pub fn decode(bytes: [u8], at: Size) -> Sequence {
+  require at < bytes.size
+  claim at + result.size <= bytes.size
+
+  // What's called valid is a character, spelled in the one way that the standard allows.
+  claim if result.value is :valid(char) {
+    is_scalar(Int(char)) and spells(bytes, at, Int(char)) and result.size == shortest(Int(char))
+  }
+
+  // Every character that's spelled that way is called valid.
+  claim every code: Int {
+    if is_scalar(code) and spells(bytes, at, code) {
+      result.value is :valid(char) and Int(char) == code
+    }
+  }
+
+  // Past its first byte, a sequence takes only continuation bytes, which begin no character.
+  claim every inside in at + 1..at + result.size { 0x80 <= bytes[inside] <= 0xbf }
+
+  lead = Int(bytes[at])
+  if lead < 0x80 { return Sequence { size: 1, value: judge(lead, 1) } }
+  if lead < 0xc0 { return Sequence { size: 1, value: :broken(:stray) } }
+  if lead >= 0xf8 { return Sequence { size: 1, value: :broken(:impossible) } }
+
+  size = if lead < 0xe0 { 2 } else if lead < 0xf0 { 3 } else { 4 }
+  second = payload(bytes, at + 1) else return truncated(1, size)
+  if size == 2 {
+    return Sequence { size, value: judge((lead - 0xc0) * 0x40 + second, size) }
+  }
+
+  third = payload(bytes, at + 2) else return truncated(2, size)
+  if size == 3 {
+    return Sequence { size, value: judge((lead - 0xe0) * 0x1000 + second * 0x40 + third, size) }
+  }
+
+  fourth = payload(bytes, at + 3) else return truncated(3, size)
+  code = (lead - 0xf0) * 0x4_0000 + second * 0x1000 + third * 0x40 + fourth
+  Sequence { size, value: judge(code, size) }
+}
+
+// Returns the six bits of the continuation byte at `at`, or none if there's no such byte there.
+fn payload(bytes: [u8], at: Int) -> Int? {
+  byte = try bytes.get(at)
+  if 0x80 <= byte <= 0xbf { Int(byte) - 0x80 } else { none }
+}
+
+fn truncated(size: SequenceSize, called_for: Int) -> Sequence {
+  Sequence { size, value: :broken(:truncated(called_for)) }
+}
+
+// Judges the value that a whole sequence of `size` bytes spells.
+fn judge(code: Int, size: SequenceSize) -> Value {
+  require code >= 0
+
+  if code < smallest_code(size) { return :broken(:overlong(code)) }
+  if 0xd800 <= code <= 0xdfff { return :broken(:surrogate(code)) }
+  if code > 0x10_ffff { return :broken(:too_large(code)) }
+  :valid(Char(u32(code)))
+}
+
+table smallest_code(size: SequenceSize) -> Int {
+  1    => 0
+  2    => 0x80
+  3    => 0x800
+  else => 0x1_0000
+}
+
+// The rest defines UTF-8 for the claims. It follows section 3 of RFC 3629, which says how to write
+// a character, so it shares nothing with the reader above.
+
+pub spec fn is_scalar(code: Int) -> Bool { 0 <= code < 0xd800 or 0xe000 <= code <= 0x10_ffff }
+
+pub spec fn shortest(code: Int) -> Int {
+  if code <= 0x7f { 1 } else if code <= 0x7ff { 2 } else if code <= 0xffff { 3 } else { 4 }
+}
+
+// Whether the UTF-8 for `code` is at `at`.
+pub spec fn spells(bytes: [u8], at: Int, code: Int) -> Bool {
+  if at < 0 or at + shortest(code) > bytes.size { return false }
+  match shortest(code) {
+    1 => bytes[at] == code
+    2 => bytes[at] == 0xc0 + code / 64 and bytes[at + 1] == 0x80 + code % 64
+    3 => bytes[at] == 0xe0 + code / 4096
+      and bytes[at + 1] == 0x80 + code / 64 % 64
+      and bytes[at + 2] == 0x80 + code % 64
+    else => bytes[at] == 0xf0 + code / 262_144
+      and bytes[at + 1] == 0x80 + code / 4096 % 64
+      and bytes[at + 2] == 0x80 + code / 64 % 64
+      and bytes[at + 3] == 0x80 + code % 64
+  }
+}
