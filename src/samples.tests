@@ -1,0 +1,62 @@
+// Generated files for the tests. Random bytes are seldom interesting, so these mix them with known
+// trouble.
+
+pub type Fragment = byte(u8) | char(Char) | tricky(u8) | broken(u8)
+
+const tricky: List<Text> = [
+  "a",
+  "e",
+  " ",
+  "\n",
+  "\r",
+  "\t",
+  "\x1b[2J",
+  "\u{9b}",
+  "\u{a0}",
+  "é",
+  "\u{301}",
+  "\u{430}",
+  "ж",
+  "\u{5d0}",
+  "\u{200b}",
+  "\u{200d}",
+  "\u{202e}",
+  "\u{fe0f}",
+  "\u{feff}",
+  "\u{e000}",
+  "漢",
+  "\u{1112}",
+  "\u{1161}",
+  "\u{1f468}",
+  "\u{1f3fd}",
+  "\u{1f1fa}",
+  "\u{e0041}",
+  "\u{10ffff}",
+]
+
+const broken: List<List<u8>> = [
+  [0x80],
+  [0xff],
+  [0xc3],
+  [0xe2, 0x82],
+  [0xf0, 0x9f, 0x98],
+  [0xc0, 0xaf],
+  [0xe0, 0x80, 0x80],
+  [0xed, 0xa0, 0xbd],
+  [0xed, 0xb8, 0x80],
+  [0xf4, 0x90, 0x80, 0x80],
+]
+
+pub fn join(fragments: [Fragment]) -> List<u8> {
+  var bytes = List<u8>()
+  for fragment in fragments {
+    match fragment {
+      :byte(byte) => bytes.push(byte)
+      :char(char) => bytes.extend("{char}")
+      :tricky(choice) => bytes.extend(tricky[choice % tricky.size])
+      :broken(choice) => bytes.extend(broken[choice % broken.size])
+    }
+  }
+
+  bytes
+}
