@@ -1,14 +1,17 @@
-// A file's bytes, cut into code points. Here a bad sequence counts as a code point too, since it
-// takes the place of one in its band.
+// A file's bytes, cut into code points, which are grouped into characters. Here a bad sequence
+// counts as a code point too, since it takes the place of one in its band.
+import ./grouping
 import ./partition { Partition }
 import ./utf8 { Value }
 
 pub type Document {
   pub readonly bytes: List<u8>,
   pub readonly code_points: Partition,  // of the bytes
+  pub readonly characters: Partition,   // of the code points
 }
-  claim @code_points.total() == @bytes.size
+  claim @code_points.total() == @bytes.size and @characters.total() == @code_points.count()
   claim follows_decoder(@bytes, @code_points.edges)
+  claim keeps_faults_apart(@bytes, @code_points.edges, @characters.edges)
 
 // Whether each piece is one sequence.
 spec fn follows_decoder(bytes: [u8], edges: [Size]) -> Bool {
@@ -18,11 +21,27 @@ spec fn follows_decoder(bytes: [u8], edges: [Size]) -> Bool {
   }
 }
 
+// Whether each bad sequence is a character by itself.
+spec fn keeps_faults_apart(bytes: [u8], edges: [Size], groups: [Size]) -> Bool {
+  every group in 0..groups.size - 1 {
+    is_single_or_valid(bytes, edges, groups[group], groups[group + 1])
+  }
+}
+
+spec fn is_single_or_valid(bytes: [u8], edges: [Size], start: Int, end: Int) -> Bool {
+  end == start + 1 or every piece in start..end {
+    0 <= piece < edges.size
+      and edges[piece] < bytes.size
+      and utf8.decode(bytes, edges[piece]).value is :valid(_)
+  }
+}
+
 pub fn Document.new(take bytes: List<u8>) -> Document {
   claim result.bytes == old bytes
 
   code_points = cut_code_points(bytes)
-  Document { bytes, code_points }
+  characters = cut_characters(bytes, code_points)
+  Document { bytes, code_points, characters }
 }
 
 fn cut_code_points(bytes: [u8]) -> Partition {
@@ -37,6 +56,40 @@ fn cut_code_points(bytes: [u8]) -> Partition {
   }
 
   pieces
+}
+
+fn cut_characters(bytes: [u8], code_points: Partition) -> Partition {
+  require code_points.total() == bytes.size
+  claim result.total() == code_points.count()
+  claim keeps_faults_apart(bytes, code_points.edges, result.edges)
+
+  var pieces = Partition.new()
+  while pieces.total() < code_points.count() {
+    invariant pieces.total() <= code_points.count()
+    invariant keeps_faults_apart(bytes, code_points.edges, pieces.edges)
+
+    pieces.cut_at(character_end(bytes, code_points, pieces.total()))
+  }
+
+  pieces
+}
+
+// Returns the code point after the character that begins with the code point `start`.
+fn character_end(bytes: [u8], code_points: Partition, start: Size) -> Size {
+  require code_points.total() == bytes.size and start < code_points.count()
+  claim start < result <= code_points.count()
+  claim is_single_or_valid(bytes, code_points.edges, start, result)
+
+  :valid(first) = utf8.decode(bytes, code_points.edges[start]).value else return start + 1
+  var opening = grouping.opening(grouping.role(first))
+  for next in start + 1..code_points.count() {
+    invariant is_single_or_valid(bytes, code_points.edges, start, next)
+
+    :valid(char) = utf8.decode(bytes, code_points.edges[next]).value else return next
+    opening = grouping.join(opening, grouping.role(char)) else return next
+  }
+
+  code_points.count()
 }
 
 pub fn Document.value(self, code_point: Size) -> Value {
