@@ -1,8 +1,14 @@
 // A file's bytes, cut into code points, which are grouped into characters. Here a bad sequence
 // counts as a code point too, since it takes the place of one in its band.
 import ./grouping
-import ./partition { Partition }
+import ./partition { Partition, Span }
 import ./utf8 { Value }
+
+pub table Band | title: Str    | noun: Str {
+  bytes        | "Bytes"       | "byte"
+  code_points  | "Code points" | "code point"
+  characters   | "Characters"  | "character"
+}
 
 pub type Document {
   pub readonly bytes: List<u8>,
@@ -103,6 +109,47 @@ pub fn Document.char(self, code_point: Int) -> Char? {
   if 0 <= code_point < @code_points.count() and @value(code_point) is :valid(char) { return char }
 
   none
+}
+
+// Returns how many pieces the band has.
+pub fn Document.count(self, band: Band) -> Size {
+  match band {
+    :bytes => @bytes.size
+    :code_points => @code_points.count()
+    :characters => @characters.count()
+  }
+}
+
+// Returns the bytes that a piece of the band covers.
+pub fn Document.span(self, band: Band, piece: Size) -> Span {
+  require piece < @count(band)
+  claim result.start < result.end <= @bytes.size
+
+  match band {
+    :bytes => Span { start: piece, end: piece + 1 }
+    :code_points => @code_points.span(piece)
+    :characters => {
+      inner = @characters.span(piece)
+      Span { start: @code_points.edges[inner.start], end: @code_points.edges[inner.end] }
+    }
+  }
+}
+
+// Returns the piece of the band that holds the byte at `offset`.
+pub fn Document.piece_at(self, band: Band, offset: Size) -> Size {
+  require offset < @bytes.size
+
+  // Every byte is in exactly one piece of each band.
+  claim result < @count(band) and @span(band, result).has(offset)
+  claim every piece in 0..@count(band) {
+    if @span(band, piece).has(offset) { piece == result }
+  }
+
+  match band {
+    :bytes => offset
+    :code_points => @code_points.piece_of(offset)
+    :characters => @characters.piece_of(@code_points.piece_of(offset))
+  }
 }
 
 // Wherever a good character's bytes are, it gets a code point of its own, whatever is around it.
