@@ -1,0 +1,36 @@
+test "ordinary text is drawn as it is" { expect safe_text("a é漢👍ж") == "a é漢👍ж" }
+
+test "controls and invisible characters get stand-ins" {
+  expect safe_text("\x1b[2J\u{9b}\n") == "<ESC>[2J<CSI><LF>"
+  expect safe_text("a\u{200b}\u{202e}\u{a0}\u{206a}") == "a<ZWSP><RLO><NBSP><HIDE>"
+}
+
+test "what a terminal might reorder or merge gets a stand-in" {
+  expect safe_text("\u{5d0}\u{627}") == "<RTL><RTL>"
+  expect safe_text("\u{1f1fa}\u{1f1f8}") == "<flag U><flag S>"
+  expect safe_text("👍\u{1f3fd}") == "👍<skin tone>"
+  expect safe_text("👨\u{200d}👩") == "👨<ZWJ>👩"
+  expect safe_text("\u{2764}\u{fe0f}") == "\u{2764}<VS16>"
+}
+
+test "an unknown character and a bad sequence get stand-ins" {
+  expect safe_text("\u{e000}\u{378}") == "<?><?>"
+  expect draw([:broken(:stray)]) == [Glyph { text: "<BAD>", is_stand_in: true }]
+}
+
+test "a mark is drawn only on a character that has room for it" {
+  expect safe_text("e\u{301}\u{302}\u{303}") == "e\u{301}\u{302}<MARK>"
+  expect safe_text("\u{301}") == "<MARK>"
+  expect safe_text("e\u{200b}\u{301}") == "e<ZWSP><MARK>"
+}
+
+test "by itself, every code point is printable and takes up room" {
+  for code in 0..=0x10_ffff {
+    char = Char.of(u32(code)) else continue
+    [glyph] = draw([:valid(char)]) else panic("one code point makes one glyph")
+    expect glyph.text.char_list()
+      .all(drawn => unicode.is_printable(drawn) and not drawn.is_unsafe_to_print())
+    expect unicode.display_width(glyph.text) > 0
+    expect glyph.text.is_ascii() or not glyph.is_stand_in
+  }
+}
