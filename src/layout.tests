@@ -1,0 +1,31 @@
+import ./samples { Fragment }
+
+fn row_edges(bytes: [u8], columns: Size) -> List<Size> { wrap(Document.new(bytes), columns).edges }
+
+test "a row takes as many slots as fit" {
+  expect row_edges("abcde", 21) == [0, 3, 5]
+  expect row_edges("abcde", 20) == [0, 2, 4, 5]
+  expect row_edges("", 20) == [0]
+}
+
+test "a line feed ends its row" { expect row_edges("a\nb\r\n\n", 80) == [0, 2, 5, 6] }
+
+test "a character moves to the next row whole, unless it's wider than a row" {
+  expect row_edges("abe\u{301}", 21) == [0, 2, 4]
+  expect row_edges("ae\u{301}\u{301}\u{301}b", 21) == [0, 1, 4, 6]
+}
+
+test "no row is too wide" (fragments: List<Fragment>, extra: u8) {
+  document = Document.new(samples.join(fragments))
+  rows = wrap(document, widest_slot + Int(extra))
+  for row in 0..rows.count() {
+    expect width(document, rows.span(row)) <= widest_slot + Int(extra)
+  }
+}
+
+test "the view scrolls to keep the cursor's row in the middle" {
+  expect visible_rows(100, 5, 1) == Span { start: 0, end: 5 }
+  expect visible_rows(100, 5, 50) == Span { start: 48, end: 53 }
+  expect visible_rows(100, 5, 99) == Span { start: 95, end: 100 }
+  expect visible_rows(2, 5, 1) == Span { start: 0, end: 2 }
+}
