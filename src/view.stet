@@ -1,11 +1,51 @@
 // What the screen shows, and what each key does.
 import extra/term_ui as ui
+import extra/tui { Style }
 import ./app { App }
+import ./bands { Scene }
+import ./document { Band }
+import ./glyphs
+import ./layout
 
-// This runs again after every key, so it changes the state only inside a handler.
+// The heading and the list of keys.
+const fixed_rows = 2
+
+// This runs again after every key, so it moves the cursor only inside a handler.
 pub fn show(edit app: App) {
-  ui.label("{app.name}: {app.bytes.value.size.with_noun("byte", "bytes")}")
-  ui.spacer()
+  ui.with_size((columns, rows) => {
+    slot_columns = bands.slot_columns(app.document.value, columns)
+    band_height = (rows - fixed_rows) / 3 - 1
+    heading(app)
+    if app.is_empty() {
+      ui.text("The file is empty.")
+    } else if slot_columns < layout.widest_slot or band_height < 1 {
+      ui.text("The terminal is too small.")
+    } else {
+      app.fit(slot_columns)
+      three_bands(app, band_height)
+    }
+
+    ui.spacer()
+    ui.key_help()
+  })
+
   if ui.is_pressed(:char('q'), help: "quit") { ui.quit() }
-  ui.key_help()
+}
+
+fn heading(app: App) {
+  counts = Band.all.map(band => app.document.count(band).with_noun(band.noun, "{band.noun}s"))
+  ui.row(gap: 2, () => {
+    ui.label(glyphs.safe_text(app.name), style: Style { bold: true }, width: :fill)
+    ui.label(counts.join(", "))
+  })
+}
+
+fn three_bands(app: App, height: Size) {
+  scene = Scene { document: app.document.value, rows: app.rows.value, cursor: app.cursor }
+  for band in Band.all {
+    ui.canvas(
+      height: :fixed(height + 1),
+      (edit frame) => bands.draw(edit frame, scene, band, height),
+    )
+  }
 }

@@ -1,7 +1,90 @@
 // A Session runs the view with no terminal.
+import codec
+import unicode
+import ./samples { Fragment }
 
-test "the screen names the file and gives its size" {
-  var app = App.new("suspect.txt", [0x68, 0x69]), session = ui.Session.new((40, 10))
+fn frame_after(bytes: [u8], keys: Str, size: (Int, Int) = (80, 24)) -> tui.Frame {
+  var app = App.new("suspect.txt", bytes), session = ui.Session.new(size)
+  _ = session.render((edit provider) => with ui.View = edit provider { show(edit app) })
+  session.send_keys(keys)
+  session.render((edit provider) => with ui.View = edit provider { show(edit app) })
+}
+
+// Returns the rows of cells in each band.
+fn band_rows(frame: tui.Frame) -> List<List<Text>> {
+  var found = List<List<Text>>()
+  for line in frame.text().lines() {
+    if Band.all.any(band => line.contains(" {band.title} ")) { found.push([]) }
+    (position, some(cells)) = line.trim_start().cut(' ') else continue
+    if position.to_int() is not none and (cells.starts_with("│") or cells.starts_with("…")) {
+      found[found.size - 1].push(line)
+    }
+  }
+
+  found
+}
+
+fn divider_columns(row: Str) -> List<Int> {
+  var columns = List<Int>()
+  for (at, char) in unicode.char_indices(row) {
+    if char is '│' | '…' { columns.push(tui.display_width(row[..at])) }
+  }
+
+  columns
+}
+
+test "the bands show the same text in the same columns" {
+  frame = frame_after(concat(["e\u{301}\u{200b}", [0xe2, 0x82], "漢\n\u{1f600}"]), "")
+  expect frame.text().starts_with("suspect.txt")
+  expect frame.text().contains("16 bytes, 7 code points, 6 characters")
+  expect band_rows(frame) == [
+    ["  0 │  65  │CC 81 │E2 80 8B│  E2 82  │E6 BC A2│  0A  │", " 12 │F0 9F 98 80│"],
+    ["  0 │U+0065│U+0301│ U+200B │truncated│ U+6F22 │U+000A│", "  6 │  U+1F600  │"],
+    ["  0 │      e\u{301}      │ <ZWSP> │  <BAD>  │   漢   │ <LF> │", "  5 │    😀     │"],
+  ]
+}
+
+test "a character that's wider than a row is continued on the next" {
+  frame = frame_after("👨\u{200d}👩\u{200d}👧", "", (40, 24))
+  expect band_rows(frame)[2]
+    == ["  0 │           👨<ZWJ>👩            …", "  0 …      <ZWJ>👧       │"]
+}
+
+test "every byte is shown once, and the bands line up" (fragments: List<Fragment>, extra: u8) {
+  // The screen is tall enough for the whole file, and a divider in the file would fool this test.
+  bytes = samples.join(fragments.first_items(12))
+  if bytes.is_empty() or bytes.contains("│") or bytes.contains("…") { return }
+  frame = frame_after(bytes, "", (20 + extra % 80, 200))
+  [hex, code_points, characters] = band_rows(frame) else panic("there are three bands")
+
+  digits = hex.map(row => row.cut_text("│").1 else panic("a row has a divider")).join("")
+  expect codec.from_hex(digits.replace("│", "").replace(" ", "")) == bytes
+  expect hex.size == code_points.size == characters.size
+  for row in 0..hex.size {
+    slots = divider_columns(hex[row])
+    cells = divider_columns(characters[row])
+    expect divider_columns(code_points[row]) == slots
+    expect cells.all(column => slots.has(column))
+    expect cells.first() == slots.first() and cells.last() == slots.last()
+  }
+}
+
+test "every code point's glyph fits its slot" {
+  for code in 0..=0x10_ffff {
+    char = Char.of(u32(code)) else continue
+    slot = layout.slot_width(document.Document.new("{char}".bytes), 0)
+    expect tui.display_width(glyphs.safe_text("{char}")) < slot
+  }
+}
+
+test "the file's name gets stand-ins too" {
+  var app = App.new("a\x1b\u{202e}b", []), session = ui.Session.new((80, 24))
   frame = session.render((edit provider) => with ui.View = edit provider { show(edit app) })
-  expect frame.text().contains("suspect.txt: 2 bytes")
+  expect frame.text().starts_with("a<ESC><RLO>b")
+}
+
+test "it says when the file is empty, or the terminal is too small" {
+  expect frame_after([], "").text().contains("The file is empty.")
+  expect frame_after("a", "", (80, 5)).text().contains("too small")
+  expect frame_after("a", "", (15, 24)).text().contains("too small")
 }
