@@ -20,11 +20,8 @@ pub fn slot_columns(document: Document, columns: Size) -> Int { columns - gutter
 // The gutter has the position of each row's first piece.
 fn gutter(document: Document) -> Size { "{document.bytes.size}".size + 2 }
 
-pub fn draw(edit frame: Frame, scene: Scene, band: Band, height: Size) {
+pub fn draw(edit frame: Frame, scene: Scene, band: Band, visible: Span) {
   draw_title(edit frame, scene, band)
-  document = scene.document
-  cursor_row = scene.rows.piece_of(document.piece_at(:code_points, scene.cursor.offset))
-  visible = layout.visible_rows(scene.rows.count(), height, cursor_row)
   for row in visible.start..visible.end {
     draw_row(edit frame, scene, band, scene.rows.span(row), 1 + row - visible.start)
   }
@@ -124,9 +121,7 @@ fn draw_character(edit cell: Frame, scene: Scene, code_points: Span) {
   count = code_points.end - code_points.start
   values = List.filled_by(count, at => document.value(code_points.start + at))
   cell.put(0, 0, " ".repeat(cell.columns), style)
-  center(edit cell, glyphs.draw(values).map(glyph => {
-    tui.Run { text: glyph.text, style: Style { ..style, italic: glyph.is_stand_in } }
-  }))
+  center(edit cell, [tui.Run { text: glyphs.draw(values), style }])
 }
 
 fn center(edit cell: Frame, runs: [tui.Run]) {

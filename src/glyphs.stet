@@ -3,40 +3,35 @@ import unicode
 import ./troublemakers
 import ./utf8 { Value }
 
-// A stand-in is ASCII. Anything else is one character of the file, with the marks that sit on it.
-pub data Glyph { text: Text, is_stand_in: Bool }
-
 // A taller pile of marks spills into the next row, and some terminals drop the rest unseen.
 const max_marks = 2
 
-// Returns the glyphs for a run of code points.
-pub fn draw(values: [Value]) -> List<Glyph> {
-  var glyphs = List<Glyph>(), room_for_marks = 0
+// Returns what to draw for a run of code points.
+pub fn draw(values: [Value]) -> Text {
+  var drawn = "", room_for_marks = 0
   for value in values {
     match value {
       :valid(char) if label(char) is none and unicode.char_width(char) > 0 => {
-        glyphs.push(Glyph { text: "{char}", is_stand_in: false })
+        drawn.push_char(char)
         room_for_marks = max_marks
       }
       :valid(char) if label(char) is none and room_for_marks > 0 => {
-        glyphs[glyphs.size - 1].text.push_char(char)
+        drawn.push_char(char)
         room_for_marks -= 1
       }
       else => {
         name = if value is :valid(char) { label(char) else "MARK" } else { "BAD" }
-        glyphs.push(Glyph { text: "<{name}>", is_stand_in: true })
+        drawn.add("<{name}>")
         room_for_marks = 0
       }
     }
   }
 
-  glyphs
+  drawn
 }
 
 // Returns outside text, such as a file's name, with stand-ins for what's risky in it.
-pub fn safe_text(text: Str) -> Text {
-  draw(text.char_list().map(char => Value.valid(char))).map(glyph => glyph.text).join("")
-}
+pub fn safe_text(text: Str) -> Text { draw(text.char_list().map(char => Value.valid(char))) }
 
 // Returns the label of the character's stand-in, or none if the character itself may be drawn.
 fn label(char: Char) -> Text? {

@@ -15,7 +15,7 @@ test "what a terminal might reorder or merge gets a stand-in" {
 
 test "an unknown character and a bad sequence get stand-ins" {
   expect safe_text("\u{e000}\u{378}") == "<?><?>"
-  expect draw([:broken(:stray)]) == [Glyph { text: "<BAD>", is_stand_in: true }]
+  expect draw([:broken(:stray)]) == "<BAD>"
 }
 
 test "a mark is drawn only on a character that has room for it" {
@@ -27,10 +27,10 @@ test "a mark is drawn only on a character that has room for it" {
 test "by itself, every code point is printable and takes up room" {
   for code in 0..=0x10_ffff {
     char = Char.of(u32(code)) else continue
-    [glyph] = draw([:valid(char)]) else panic("one code point makes one glyph")
-    expect glyph.text.char_list()
+    glyph = draw([:valid(char)])
+    expect glyph.char_list()
       .all(drawn => unicode.is_printable(drawn) and not drawn.is_unsafe_to_print())
-    expect unicode.display_width(glyph.text) > 0
-    expect glyph.text.is_ascii() or not glyph.is_stand_in
+    expect unicode.display_width(glyph) > 0
+    expect glyph.is_ascii() or glyph == "{char}"
   }
 }

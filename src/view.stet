@@ -9,6 +9,7 @@ import ./layout
 
 // The heading and the list of keys.
 const fixed_rows = 2
+const key_help = "q quit   ←→ step   ↑↓ band   PgUp PgDn Home End"
 
 // This runs again after every key, so it moves the cursor only inside a handler.
 pub fn show(edit app: App) {
@@ -23,13 +24,25 @@ pub fn show(edit app: App) {
     } else {
       app.fit(slot_columns)
       three_bands(app, band_height)
+      handle_keys(edit app, band_height)
     }
 
     ui.spacer()
-    ui.key_help()
+    ui.label(key_help, style: bands.muted)
   })
 
-  if ui.is_pressed(:char('q'), help: "quit") { ui.quit() }
+  if ui.is_pressed(:char('q')) { ui.quit() }
+}
+
+fn handle_keys(edit app: App, page_height: Size) {
+  if ui.is_pressed(:left) { app.step(:back) }
+  if ui.is_pressed(:right) { app.step(:forward) }
+  if ui.is_pressed(:up) { app.switch_band(:back) }
+  if ui.is_pressed(:down) { app.switch_band(:forward) }
+  if ui.is_pressed(:page_up) { app.turn_page(:back, page_height) }
+  if ui.is_pressed(:page_down) { app.turn_page(:forward, page_height) }
+  if ui.is_pressed(:home) { app.go_to_end(:back) }
+  if ui.is_pressed(:end) { app.go_to_end(:forward) }
 }
 
 fn heading(app: App) {
@@ -42,10 +55,11 @@ fn heading(app: App) {
 
 fn three_bands(app: App, height: Size) {
   scene = Scene { document: app.document.value, rows: app.rows.value, cursor: app.cursor }
+  visible = layout.visible_rows(app.rows.count(), height, app.cursor_row())
   for band in Band.all {
     ui.canvas(
       height: :fixed(height + 1),
-      (edit frame) => bands.draw(edit frame, scene, band, height),
+      (edit frame) => bands.draw(edit frame, scene, band, visible),
     )
   }
 }

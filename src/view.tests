@@ -3,6 +3,15 @@ import codec
 import unicode
 import ./samples { Fragment }
 
+const up = "\x1b[A"
+const down = "\x1b[B"
+const right = "\x1b[C"
+const left = "\x1b[D"
+const home = "\x1b[H"
+const end = "\x1b[F"
+const page_up = "\x1b[5~"
+const page_down = "\x1b[6~"
+
 fn frame_after(bytes: [u8], keys: Str, size: (Int, Int) = (80, 24)) -> tui.Frame {
   var app = App.new("suspect.txt", bytes), session = ui.Session.new(size)
   _ = session.render((edit provider) => with ui.View = edit provider { show(edit app) })
@@ -87,4 +96,59 @@ test "it says when the file is empty, or the terminal is too small" {
   expect frame_after([], "").text().contains("The file is empty.")
   expect frame_after("a", "", (80, 5)).text().contains("too small")
   expect frame_after("a", "", (15, 24)).text().contains("too small")
+}
+
+// Returns the text of each lit piece from the top down, with brackets around the selected one.
+fn lit(frame: tui.Frame) -> Text {
+  var pieces = List<Text>()
+  for row in frame.runs() {
+    for run in row {
+      if run.style.reverse { pieces.push("[{run.text.trim()}]") }
+      if run.style.underline { pieces.push(run.text.trim()) }
+    }
+  }
+
+  pieces.join(" ")
+}
+
+test "the arrows move the selection, and the matching pieces light up" {
+  text = "ae\u{301}z"
+  expect lit(frame_after(text, "")) == "61 U+0061 [a]"
+  expect lit(frame_after(text, right)) == "65 CC 81 U+0065 U+0301 [e\u{301}]"
+  expect lit(frame_after(text, right + up + right)) == "CC 81 [U+0301] e\u{301}"
+  expect lit(frame_after(text, up + up + right.repeat(3))) == "[81] U+0301 e\u{301}"
+  expect lit(frame_after(text, up + up + right.repeat(3) + down + left)) == "65 [U+0065] e\u{301}"
+}
+
+test "Home, End and the page keys scroll a long file" {
+  text = "<" + "\n".repeat(98) + ">"
+  expect lit(frame_after(text, end)) == "3E U+003E [>]"
+  expect lit(frame_after(text, end + home)) == "3C U+003C [<]"
+  expect lit(frame_after(text, page_down)) == "0A U+000A [<LF>]"
+  expect lit(frame_after(text, page_down + page_up)) == "3C U+003C [<]"
+  expect lit(frame_after(text, page_down.repeat(40))) == "3E U+003E [>]"
+}
+
+type Step = key(u8) | resize(u8, u8)
+
+test "after any keys and resizes, the selection is on screen" (
+  fragments: List<Fragment>,
+  steps: List<Step>,
+) {
+  var app = App.new("f", samples.join(fragments)), size = (80, 24), session = ui.Session.new(size)
+  _ = session.render((edit provider) => with ui.View = edit provider { show(edit app) })
+  for step in steps.first_items(20) {
+    events = session.active_events()
+    match step {
+      :key(choice) => session.send_event(events[choice % events.size])
+      :resize(columns, rows) => {
+        size = (Int(columns) % 120, Int(rows) % 50)
+        session.resize(size)
+      }
+    }
+
+    frame = session.render((edit provider) => with ui.View = edit provider { show(edit app) })
+    if session.has_quit() { return }
+    if size.0 >= 40 and size.1 >= 16 { expect lit(frame).contains("[") == not app.is_empty() }
+  }
 }
