@@ -1,0 +1,102 @@
+// The built-in table of characters that pass for ASCII.
+import unicode
+import ./document { Document }
+
+// Returns the ASCII character that the code point passes for. A Greek or Cyrillic letter doesn't
+// count in a word that's plainly in its own script, or half of any Russian text would.
+pub fn passes_for(document: Document, code_point: Size) -> Char? {
+  char = try document.char(code_point)
+  ascii = try twin(char)
+  script = unicode.script(char)
+  if script is :greek | :cyrillic and is_at_home(document, code_point, script) {
+    none
+  } else {
+    ascii
+  }
+}
+
+// How many letters of a word are looked at on each side. It keeps one endless word from taking
+// quadratic time.
+const reach = 16
+
+// Whether the word has no letter of another script, and has one that can't pass for ASCII.
+fn is_at_home(document: Document, code_point: Size, script: unicode.Script) -> Bool {
+  var is_plain = false
+  for side in [-1, 1] {
+    for distance in 1..=reach {
+      letter = document.char(code_point + side * distance) else break
+      if not unicode.is_letter(letter) { break }
+      if unicode.script(letter) != script { return false }
+      if twin(letter) is none { is_plain = true }
+    }
+  }
+
+  is_plain
+}
+
+// The codes from 391 to 3c1 are Greek, and those from 405 to 51d are Cyrillic.
+pub table twin(char: Char) -> Char? {
+  '\u{430}'                => 'a'
+  '\u{441}'                => 'c'
+  '\u{501}'                => 'd'
+  '\u{435}'                => 'e'
+  '\u{261}'                => 'g'
+  '\u{4bb}'                => 'h'
+  '\u{456}' or '\u{131}'   => 'i'
+  '\u{458}'                => 'j'
+  '\u{4cf}'                => 'l'
+  '\u{43e}' or '\u{3bf}'   => 'o'
+  '\u{440}' or '\u{3c1}'   => 'p'
+  '\u{51b}'                => 'q'
+  '\u{455}'                => 's'
+  '\u{3bd}'                => 'v'
+  '\u{51d}'                => 'w'
+  '\u{445}'                => 'x'
+  '\u{443}'                => 'y'
+  '\u{410}' or '\u{391}'   => 'A'
+  '\u{412}' or '\u{392}'   => 'B'
+  '\u{421}'                => 'C'
+  '\u{415}' or '\u{395}'   => 'E'
+  '\u{41d}' or '\u{397}'   => 'H'
+  '\u{406}' or '\u{399}'   => 'I'
+  '\u{408}'                => 'J'
+  '\u{41a}' or '\u{39a}'   => 'K'
+  '\u{41c}' or '\u{39c}'   => 'M'
+  '\u{39d}'                => 'N'
+  '\u{41e}' or '\u{39f}'   => 'O'
+  '\u{420}' or '\u{3a1}'   => 'P'
+  '\u{405}'                => 'S'
+  '\u{422}' or '\u{3a4}'   => 'T'
+  '\u{425}' or '\u{3a7}'   => 'X'
+  '\u{3a5}'                => 'Y'
+  '\u{396}'                => 'Z'
+  '\u{2010}' or '\u{2011}' or '\u{2012}' or '\u{2013}' or '\u{2014}' or '\u{2212}' => '-'
+  '\u{2018}' or '\u{2019}' or '\u{2bc}' or '\u{2032}' or '\u{b4}' => '\''
+  '\u{201c}' or '\u{201d}' => '"'
+  '\u{2044}' or '\u{2215}' => '/'
+  '\u{2217}'               => '*'
+  '\u{2236}'               => ':'
+  '\u{1c3}'                => '!'
+  '\u{1c0}'                => '|'
+  else                     => none
+}
+
+fn twins(text: Str) -> Text {
+  document = Document.new(text.bytes)
+  var found = ""
+  for code_point in 0..document.code_points.count() {
+    found.push_char(passes_for(document, code_point) else '.')
+  }
+
+  found
+}
+
+test "a Cyrillic letter is caught in a Latin word, or in a word of nothing but look-alikes" {
+  expect twins("p\u{430}y") == ".a."
+  expect twins("\u{440}\u{430}\u{443}") == "pay"
+  expect twins("ж\u{430}z") == ".a."
+}
+
+test "a Russian or Greek word is left alone" { expect twins("привет λόγος") == "............" }
+
+test "punctuation is caught anywhere" { expect twins("ж\u{2013}\u{2019}") == ".-'" }
