@@ -49,7 +49,7 @@ fn draw_row(edit frame: Frame, scene: Scene, band: Band, code_points: Span, row:
   var column = gutter(document), start = code_points.start
   while start < code_points.end {
     // A character's cell spans the slots of those of its code points that are in this row.
-    end = if band is :characters { character_around(document, start).end } else { start + 1 }
+    end = if band is :characters { document.character_around(start).end } else { start + 1 }
     cell = Span { start, end: min(end, code_points.end) }
     width = layout.width(document, cell)
     frame.put(column, row, divider(document, band, start), muted)
@@ -71,15 +71,11 @@ fn draw_row(edit frame: Frame, scene: Scene, band: Band, code_points: Span, row:
   frame.put(column, row, divider(document, band, code_points.end), muted)
 }
 
-fn character_around(document: Document, code_point: Size) -> Span {
-  document.characters.span(document.characters.piece_of(code_point))
-}
-
 // Returns what's drawn before a code point's slot. An ellipsis shows that a character is split.
 fn divider(document: Document, band: Band, code_point: Size) -> Str {
   is_split = band is :characters
     and code_point < document.code_points.count()
-    and character_around(document, code_point).start != code_point
+    and document.character_around(code_point).start != code_point
   if is_split { "…" } else { "│" }
 }
 

@@ -111,6 +111,13 @@ pub fn Document.char(self, code_point: Int) -> Char? {
   none
 }
 
+// Returns the code points of the character that this one is in.
+pub fn Document.character_around(self, code_point: Size) -> Span {
+  require code_point < @code_points.count()
+
+  @characters.span(@characters.piece_of(code_point))
+}
+
 // Returns how many pieces the band has.
 pub fn Document.count(self, band: Band) -> Size {
   match band {

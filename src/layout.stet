@@ -50,7 +50,7 @@ fn row_end(document: Document, start: Size, columns: Size) -> Size {
 
     used += slot_width(document, next)
     if used > columns {
-      character = document.characters.span(document.characters.piece_of(next))
+      character = document.character_around(next)
       return if character.start > start { character.start } else { next }
     }
 

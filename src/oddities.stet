@@ -1,0 +1,141 @@
+// Decides which code points are worth stopping at, and why.
+import unicode
+import ./cursor { Direction }
+import ./document { Document }
+import ./glyphs
+import ./look_alikes
+import ./troublemakers
+import ./utf8 { Fault }
+
+pub type Oddity =
+  | broken(Fault)
+  | troublemaker(troublemakers.Entry)
+  | unknown
+  | hidden
+  | trailing_space
+  | look_alike(Char)
+  | respelled(Text)  // holds the NFC of the whole character
+  | variant(Text)    // holds the NFKC of the code point
+  | lone_mark
+  | added_mark
+
+pub fn find(document: Document, code_point: Size) -> Oddity? {
+  require code_point < document.code_points.count()
+  claim if document.value(code_point) is :broken(_) { result is some(:broken(_)) }
+
+  char = match document.value(code_point) {
+    :valid(valid) => valid
+    :broken(fault) => return :broken(fault)
+  }
+
+  if char is '!'..='~' | '\n' { return none }
+  if char == ' ' {
+    return if ends_line(document, code_point) { :trailing_space } else { none }
+  }
+
+  if troublemakers.find(char) is some(entry) { return :troublemaker(entry) }
+  if glyphs.is_unknown(char) { return :unknown }
+  if glyphs.is_hidden(char) { return :hidden }
+  if look_alikes.passes_for(document, code_point) is some(twin) { return :look_alike(twin) }
+  respelling(document, code_point)
+    else misplaced_mark(document, code_point, char)
+    else variant(char)
+}
+
+fn ends_line(document: Document, code_point: Size) -> Bool {
+  code_point + 1 == document.code_points.count()
+    or document.char(code_point + 1) is some('\n' | '\r')
+}
+
+// A character that has another standard spelling is reported once: at its first mark if it has one.
+fn respelling(document: Document, code_point: Size) -> Oddity? {
+  character = document.character_around(code_point)
+  if code_point != min(character.start + 1, character.end - 1) { return none }
+
+  bytes = document.span(:characters, document.characters.piece_of(code_point))
+  text = document.bytes[bytes.start..bytes.end].utf8() else panic("a bad sequence stands alone")
+  normal = unicode.nfc(text)
+  if normal == text { none } else { :respelled(normal) }
+}
+
+// A mark is ordinary on a letter of its own script, as a Hindi vowel sign is, unless it's doubled.
+fn misplaced_mark(document: Document, code_point: Size, char: Char) -> Oddity? {
+  is_mark = unicode.category(char) is :nonspacing_mark | :spacing_mark | :enclosing_mark
+  if not is_mark and unicode.char_width(char) > 0 { return none }
+
+  start = document.character_around(code_point).start
+  if start == code_point { return :lone_mark }
+  base = document.char(start) else panic("a bad sequence stands alone")
+  script = unicode.script(char)
+  is_ordinary = script is not :inherited
+    and script == unicode.script(base)
+    and document.char(code_point - 1) != char
+  if is_ordinary { none } else { :added_mark }
+}
+
+fn variant(char: Char) -> Oddity? {
+  plain = unicode.nfkc("{char}")
+  if plain == "{char}" { none } else { :variant(plain) }
+}
+
+// The code points that are oddities, in order.
+pub type Stops { pub readonly code_points: List<Size> }
+  claim every later in 0..@code_points.size {
+    every earlier in 0..later { @code_points[earlier] < @code_points[later] }
+  }
+
+// Whether `stops` has every oddity before the code point `end`, and nothing else.
+pub spec fn lists_oddities(stops: [Size], document: Document, end: Int) -> Bool {
+  end <= document.code_points.count()
+    and (every stop in stops { stop < end })
+    and every code_point in 0..end {
+      stops.has(code_point) == (find(document, code_point) is not none)
+    }
+}
+
+pub fn Stops.of(document: Document) -> Stops {
+  claim lists_oddities(result.code_points, document, document.code_points.count())
+
+  var code_points = List<Size>()
+  for code_point in 0..document.code_points.count() {
+    invariant lists_oddities(code_points, document, code_point)
+    invariant every later in 0..code_points.size {
+      every earlier in 0..later { code_points[earlier] < code_points[later] }
+    }
+
+    if find(document, code_point) is not none { code_points.push(code_point) }
+  }
+
+  Stops { code_points }
+}
+
+// Returns how many oddities come before the code point.
+pub fn Stops.count_before(self, code_point: Int) -> Size {
+  claim result <= @code_points.size
+  claim every at in 0..@code_points.size { (at < result) == (@code_points[at] < code_point) }
+
+  @code_points.partition_point(stop => stop < code_point)
+}
+
+// Returns the nearest oddity on that side of the code point `from`.
+pub fn Stops.nearest(self, from: Int, direction: Direction) -> Size? {
+  claim if result is some(found) {
+    @code_points.has(found) and is_beyond(found, from, direction)
+  }
+
+  // No oddity is skipped.
+  claim every stop in @code_points {
+    if is_beyond(stop, from, direction) {
+      result is some(found) and not is_beyond(found, stop, direction)
+    }
+  }
+
+  match direction {
+    :back => @code_points.get(@count_before(from) - 1)
+    :forward => @code_points.get(@count_before(from + 1))
+  }
+}
+
+spec fn is_beyond(position: Int, from: Int, direction: Direction) -> Bool {
+  if direction is :forward { position > from } else { position < from }
+}
