@@ -2,12 +2,14 @@
 import ./cursor { Cursor, Direction }
 import ./document { Document }
 import ./layout
+import ./oddities { Stops }
 import ./partition { Partition }
 
 // The large parts are frozen because the state is copied at every key.
 pub type App {
   pub readonly name: Text,
   pub readonly document: Frozen<Document>,
+  pub readonly stops: Frozen<Stops>,
   pub readonly cursor: Cursor = Cursor { band: :characters, offset: 0 },
 
   // The rows are kept until the width changes, since wrapping reads the whole file.
@@ -17,6 +19,7 @@ pub type App {
   // No key takes the cursor out of the file.
   claim @document.bytes.size == 0 or @cursor.offset < @document.bytes.size
   claim @rows.total() == @document.code_points.count()
+  claim oddities.lists_oddities(@stops.code_points, @document, @document.code_points.count())
 
 // The rows are wrapped to this width until the screen's is known.
 const first_columns = 80
@@ -24,7 +27,14 @@ const first_columns = 80
 pub fn App.new(name: Str, take bytes: List<u8>) -> App {
   document = Document.new(bytes)
   rows = layout.wrap(document, first_columns)
-  App { name, document: Frozen.of(document), rows: Frozen.of(rows), columns: first_columns }
+  stops = Stops.of(document)
+  App {
+    name,
+    document: Frozen.of(document),
+    stops: Frozen.of(stops),
+    rows: Frozen.of(rows),
+    columns: first_columns,
+  }
 }
 
 pub fn App.is_empty(self) -> Bool { @document.bytes.is_empty() }
@@ -65,4 +75,38 @@ pub fn App.turn_page(edit self, direction: Direction, height: Size) {
   row = @cursor_row() + if direction is :forward { height } else { -height }
   if not 0 <= row < @rows.count() { return @go_to_end(direction) }
   @cursor.offset = @document.span(:code_points, @rows.span(row).start).start
+}
+
+// Returns the code point to explain. A selected character may have several, and then an oddity
+// among them comes first.
+pub fn App.focus(self) -> Size {
+  require not @is_empty()
+  claim result < @document.code_points.count()
+
+  here = @document.piece_at(:code_points, @cursor.offset)
+  if @cursor.band is not :characters or @stops.has(here) { return here }
+  character = @document.character_around(here)
+  if @stops.nearest(here, :forward) is some(stop) and character.has(stop) { return stop }
+  if @stops.nearest(here, :back) is some(stop) and character.has(stop) { return stop }
+  here
+}
+
+// Moves to the next or the previous oddity. Past the last one, it starts again from the other end.
+pub fn App.jump(edit self, direction: Direction) {
+  require not @is_empty()
+
+  // It lands on an oddity, if the file has one.
+  claim @stops.code_points.size == 0 or @stops.code_points.has(@focus())
+
+  // It goes the right way, and skips none.
+  claim every stop in @stops.code_points {
+    if oddities.is_beyond(stop, (old self).focus(), direction) {
+      oddities.is_beyond(@focus(), (old self).focus(), direction)
+        and not oddities.is_beyond(@focus(), stop, direction)
+    }
+  }
+
+  other_end = if direction is :forward { -1 } else { @document.code_points.count() }
+  target = @stops.nearest(@focus(), direction) else @stops.nearest(other_end, direction) else return
+  @cursor.offset = @document.span(:code_points, target).start
 }

@@ -5,6 +5,7 @@ import ./document { Band, Document }
 import ./glyphs
 import ./layout
 import ./notation
+import ./oddities { Stops }
 import ./partition { Partition, Span }
 import ./utf8 { Value }
 
@@ -12,7 +13,7 @@ pub const muted = Style { dim: true }
 const active = Style { color: :cyan, bold: true }
 
 // What the three bands have in common.
-pub data Scene { document: read Document, rows: read Partition, cursor: Cursor }
+pub data Scene { document: read Document, stops: read Stops, rows: read Partition, cursor: Cursor }
 
 // Returns the columns that are left for slots, after the gutter and the last divider.
 pub fn slot_columns(document: Document, columns: Size) -> Int { columns - gutter(document) - 1 }
@@ -81,12 +82,13 @@ fn divider(document: Document, band: Band, code_point: Size) -> Str {
 
 fn draw_bytes(edit cell: Frame, scene: Scene, code_point: Size) {
   bytes = scene.document.code_points.span(code_point)
+  color = tint(scene, Span { start: code_point, end: code_point + 1 })
   var runs = List<tui.Run>()
   for offset in bytes.start..bytes.end {
     if offset > bytes.start { runs.push(tui.Run { text: " " }) }
     runs.push(tui.Run {
       text: notation.hex(scene.document.bytes[offset..offset + 1]),
-      style: lit(tint(scene, code_point), scene.cursor.light(scene.document, :bytes, offset)),
+      style: lit(color, scene.cursor.light(scene.document, :bytes, offset)),
     })
   }
 
@@ -95,7 +97,7 @@ fn draw_bytes(edit cell: Frame, scene: Scene, code_point: Size) {
 
 fn draw_code_point(edit cell: Frame, scene: Scene, code_point: Size) {
   light = scene.cursor.light(scene.document, :code_points, code_point)
-  style = lit(tint(scene, code_point), light)
+  style = lit(tint(scene, Span { start: code_point, end: code_point + 1 }), light)
   cell.put(0, 0, " ".repeat(cell.columns), style)
   center(edit cell, [tui.Run { text: code_point_label(scene.document.value(code_point)), style }])
 }
@@ -113,7 +115,7 @@ table code_point_label(value: Value) -> Text {
 fn draw_character(edit cell: Frame, scene: Scene, code_points: Span) {
   document = scene.document
   light = scene.cursor.light(document, :characters, document.characters.piece_of(code_points.start))
-  style = lit(tint(scene, code_points.start), light)
+  style = lit(tint(scene, code_points), light)
   count = code_points.end - code_points.start
   values = List.filled_by(count, at => document.value(code_points.start + at))
   cell.put(0, 0, " ".repeat(cell.columns), style)
@@ -124,8 +126,10 @@ fn center(edit cell: Frame, runs: [tui.Run]) {
   cell.put_row((cell.columns - tui.row_width(runs)) / 2, 0, runs)
 }
 
-fn tint(scene: Scene, code_point: Size) -> tui.Color {
-  if scene.document.value(code_point) is :broken(_) { :red } else { :usual }
+fn tint(scene: Scene, code_points: Span) -> tui.Color {
+  if scene.document.value(code_points.start) is :broken(_) { return :red }
+  is_odd = scene.stops.count_before(code_points.end) > scene.stops.count_before(code_points.start)
+  if is_odd { :yellow } else { :usual }
 }
 
 // The underline and the reverse video tell the lights apart even without color.

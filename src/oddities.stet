@@ -117,6 +117,12 @@ pub fn Stops.count_before(self, code_point: Int) -> Size {
   @code_points.partition_point(stop => stop < code_point)
 }
 
+pub fn Stops.has(self, code_point: Size) -> Bool {
+  claim result == @code_points.has(code_point)
+
+  @code_points.get(@count_before(code_point)) == code_point
+}
+
 // Returns the nearest oddity on that side of the code point `from`.
 pub fn Stops.nearest(self, from: Int, direction: Direction) -> Size? {
   claim if result is some(found) {
@@ -136,6 +142,6 @@ pub fn Stops.nearest(self, from: Int, direction: Direction) -> Size? {
   }
 }
 
-spec fn is_beyond(position: Int, from: Int, direction: Direction) -> Bool {
+pub spec fn is_beyond(position: Int, from: Int, direction: Direction) -> Bool {
   if direction is :forward { position > from } else { position < from }
 }

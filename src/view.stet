@@ -9,7 +9,7 @@ import ./layout
 
 // The heading and the list of keys.
 const fixed_rows = 2
-const key_help = "q quit   ←→ step   ↑↓ band   PgUp PgDn Home End"
+const key_help = "q quit   n/p next/previous oddity   ←→ step   ↑↓ band   PgUp PgDn Home End"
 
 // This runs again after every key, so it moves the cursor only inside a handler.
 pub fn show(edit app: App) {
@@ -39,6 +39,8 @@ fn handle_keys(edit app: App, page_height: Size) {
   if ui.is_pressed(:right) { app.step(:forward) }
   if ui.is_pressed(:up) { app.switch_band(:back) }
   if ui.is_pressed(:down) { app.switch_band(:forward) }
+  if ui.is_pressed(:char('n')) { app.jump(:forward) }
+  if ui.is_pressed(:char('p')) { app.jump(:back) }
   if ui.is_pressed(:page_up) { app.turn_page(:back, page_height) }
   if ui.is_pressed(:page_down) { app.turn_page(:forward, page_height) }
   if ui.is_pressed(:home) { app.go_to_end(:back) }
@@ -54,7 +56,13 @@ fn heading(app: App) {
 }
 
 fn three_bands(app: App, height: Size) {
-  scene = Scene { document: app.document.value, rows: app.rows.value, cursor: app.cursor }
+  scene = Scene {
+    document: app.document.value,
+    stops: app.stops.value,
+    rows: app.rows.value,
+    cursor: app.cursor,
+  }
+
   visible = layout.visible_rows(app.rows.count(), height, app.cursor_row())
   for band in Band.all {
     ui.canvas(

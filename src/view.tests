@@ -129,6 +129,30 @@ test "Home, End and the page keys scroll a long file" {
   expect lit(frame_after(text, page_down.repeat(40))) == "3E U+003E [>]"
 }
 
+test "n and p jump between oddities, and go around the ends" {
+  text = concat(["a\u{200b}b", [0xc3], "c\u{202e}d"])
+  expect lit(frame_after(text, "n")) == "E2 80 8B U+200B [<ZWSP>]"
+  expect lit(frame_after(text, "nn")) == "C3 truncated [<BAD>]"
+  expect lit(frame_after(text, "nnnn")) == "E2 80 8B U+200B [<ZWSP>]"
+  expect lit(frame_after(text, "p")) == "E2 80 AE U+202E [<RLO>]"
+  expect lit(frame_after(text, up + up + "pp")) == "[C3] truncated <BAD>"
+  expect lit(frame_after("abc", right + "n")) == "62 U+0062 [b]"
+}
+
+test "oddities are yellow and bad sequences are red, in every band" {
+  runs = frame_after(concat(["ae\u{301}", [0xff]]), "").runs().flat_map(row => row)
+  colored = runs.filter(run => run.style.color is :yellow | :red and not run.text.is_blank())
+  expect colored.map(run => "{run.style.color} {run.text.trim()}") == [
+    "yellow CC",
+    "yellow 81",
+    "red FF",
+    "yellow U+0301",
+    "red invalid",
+    "yellow e\u{301}",
+    "red <BAD>",
+  ]
+}
+
 type Step = key(u8) | resize(u8, u8)
 
 test "after any keys and resizes, the selection is on screen" (
