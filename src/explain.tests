@@ -1,0 +1,47 @@
+import ./samples { Fragment }
+
+fn about(bytes: [u8], code_point: Size = 0) -> Text { sentence(Document.new(bytes), code_point) }
+
+test "a truncated sequence says what cut it short" {
+  expect about([0xe2, 0x82])
+    == "E2 82 is a truncated sequence: it should have 3 bytes, but the file ends after 2."
+  expect about([0xe9, 0x20]).ends_with("something else begins after 1. In Latin-1 it would be é.")
+}
+
+test "each other fault is named" {
+  expect about([0xc0, 0xaf]).starts_with("C0 AF is an overlong form of U+002F.")
+  expect about([0x80]).starts_with("80 is a stray continuation byte")
+  expect about([0xf4, 0x90, 0x80, 0x80]).starts_with("F4 90 80 80 spells U+110000")
+  expect about([0xff, 0xfe, 0x61, 0x00], each(0, 1)).ends_with("probably UTF-16.")
+  expect about([0xff]) == "FF is a byte that never appears in UTF-8. In Latin-1 it would be ÿ."
+}
+
+test "a pair of surrogates is put together, but only in the right order" {
+  expect about([0xed, 0xa0, 0xbd, 0xed, 0xb8, 0x80], each(0, 1)).contains("stands for U+1F600")
+  expect about([0xed, 0xb8, 0x80, 0xed, 0xa0, 0xbd], each(0, 1)).contains("pair is missing")
+}
+
+test "an odd character is named, and its harm is explained" {
+  expect about("\u{200b}")
+    == "U+200B (zero-width space) can't be seen, but still makes two strings differ."
+  expect about("\u{202e}").starts_with("U+202E (right-to-left override) forces the direction")
+  expect about("\u{430}")
+    .starts_with("U+0430 is a letter in the Cyrillic script that looks like the ASCII a")
+  expect about("e\u{301}", 1).contains("which is U+00E9.")
+  expect about("\u{fb01}").contains("variant of \"fi\" (U+0066 U+0069)")
+}
+
+test "it admits what it doesn't know" {
+  expect about(each("\u{e000}", "\u{378}", "\u{ffff}", "\u{206a}", "漢", "\u{915}", "\u{5d0}"))
+    .contains("beyond what this program knows")
+  expect about("\u{915}").ends_with("A reader may group this script differently.")
+  expect about("a") == "U+0061 is the ASCII character a"
+}
+
+test "no sentence repeats anything risky from the file" (fragments: List<Fragment>) {
+  document = Document.new(samples.join(fragments))
+  for code_point in 0..document.code_points.count() {
+    text = sentence(document, code_point)
+    expect glyphs.safe_text(text) == text
+  }
+}
