@@ -82,7 +82,7 @@ fn divider(document: Document, band: Band, code_point: Size) -> Str {
 
 fn draw_bytes(edit cell: Frame, scene: Scene, code_point: Size) {
   bytes = scene.document.code_points.span(code_point)
-  color = tint(scene, Span { start: code_point, end: code_point + 1 })
+  color = scene.tint(code_point)
   var runs = List<tui.Run>()
   for offset in bytes.start..bytes.end {
     if offset > bytes.start { runs.push(tui.Run { text: " " }) }
@@ -97,7 +97,7 @@ fn draw_bytes(edit cell: Frame, scene: Scene, code_point: Size) {
 
 fn draw_code_point(edit cell: Frame, scene: Scene, code_point: Size) {
   light = scene.cursor.light(scene.document, :code_points, code_point)
-  style = lit(tint(scene, Span { start: code_point, end: code_point + 1 }), light)
+  style = lit(scene.tint(code_point), light)
   cell.put(0, 0, " ".repeat(cell.columns), style)
   center(edit cell, [tui.Run { text: code_point_label(scene.document.value(code_point)), style }])
 }
@@ -115,7 +115,9 @@ table code_point_label(value: Value) -> Text {
 fn draw_character(edit cell: Frame, scene: Scene, code_points: Span) {
   document = scene.document
   light = scene.cursor.light(document, :characters, document.characters.piece_of(code_points.start))
-  style = lit(tint(scene, code_points), light)
+  first_odd = scene.stops.nearest(code_points.start - 1, :forward)
+  color = if first_odd is some(odd) and code_points.has(odd) { scene.tint(odd) } else { :usual }
+  style = lit(color, light)
   count = code_points.end - code_points.start
   values = List.filled_by(count, at => document.value(code_points.start + at))
   cell.put(0, 0, " ".repeat(cell.columns), style)
@@ -126,10 +128,9 @@ fn center(edit cell: Frame, runs: [tui.Run]) {
   cell.put_row((cell.columns - tui.row_width(runs)) / 2, 0, runs)
 }
 
-fn tint(scene: Scene, code_points: Span) -> tui.Color {
-  if scene.document.value(code_points.start) is :broken(_) { return :red }
-  is_odd = scene.stops.count_before(code_points.end) > scene.stops.count_before(code_points.start)
-  if is_odd { :yellow } else { :usual }
+pub fn Scene.tint(self, code_point: Size) -> tui.Color {
+  if @document.value(code_point) is :broken(_) { return :red }
+  if @stops.has(code_point) { :yellow } else { :usual }
 }
 
 // The underline and the reverse video tell the lights apart even without color.

@@ -4,18 +4,24 @@ import extra/tui { Style }
 import ./app { App }
 import ./bands { Scene }
 import ./document { Band }
+import ./explain
 import ./glyphs
 import ./layout
 
-// The heading and the list of keys.
-const fixed_rows = 2
+// The heading, the explanation's title and the list of keys.
+const fixed_rows = 3
+
+// The longest explanation fits in this many cells, with what's lost at the ends of its rows.
+const explanation_cells = 240
+
 const key_help = "q quit   n/p next/previous oddity   ←→ step   ↑↓ band   PgUp PgDn Home End"
 
 // This runs again after every key, so it moves the cursor only inside a handler.
 pub fn show(edit app: App) {
   ui.with_size((columns, rows) => {
     slot_columns = bands.slot_columns(app.document.value, columns)
-    band_height = (rows - fixed_rows) / 3 - 1
+    explanation_rows = explanation_cells.ceil_div(max(columns, 1))
+    band_height = (rows - fixed_rows - explanation_rows) / 3 - 1
     heading(app)
     if app.is_empty() {
       ui.text("The file is empty.")
@@ -24,6 +30,7 @@ pub fn show(edit app: App) {
     } else {
       app.fit(slot_columns)
       three_bands(app, band_height)
+      explanation(app)
       handle_keys(edit app, band_height)
     }
 
@@ -55,19 +62,41 @@ fn heading(app: App) {
   })
 }
 
-fn three_bands(app: App, height: Size) {
-  scene = Scene {
+fn scene(app: App) -> Scene {
+  Scene {
     document: app.document.value,
     stops: app.stops.value,
     rows: app.rows.value,
     cursor: app.cursor,
   }
+}
 
+fn three_bands(app: App, height: Size) {
   visible = layout.visible_rows(app.rows.count(), height, app.cursor_row())
   for band in Band.all {
     ui.canvas(
       height: :fixed(height + 1),
-      (edit frame) => bands.draw(edit frame, scene, band, visible),
+      (edit frame) => bands.draw(edit frame, scene(app), band, visible),
     )
   }
+}
+
+fn explanation(app: App) {
+  focus = app.focus()
+  total = app.stops.code_points.size
+  title = if app.stops.has(focus) {
+    "Oddity {app.stops.count_before(focus) + 1} of {total}"
+  } else if total == 0 {
+    "No oddities found"
+  } else {
+    "{total.with_noun("oddity", "oddities")} elsewhere: press n"
+  }
+
+  color = scene(app).tint(focus)
+  ui.canvas(height: :fixed(1), (edit frame) => {
+    frame.put(0, 0, "─".repeat(frame.columns), bands.muted)
+    frame.put(1, 0, " {title} ", Style { color, bold: true })
+  })
+
+  ui.text(explain.sentence(app.document, focus))
 }

@@ -153,6 +153,38 @@ test "oddities are yellow and bad sequences are red, in every band" {
   ]
 }
 
+test "the oddity under the cursor is counted and explained" {
+  text = "a\u{200b}e\u{301}"
+  expect frame_after(text, "").text().contains("2 oddities elsewhere")
+  expect frame_after(text, "n").text().contains("Oddity 1 of 2")
+  expect frame_after(text, "n").text().contains("U+200B (zero-width space)")
+  expect frame_after(text, right + right).text().contains("Oddity 2 of 2")
+  expect frame_after("a", "n").text().contains("No oddities found")
+}
+
+test "an explanation is shown whole" (fragments: List<Fragment>, columns: u8) {
+  bytes = samples.join(fragments.first_items(2))
+  if bytes.is_empty() { return }
+  app = App.new("f", bytes)
+  screen = frame_after(bytes, "", (40 + columns % 90, 18)).text()
+  said = explain.sentence(app.document, app.focus())
+  expect screen.words().list().join("").contains(said.words().list().join(""))
+}
+
+test "the longest explanations fit the rows that are kept for them" {
+  var longest = ""
+  for code in 0..0x2_0000 {
+    char = Char.of(u32(code)) else continue
+    said = explain.sentence(document.Document.new("{char}".bytes), 0)
+    if said.size > longest.size { longest = said }
+  }
+
+  for columns in 40..=250 {
+    expect tui.wrap([tui.Run { text: longest }], columns).size
+      <= explanation_cells.ceil_div(columns)
+  }
+}
+
 type Step = key(u8) | resize(u8, u8)
 
 test "after any keys and resizes, the selection is on screen" (
