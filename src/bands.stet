@@ -1,5 +1,6 @@
 // Draws one band: a title, and then a row of cells for each row of the shared grid.
-import extra/tui { Frame, Style }
+import extra/term_ui as ui
+import extra/tui { Frame, Run, Style }
 import ./cursor { Cursor, Light }
 import ./document { Band, Document }
 import ./glyphs
@@ -21,11 +22,11 @@ pub fn slot_columns(document: Document, columns: Size) -> Int { columns - gutter
 // The gutter has the position of each row's first piece.
 fn gutter(document: Document) -> Size { "{document.bytes.size}".size + 2 }
 
-pub fn draw(edit frame: Frame, scene: Scene, band: Band, visible: Span) {
-  draw_title(edit frame, scene, band)
-  for row in visible.start..visible.end {
-    draw_row(edit frame, scene, band, scene.rows.span(row), 1 + row - visible.start)
-  }
+pub fn show(scene: Scene, band: Band, visible: Span, height: Size) {
+  ui.canvas(height: :fixed(1), (edit frame) => draw_title(edit frame, scene, band))
+  ui.column(height: :fixed(height), () => {
+    for row in visible.start..visible.end { ui.row(() => cells(scene, band, scene.rows.span(row))) }
+  })
 }
 
 fn draw_title(edit frame: Frame, scene: Scene, band: Band) {
@@ -42,34 +43,31 @@ fn draw_title(edit frame: Frame, scene: Scene, band: Band) {
   if column > frame.write_position().0 { frame.put(column, 0, position, line) }
 }
 
-fn draw_row(edit frame: Frame, scene: Scene, band: Band, code_points: Span, row: Size) {
+// Each cell has to be a widget of its own. The terminal's cursor is placed afresh after a widget,
+// so a glyph can't move its neighbors, whatever width it gets. That isn't so inside a canvas.
+fn cells(scene: Scene, band: Band, code_points: Span) {
   document = scene.document
   first = document.piece_at(band, document.code_points.span(code_points.start).start)
-  frame.put(0, row, "{first} ".pad_start(gutter(document)), muted)
+  ui.label("{first} ".pad_start(gutter(document)), style: muted)
 
-  var column = gutter(document), start = code_points.start
+  var start = code_points.start
   while start < code_points.end {
     // A character's cell spans the slots of those of its code points that are in this row.
     end = if band is :characters { document.character_around(start).end } else { start + 1 }
     cell = Span { start, end: min(end, code_points.end) }
-    width = layout.width(document, cell)
-    frame.put(column, row, divider(document, band, start), muted)
-
-    // With a frame of its own, a glyph can't move its neighbors, whatever width a terminal gives
-    // it.
-    var inside = Frame.new((width - 1, 1))
-    match band {
-      :bytes => draw_bytes(edit inside, scene, start)
-      :code_points => draw_code_point(edit inside, scene, start)
-      :characters => draw_character(edit inside, scene, cell)
+    width = layout.width(document, cell) - 1
+    runs = match band {
+      :bytes => bytes_cell(scene, start)
+      :code_points => [code_point_cell(scene, start, width)]
+      :characters => [character_cell(scene, cell, width)]
     }
 
-    frame.put_frame(column + 1, row, inside)
-    column += width
+    ui.label(divider(document, band, start), style: muted)
+    ui.styled_text(runs, wraps: false, align: :center, width: :fixed(width))
     start = cell.end
   }
 
-  frame.put(column, row, divider(document, band, code_points.end), muted)
+  ui.label(divider(document, band, code_points.end), style: muted)
 }
 
 // Returns what's drawn before a code point's slot. An ellipsis shows that a character is split.
@@ -80,26 +78,28 @@ fn divider(document: Document, band: Band, code_point: Size) -> Str {
   if is_split { "…" } else { "│" }
 }
 
-fn draw_bytes(edit cell: Frame, scene: Scene, code_point: Size) {
+fn bytes_cell(scene: Scene, code_point: Size) -> List<Run> {
   bytes = scene.document.code_points.span(code_point)
-  color = scene.tint(code_point)
-  var runs = List<tui.Run>()
+  var runs = List<Run>()
   for offset in bytes.start..bytes.end {
-    if offset > bytes.start { runs.push(tui.Run { text: " " }) }
-    runs.push(tui.Run {
+    if offset > bytes.start { runs.push(Run { text: " " }) }
+    runs.push(Run {
       text: notation.hex(scene.document.bytes[offset..offset + 1]),
-      style: lit(color, scene.cursor.light(scene.document, :bytes, offset)),
+      style: lit(scene.tint(code_point), scene.cursor.light(scene.document, :bytes, offset)),
     })
   }
 
-  center(edit cell, runs)
+  runs
 }
 
-fn draw_code_point(edit cell: Frame, scene: Scene, code_point: Size) {
-  light = scene.cursor.light(scene.document, :code_points, code_point)
-  style = lit(scene.tint(code_point), light)
-  cell.put(0, 0, " ".repeat(cell.columns), style)
-  center(edit cell, [tui.Run { text: code_point_label(scene.document.value(code_point)), style }])
+fn code_point_cell(scene: Scene, code_point: Size, width: Size) -> Run {
+  Run {
+    text: center(code_point_label(scene.document.value(code_point)), width),
+    style: lit(
+      scene.tint(code_point),
+      scene.cursor.light(scene.document, :code_points, code_point),
+    ),
+  }
 }
 
 table code_point_label(value: Value) -> Text {
@@ -112,20 +112,20 @@ table code_point_label(value: Value) -> Text {
   :broken(:too_large(_)) => "too large"
 }
 
-fn draw_character(edit cell: Frame, scene: Scene, code_points: Span) {
+fn character_cell(scene: Scene, code_points: Span, width: Size) -> Run {
   document = scene.document
   light = scene.cursor.light(document, :characters, document.characters.piece_of(code_points.start))
   first_odd = scene.stops.nearest(code_points.start - 1, :forward)
   color = if first_odd is some(odd) and code_points.has(odd) { scene.tint(odd) } else { :usual }
-  style = lit(color, light)
   count = code_points.end - code_points.start
   values = List.filled_by(count, at => document.value(code_points.start + at))
-  cell.put(0, 0, " ".repeat(cell.columns), style)
-  center(edit cell, [tui.Run { text: glyphs.draw(values), style }])
+  Run { text: center(glyphs.draw(values), width), style: lit(color, light) }
 }
 
-fn center(edit cell: Frame, runs: [tui.Run]) {
-  cell.put_row((cell.columns - tui.row_width(runs)) / 2, 0, runs)
+// Pads the text on both sides, so that the whole cell lights up.
+fn center(text: Str, width: Size) -> Text {
+  spare = width - tui.display_width(text)
+  " ".repeat(spare / 2) + text + " ".repeat(spare - spare / 2)
 }
 
 pub fn Scene.tint(self, code_point: Size) -> tui.Color {

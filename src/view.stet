@@ -73,12 +73,7 @@ fn scene(app: App) -> Scene {
 
 fn three_bands(app: App, height: Size) {
   visible = layout.visible_rows(app.rows.count(), height, app.cursor_row())
-  for band in Band.all {
-    ui.canvas(
-      height: :fixed(height + 1),
-      (edit frame) => bands.draw(edit frame, scene(app), band, visible),
-    )
-  }
+  for band in Band.all { bands.show(scene(app), band, visible, height) }
 }
 
 fn explanation(app: App) {

@@ -78,6 +78,19 @@ test "every byte is shown once, and the bands line up" (fragments: List<Fragment
   }
 }
 
+test "the bands stay in line on a terminal that gives a character another width" {
+  frame = frame_after("a\u{2630}\u{11380}z", "")
+  var display = tui.Display.new(tui.Modes {}), terminal = tui.Pane.new(80, 24, 0)
+
+  // Swapping the characters on their way to the emulator makes it disagree with the program.
+  as_drawn = each("", "?", "漢")
+  _ = terminal.push(
+    display.draw(frame).replace("\u{2630}", as_drawn).replace("\u{11380}", as_drawn)
+  )
+  [hex, _, characters] = band_rows(terminal.frame(0)) else panic("there are three bands")
+  expect divider_columns(characters[0]) == divider_columns(hex[0])
+}
+
 test "every code point's glyph fits its slot" {
   for code in 0..=0x10_ffff {
     char = Char.of(u32(code)) else continue
