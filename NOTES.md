@@ -15,3 +15,26 @@
 5. What lights up in the other two bands is exactly what shares bytes with my selection.
 6. Jumping from oddity to oddity never skips one, and nothing broken or invisible goes unreported.
 7. When the program doesn't know a character, it says so.
+
+## Other rules
+- A bad sequence counts as one code point and one character.
+- These are oddities: bad sequences; controls other than LF, including tab and CR; invisible
+  characters, even inside an emoji; unusual spaces, and a space that ends a line; unassigned and
+  private-use code points; U+FFFD and U+FFFC; look-alikes of ASCII; whatever NFC or NFKC would
+  change; and a mark that's alone, doubled, or not of its letter's own script.
+- A Greek or Cyrillic look-alike isn't an oddity in a word that's plainly in that script. Within 16
+  letters on each side, the word must have no other script, and a letter that's no look-alike.
+- A character takes the marks, joiners, skin tones and tags that follow it, unless it's a control or
+  a format character. Joined emoji, a flag, a Korean syllable's parts and CR LF are one each. Indic
+  conjuncts aren't joined, and the explanation warns of that.
+- Right-to-left letters, flag letters, skin tones, and marks after a character's second get
+  stand-ins, since terminals reorder, merge or drop them. `<?>` is a code point with no known
+  meaning, and `<HIDE>` is an invisible one that isn't in the table.
+- Any other character is sent to the terminal, which may leave its cell blank if it's too new.
+- The cursor starts on the first character. Switching bands keeps the place.
+- After the last oddity, `n` goes to the first, and `p` does the reverse.
+- A line feed ends a row, so two lines can be compared one above the other. A character that's wider
+  than a row is split, with `…` at the break.
+- While the terminal is too small for the bands, it says so, and the cursor doesn't move.
+- The exit code is 0 after `q`, 1 if the file or the terminal can't be used, 2 for a wrong command
+  line and 130 after Ctrl-C.

@@ -25,6 +25,16 @@ test "q quits, and the terminal is put back" {
   expect Stdout.out.contains("suspect.txt")
 }
 
+test "commands in the file never reach the terminal" {
+  run_as_written()
+  commands = ["\x1b]0;", "\x1b[9J", "\x1bc", "\u{9b}", "\x07", "\x0e", "\x08", "\u{202e}"]
+  Fs.files["suspect.txt"] = copy commands.join("").bytes
+  for second in 1..=12 { Stdin.after(1s * second, "n") }
+  Stdin.after(20s, "q")
+  expect main() == 0 and Stdout.out.contains("<ESC>") and Stdout.out.contains("<RLO>")
+  for command in commands { expect not Stdout.out.contains(command) }
+}
+
 test "Ctrl-C isn't a success" {
   run_as_written()
   Stdin.after(1s, "\x03")

@@ -2,6 +2,7 @@
 import exec
 import io
 import net
+import random
 import settings
 import tasks
 import extra/tui
@@ -9,12 +10,13 @@ import extra/tui
 // Plays the program's output on `screen`, which is a terminal emulator, until that shows `text`.
 fn wait_for(terminal: net.Conn, edit screen: tui.Pane, text: Str) {
   while not screen.frame(0).text().contains(text) {
-    output = tasks.limit_waits(10s, () => terminal.next()) catch _ { none }
+    output = tasks.limit_waits(60s, () => terminal.next()) catch _ { none }
     _ = screen.push(output else panic("it didn't show {text}, but {screen.frame(0).text()}"))
   }
 }
 
-fn main() {
+// Opens a file that holds `contents`. Each step is some keys, and the text to wait for after them.
+fn inspect(contents: [u8], steps: [(Str, Str)]) {
   program = settings.program("PROGRAM") else panic("PROGRAM isn't set")
   options = exec.Start {
     input: :terminal,
@@ -24,16 +26,37 @@ fn main() {
     input_permit: exec.any_input(),
   }
 
-  io.save("suspect.txt", "pay\u{200b}pal")
+  io.save("suspect.txt", contents, durable: false)
   :started(child) = exec.start("{program} suspect.txt", options) else panic("it didn't start")
   terminal = Exec.stream(child, :input) else panic("it has no terminal")
   var screen = tui.Pane.new(80, 24, 0)
-  wait_for(terminal, edit screen, "9 bytes")
-  terminal.add("n".bytes)
-  wait_for(terminal, edit screen, "zero-width space")
+  wait_for(terminal, edit screen, "q quit")
+  for (keys, text) in steps {
+    terminal.add(keys.bytes)
+    wait_for(terminal, edit screen, text)
+  }
+
   terminal.add("q".bytes)
 
   // Read to the end, since it can't end while the terminal's buffer is full.
   while tasks.limit_waits(10s, () => terminal.next()) is not none {}
   if not exec.wait_for_end(child) is :exited(0) { panic("it didn't end cleanly") }
+}
+
+fn main() {
+  inspect("pay\u{200b}pal", [("", "9 bytes"), ("n", "zero-width space")])
+
+  // Ten megabytes of noise, which ends in the middle of a character.
+  var rng = random.new(1)
+  noise = List.filled_by(10_000_000, _ => u8(rng.below(256)))
+  inspect(concat([noise, [0xe2, 0x82]]), [
+    ("\x1b[F", "E2 82 is a truncated sequence: it should have 3 bytes, but the file ends"),
+  ])
+
+  // One endless character and one endless word would each hang a quadratic rule.
+  inspect("a" + "\u{301}\u{323}".repeat(500_000), [
+    ("\x1b[F", "<MARK><MARK>"),
+    ("n", "Oddity 1 of"),
+  ])
+  inspect("\u{430}".repeat(1_000_000), [("p", "Oddity 1000000 of 1000000")])
 }
