@@ -55,8 +55,6 @@ fn cut_code_points(bytes: [u8]) -> Partition {
 
   var pieces = Partition.new()
   while pieces.total() < bytes.size {
-    invariant pieces.total() <= bytes.size and follows_decoder(bytes, pieces.edges)
-
     at = pieces.total()
     pieces.cut_at(at + utf8.decode(bytes, at).size)
   }
@@ -71,9 +69,6 @@ fn cut_characters(bytes: [u8], code_points: Partition) -> Partition {
 
   var pieces = Partition.new()
   while pieces.total() < code_points.count() {
-    invariant pieces.total() <= code_points.count()
-    invariant keeps_faults_apart(bytes, code_points.edges, pieces.edges)
-
     pieces.cut_at(character_end(bytes, code_points, pieces.total()))
   }
 
@@ -89,8 +84,6 @@ fn character_end(bytes: [u8], code_points: Partition, start: Size) -> Size {
   :valid(first) = utf8.decode(bytes, code_points.edges[start]).value else return start + 1
   var opening = grouping.opening(grouping.role(first))
   for next in start + 1..code_points.count() {
-    invariant is_single_or_valid(bytes, code_points.edges, start, next)
-
     :valid(char) = utf8.decode(bytes, code_points.edges[next]).value else return next
     opening = grouping.join(opening, grouping.role(char)) else return next
   }

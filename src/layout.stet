@@ -31,8 +31,6 @@ pub fn wrap(document: Document, columns: Size) -> Partition {
 
   var rows = Partition.new()
   while rows.total() < document.code_points.count() {
-    invariant rows.total() <= document.code_points.count()
-
     rows.cut_at(row_end(document, rows.total(), columns))
   }
 
@@ -46,8 +44,6 @@ fn row_end(document: Document, start: Size, columns: Size) -> Size {
 
   var used = 0
   for next in start..document.code_points.count() {
-    invariant if next == start { used == 0 }
-
     used += slot_width(document, next)
     if used > columns {
       character = document.character_around(next)

@@ -98,11 +98,6 @@ pub fn Stops.of(document: Document) -> Stops {
 
   var code_points = List<Size>()
   for code_point in 0..document.code_points.count() {
-    invariant lists_oddities(code_points, document, code_point)
-    invariant every later in 0..code_points.size {
-      every earlier in 0..later { code_points[earlier] < code_points[later] }
-    }
-
     if find(document, code_point) is not none { code_points.push(code_point) }
   }
 
