@@ -82,6 +82,12 @@ pub fn App.turn_page(edit self, direction: Direction, height: Size) {
 pub fn App.focus(self) -> Size {
   require not @is_empty()
   claim result < @document.code_points.count()
+  claim @cursor.light(@document, :code_points, result) is not :off
+
+  // No oddity is passed over between the cursor and what's explained.
+  claim every stop in @stops.code_points {
+    not @document.piece_at(:code_points, @cursor.offset) <= stop < result
+  }
 
   here = @document.piece_at(:code_points, @cursor.offset)
   if @cursor.band is not :characters or @stops.has(here) { return here }

@@ -94,6 +94,10 @@ fn character_end(bytes: [u8], code_points: Partition, start: Size) -> Size {
 pub fn Document.value(self, code_point: Size) -> Value {
   require code_point < @code_points.count()
 
+  claim if result is :valid(char) {
+    utf8.is_scalar(Int(char)) and utf8.spells(@bytes, @code_points.edges[code_point], Int(char))
+  }
+
   utf8.decode(@bytes, @code_points.span(code_point).start).value
 }
 
