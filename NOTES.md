@@ -19,9 +19,10 @@
 ## Other rules
 - A bad sequence counts as one code point and one character.
 - These are oddities: bad sequences; controls other than LF, including tab and CR; invisible
-  characters, even inside an emoji; unusual spaces, and a space that ends a line; unassigned and
-  private-use code points; U+FFFD and U+FFFC; look-alikes of ASCII; whatever NFC or NFKC would
-  change; and a mark that's alone, doubled, or not of its letter's own script.
+  characters, even inside an emoji or a word of their own script; blanks, unusual spaces, and a
+  space that ends a line; unassigned and private-use code points; U+FFFD and U+FFFC; look-alikes of
+  ASCII; whatever NFC or NFKC would change; and a mark that's alone, doubled, or not of its letter's
+  own script.
 - A Greek or Cyrillic look-alike isn't an oddity in a word that's plainly in that script. Within 16
   letters on each side, the word must have no other script, and a letter that's no look-alike.
 - A character takes the marks, joiners, skin tones and tags that follow it, unless it's a control or

@@ -47,6 +47,27 @@ test "after a letter, every code point that takes no room or isn't printable is 
   }
 }
 
+// Unicode files these as ordinary letters, symbols and marks, so no property gives them away.
+test "a blank is an oddity, though it's printable and takes up room" {
+  blank = each("\u{115f}\u{2800}\u{3164}\u{ffa0}\u{13441}\u{13442}\u{1d159}".char_list())
+  expect stops("a{blank}b") == [1]
+  expect stops("\u{13000}{blank}\u{13001}") == [1]
+}
+
+test "a mark with no shape is an oddity, even between letters of its own script" {
+  expect stops(
+    each(
+      "\u{2d30}\u{2d7f}\u{2d31}",     // Tifinagh consonant joiner
+      "\u{11052}\u{1107f}\u{11064}",  // Brahmi number joiner
+      "\u{13000}\u{13440}\u{13001}",  // hieroglyph mirroring sign
+      "\u{18b00}\u{16fe4}\u{18b01}",  // Khitan filler
+      "\u{1bc02}\u{1bc9d}\u{1bc03}",  // Duployan thick letter selector
+      "\u{1780}\u{17b4}\u{1781}",     // Khmer inherent vowel
+      "\u{1820}\u{180b}\u{1821}",     // Mongolian variation selector
+    )
+  ) == [1]
+}
+
 test "text with no oddities is valid and in normal form" (fragments: List<Fragment>) {
   bytes = samples.join(fragments)
   if stops(bytes).is_empty() {

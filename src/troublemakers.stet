@@ -63,6 +63,7 @@ pub table find(char: Char) -> Entry? {
   '\u{2800}'                                => entry("BLANK", "blank braille pattern", :blank)
   '\u{115f}' or '\u{1160}' or '\u{3164}' or '\u{ffa0}' => entry("FILLER", "Hangul filler", :blank)
   '\u{1d159}'                               => entry("BLANK", "null notehead", :blank)
+  '\u{13441}' or '\u{13442}'                => entry("BLANK", "blank hieroglyph", :blank)
 
   '\u{ad}'                                  => entry("SHY", "soft hyphen", :soft_hyphen)
   '\u{34f}'                                 => entry("CGJ", "combining grapheme joiner", :invisible)
@@ -78,6 +79,12 @@ pub table find(char: Char) -> Entry? {
   '\u{feff}'                                => entry("BOM", "byte order mark", :byte_order)
   '\u{e0021}'..='\u{e007e}'                 => entry("tag {Char(u32(char) - 0xe_0000)}", "tag character", :tag)
   '\u{e0001}' or '\u{e0020}' or '\u{e007f}' => entry("tag", "tag character", :tag)
+
+  '\u{2d7f}'                                => entry("JOINER", "Tifinagh consonant joiner", :joiner)
+  '\u{1107f}'                               => entry("JOINER", "Brahmi number joiner", :joiner)
+  '\u{13440}'                               => entry("MIRROR", "hieroglyph mirroring sign", :selector)
+  '\u{16fe4}'                               => entry("FILLER", "Khitan filler", :invisible)
+  '\u{1bc9d}'                               => entry("THICK", "Duployan thick letter selector", :selector)
 
   '\u{61c}'                                 => entry("ALM", "Arabic letter mark", :direction)
   '\u{200e}'                                => entry("LRM", "left-to-right mark", :direction)
