@@ -5,6 +5,9 @@
   bytes that it calls for, so `C0 AF` is one overlong slash and `ED A0 80` is one surrogate, which
   can be explained as such. A browser would show two and three U+FFFD for those. The same bytes are
   bad either way.
+- **Is a sign invisible if it only moves other letters?** Khmer's U+17D2 and 13 like it have no
+  shape, and stack the next letter under the last. Between letters of their script they aren't
+  oddities here, or most Khmer and Burmese words would be. Anywhere else they are.
 
 ## Rules that must always hold
 1. Bytes are called valid exactly when they're valid UTF-8. An overlong form, an encoded surrogate
@@ -21,8 +24,8 @@
 - These are oddities: bad sequences; controls other than LF, including tab and CR; invisible
   characters, even inside an emoji or a word of their own script; blanks, unusual spaces, and a
   space that ends a line; unassigned and private-use code points; U+FFFD and U+FFFC; look-alikes of
-  ASCII; whatever NFC or NFKC would change; and a mark that's alone, doubled, or not of its letter's
-  own script.
+  ASCII; whatever NFC or NFKC would change; a mark that's alone, repeated in one character, or not
+  of its letter's own script; and a stacking sign with no letter to stack.
 - A Greek or Cyrillic look-alike isn't an oddity in a word that's plainly in that script. Within 16
   letters on each side, the word must have no other script, and a letter that's no look-alike.
 - A character takes the marks, joiners, skin tones and tags that follow it, unless it's a control or

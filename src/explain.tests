@@ -29,6 +29,7 @@ test "an odd character is named, and its harm is explained" {
     .starts_with("U+0430 is a letter in the Cyrillic script that looks like the ASCII a")
   expect about("e\u{301}", 1).contains("which is U+00E9.")
   expect about("\u{fb01}").contains("variant of \"fi\" (U+0066 U+0069)")
+  expect about("\u{1780}\u{17d2}", 1).starts_with("U+17D2 stacks the next letter")
 }
 
 test "it admits what it doesn't know" {

@@ -18,6 +18,7 @@ pub type Oddity =
   | variant(Text)    // holds the NFKC of the code point
   | lone_mark
   | added_mark
+  | idle_stacker
 
 pub fn find(document: Document, code_point: Size) -> Oddity? {
   require code_point < document.code_points.count()
@@ -67,10 +68,24 @@ fn misplaced_mark(document: Document, code_point: Size, char: Char) -> Oddity? {
   if start == code_point { return :lone_mark }
   base = document.char(start) else panic("a bad sequence stands alone")
   script = unicode.script(char)
-  is_ordinary = script is not :inherited
-    and script == unicode.script(base)
-    and document.char(code_point - 1) != char
-  if is_ordinary { none } else { :added_mark }
+  if script is :inherited | :common or script != unicode.script(base) { return :added_mark }
+
+  // Looking from the nearest mark back keeps an endless pile of them from taking quadratic time.
+  for earlier in reverse start..code_point {
+    if document.char(earlier) == char { return :added_mark }
+  }
+
+  has_letter_next = document.char(code_point + 1) is some(next)
+    and unicode.is_letter(next)
+    and unicode.script(next) == script
+  if is_stacker(char) and not has_letter_next { :idle_stacker } else { none }
+}
+
+// Unicode's invisible stackers. They have no shape, and show only by moving the next letter.
+fn is_stacker(char: Char) -> Bool {
+  char is '\u{1039}' | '\u{17d2}' | '\u{1a60}' | '\u{1bab}' | '\u{aaf6}' | '\u{10a3f}' | '\u{11133}'
+    | '\u{113d0}' | '\u{1193e}' | '\u{11a47}' | '\u{11a99}' | '\u{11d45}' | '\u{11d97}'
+    | '\u{11f42}'
 }
 
 fn variant(char: Char) -> Oddity? {

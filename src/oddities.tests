@@ -39,6 +39,41 @@ test "a mark is odd by itself, on another script's letter, or doubled" {
   expect found("\u{e01}\u{e48}\u{e48}") == [(2, :added_mark)]
 }
 
+test "a doubled mark is odd even with another between the two" {
+  expect found("\u{915}\u{902}\u{947}\u{902}") == [(3, :added_mark)]
+  expect found("\u{915}\u{902}\u{915}\u{902}") == []
+}
+
+test "no mark passes on an ASCII letter, digit or space" {
+  for code in 0..=0x10_ffff {
+    char = Char.of(u32(code)) else continue
+    if not unicode.category(char).label.starts_with("M") { continue }
+    for base in "a1 ".chars { expect stops("{base}{char}") == [1] }
+  }
+}
+
+test "a sign that stacks letters is odd unless it has a letter to stack" {
+  // These are Unicode's invisible stackers, each after a letter of its script.
+  [letter, stacker] = each(
+    "\u{1000}\u{1039}",
+    "\u{1780}\u{17d2}",
+    "\u{1a20}\u{1a60}",
+    "\u{1b8a}\u{1bab}",
+    "\u{aae2}\u{aaf6}",
+    "\u{10a10}\u{10a3f}",
+    "\u{11107}\u{11133}",
+    "\u{11392}\u{113d0}",
+    "\u{1190c}\u{1193e}",
+    "\u{11a0b}\u{11a47}",
+    "\u{11a5c}\u{11a99}",
+    "\u{11d0c}\u{11d45}",
+    "\u{11d71}\u{11d97}",
+    "\u{11f12}\u{11f42}",
+  ).char_list() else panic("it's a pair")
+  expect found("{letter}{stacker}{letter}") == []
+  expect found("{letter}{stacker}{each("", ".", "a")}") == [(1, :idle_stacker)]
+}
+
 test "after a letter, every code point that takes no room or isn't printable is an oddity" {
   for code in 0..=0x10_ffff {
     char = Char.of(u32(code)) else continue

@@ -58,5 +58,6 @@ fn main() {
     ("\x1b[F", "<MARK><MARK>"),
     ("n", "Oddity 1 of"),
   ])
+  inspect("\u{915}" + "\u{902}\u{947}".repeat(500_000), [("p", "Oddity 999998 of 999998")])
   inspect("\u{430}".repeat(1_000_000), [("p", "Oddity 1000000 of 1000000")])
 }
