@@ -29,7 +29,8 @@
 - A Greek or Cyrillic look-alike isn't an oddity in a word that's plainly in that script. Within 16
   letters on each side, the word must have no other script, and a letter that's no look-alike.
 - A character takes the marks, joiners, skin tones and tags that follow it, unless it's a control or
-  a format character. Joined emoji, a flag, a Korean syllable's parts and CR LF are one each. Indic
+  a format character. Joined emoji, a flag, a Korean syllable's parts and CR LF are one each. A
+  syllable takes one vowel and one final consonant, and a spare one is a mark that's alone. Indic
   conjuncts aren't joined, and the explanation warns of that.
 - Right-to-left letters, flag letters, skin tones, and marks after a character's second get
   stand-ins, since terminals reorder, merge or drop them. `<?>` is a code point with no known

@@ -50,6 +50,16 @@ test "emoji sequences, flags, Korean syllables and CR LF are one character each"
   expect characters(parts.join("")) == parts
 }
 
+test "every Korean syllable is one character, whole or in parts" {
+  for code in 0xac00..=0xd7a3 {
+    parts = unicode.nfd("{Char(u32(code))}")
+    expect characters(parts + parts) == [parts, parts]
+
+    // It takes a final consonant only if it has none yet.
+    expect characters("{Char(u32(code))}\u{11ab}").size == parts.char_count() - 1
+  }
+}
+
 test "a joiner doesn't join letters" { expect characters("a\u{200d}b") == ["a\u{200d}", "b"] }
 
 test "a spacing mark ends an emoji sequence" {

@@ -1,5 +1,6 @@
 // The rules for which code points a reader sees as one character. They're a short form of those in
-// Unicode's UAX 29, and leave out Indic conjuncts and signs that attach to what follows them.
+// Unicode's UAX 29, and leave out Indic conjuncts and signs that attach to what follows them. A
+// Korean syllable takes just one part of each kind, so that a spare one can't hide in it.
 import unicode
 
 pub type Role =
@@ -9,8 +10,10 @@ pub type Role =
   | joiner
   | pictograph
   | flag_letter
-  | hangul_start
-  | hangul_rest  // a vowel or a final consonant
+  | hangul_start  // a first consonant
+  | hangul_open   // a syllable with no final consonant
+  | hangul_vowel
+  | hangul_final
   | carriage_return
   | line_feed
   | loner  // takes no marks, so it can't hide behind them
@@ -23,7 +26,8 @@ pub type Opening =
   | emoji_joiner
   | pictograph
   | flag_letter
-  | hangul_rest
+  | hangul_vowel
+  | hangul_final
 
 pub fn role(char: Char) -> Role {
   match char {
@@ -34,8 +38,13 @@ pub fn role(char: Char) -> Role {
     // The non-joiner, skin tones and tags.
     '\u{200c}' | '\u{1f3fb}'..='\u{1f3ff}' | '\u{e0020}'..='\u{e007f}' => :mark
     '\u{1f1e6}'..='\u{1f1ff}' => :flag_letter
-    '\u{1100}'..='\u{115f}' | '\u{ac00}'..='\u{d7a3}' => :hangul_start
-    '\u{1160}'..='\u{11ff}' => :hangul_rest
+    '\u{1100}'..='\u{115f}' | '\u{a960}'..='\u{a97c}' => :hangul_start
+    '\u{1160}'..='\u{11a7}' | '\u{d7b0}'..='\u{d7c6}' => :hangul_vowel
+    '\u{11a8}'..='\u{11ff}' | '\u{d7cb}'..='\u{d7fb}' => :hangul_final
+    // Each open syllable is followed by its 27 closed ones.
+    '\u{ac00}'..='\u{d7a3}' => if (Int(char) - 0xac00) % 28 == 0 { :hangul_open } else { :base }
+    // These Kirat Rai vowel signs are filed as letters, but NFC merges them with what's before.
+    '\u{16d67}' | '\u{16d68}' => :spacing_mark
     else => match unicode.category(char) {
       :nonspacing_mark | :enclosing_mark => :mark
       :spacing_mark => :spacing_mark
@@ -50,7 +59,9 @@ pub table opening(first: Role) -> Opening {
   :base or :mark or :spacing_mark or :joiner => :marks
   :pictograph                                => :emoji_joiner
   :flag_letter                               => :flag_letter
-  :hangul_start or :hangul_rest              => :hangul_rest
+  :hangul_start                              => :hangul_vowel
+  :hangul_open or :hangul_vowel              => :hangul_final
+  :hangul_final                              => :marks
   :carriage_return                           => :line_feed
   :line_feed or :loner                       => :nothing
 }
@@ -63,7 +74,8 @@ pub table join(so_far: Opening, next: Role) -> Opening? {
   :emoji_joiner          | :joiner                           => :pictograph
   :pictograph            | :pictograph                       => :emoji_joiner
   :flag_letter           | :flag_letter                      => :marks
-  :hangul_rest           | :hangul_rest                      => :hangul_rest
+  :hangul_vowel          | :hangul_vowel                     => :hangul_final
+  :hangul_final          | :hangul_final                     => :marks
   _                      | :mark or :spacing_mark or :joiner => :marks
   _                      | _                                 => none
 }

@@ -28,6 +28,33 @@ test "a character with another spelling is reported once" {
   expect found("\u{212a}") == [(0, :respelled("K"))]
 }
 
+test "a character that's stored in pieces is an oddity, however it's split" {
+  for code in 0..=0x10_ffff {
+    char = Char.of(u32(code)) else continue
+    parts = unicode.nfd("{char}")
+    for (at, _) in unicode.char_indices(parts) {
+      text = unicode.nfc(parts[..at]) + unicode.nfc(parts[at..])
+      if unicode.nfc(text) != text { expect stops(text) != [] }
+    }
+  }
+}
+
+test "every code point that NFC or NFKC would change is an oddity" {
+  for code in 0..=0x10_ffff {
+    char = Char.of(u32(code)) else continue
+    if unicode.nfc("{char}") != "{char}" or unicode.nfkc("{char}") != "{char}" {
+      expect stops("{char}") == [0]
+    }
+  }
+}
+
+// A terminal gives these no column, so one that's left over can't be seen.
+test "a Korean vowel or final consonant is odd if the syllable has no place for it" {
+  expect found(each("한\u{1161}", "하\u{1161}", "한\u{11ab}", "\u{1112}\u{11ab}"))
+    == [(1, :lone_mark)]
+  expect found(each("\u{1112}\u{119e}\u{11ab}", "\u{a960}\u{d7b0}\u{d7cb}", "하\u{11eb}")) == []
+}
+
 test "look-alikes and variants are oddities" {
   expect found("p\u{430}y") == [(1, :look_alike('a'))]
   expect found("\u{fb01}\u{b5}") == [(0, :variant("fi")), (1, :variant("\u{3bc}"))]
