@@ -24,6 +24,22 @@ pub fn find(document: Document, code_point: Size) -> Oddity? {
   require code_point < document.code_points.count()
   claim if document.value(code_point) is :broken(_) { result is some(:broken(_)) }
 
+  // Whatever is around them, these are reported, and by name.
+  claim if document.value(code_point) is :valid(valid) and is_always_odd(Int(valid)) {
+    result is some(:troublemaker(_))
+  }
+
+  // So is whatever Unicode's tables call invisible, or give no meaning.
+  claim if document.value(code_point) is :valid(valid) and valid > '~' {
+    if glyphs.is_hidden(valid) or glyphs.is_unknown(valid) { result is not none }
+  }
+
+  // Printable ASCII and LF are left alone, apart from a space that ends a line.
+  spec at = document.code_points.edges[code_point]
+  claim if document.bytes[at] is ' '..='~' | '\n' {
+    (result is not none) == (document.bytes[at] == ' ' and is_line_end(document.bytes, at + 1))
+  }
+
   char = match document.value(code_point) {
     :valid(valid) => valid
     :broken(fault) => return :broken(fault)
@@ -41,6 +57,33 @@ pub fn find(document: Document, code_point: Size) -> Oddity? {
   respelling(document, code_point)
     else misplaced_mark(document, code_point, char)
     else variant(char)
+}
+
+// This is the list in NOTES.md. It's written apart from the table of troublemakers, so that a row
+// can't go missing from there.
+spec fn is_always_odd(code: Int) -> Bool {
+  is_control = code is 0..=0x09 | 0x0b..=0x1f | 0x7f..=0x9f | 0x2028 | 0x2029
+  is_direction_control = code is 0x61c | 0x200e | 0x200f | 0x202a..=0x202e | 0x2066..=0x2069
+  is_space = code is 0xa0 | 0x1680 | 0x2000..=0x200a | 0x202f | 0x205f | 0x3000
+  is_blank = code is 0x115f | 0x1160 | 0x2800 | 0x3164 | 0xffa0 | 0x1_3441 | 0x1_3442 | 0x1_d159
+  is_zero_width = code is 0xad | 0x34f | 0x180e | 0x200b..=0x200d | 0x2060..=0x2064 | 0xfeff
+  is_selector = code is 0xfe00..=0xfe0f | 0xe_0100..=0xe_01ef
+  is_tag = code is 0xe_0001 | 0xe_0020..=0xe_007f
+  is_shapeless_mark = code is 0x2d7f | 0x1_107f | 0x1_3440 | 0x1_6fe4 | 0x1_bc9d
+  is_replacement = code is 0xfffc | 0xfffd
+  is_control
+    or is_direction_control
+    or is_space
+    or is_blank
+    or is_zero_width
+    or is_selector
+    or is_tag
+    or is_shapeless_mark
+    or is_replacement
+}
+
+spec fn is_line_end(bytes: [u8], at: Int) -> Bool {
+  at == bytes.size or bytes.get(at) is some('\n' | '\r')
 }
 
 fn ends_line(document: Document, code_point: Size) -> Bool {

@@ -20,6 +20,7 @@ test "invisible characters, controls and bad sequences are oddities" {
 
 test "a space is odd only at the end of a line" {
   expect found("a b  \nc ") == [(4, :trailing_space), (7, :trailing_space)]
+  expect stops(each("a \r\n", "a \rb")) == [1, 2]
 }
 
 test "a character with another spelling is reported once" {
@@ -108,6 +109,27 @@ test "after a letter, every code point that takes no room or isn't printable is 
     expect stops("a{char}") == [1]
   }
 }
+
+test "every invisible code point is an oddity, even after a letter of its own script" {
+  var letters = Map<Text, Char>()
+  for code in 0..=0x10_ffff {
+    char = Char.of(u32(code)) else continue
+    if unicode.is_letter(char) and not letters.has(unicode.script(char).name) {
+      letters[unicode.script(char).name] = char
+    }
+  }
+
+  for code in 0..=0x10_ffff {
+    char = Char.of(u32(code)) else continue
+    if char is '\n' | ' ' { continue }
+    if unicode.is_default_ignorable(char) or unicode.category(char) is :format or char.is_space() {
+      letter = letters.get(unicode.script(char).name) else 'a'
+      expect stops("{letter}{char}{letter}").has(1)
+    }
+  }
+}
+
+test "the signs of earlier damage are oddities" { expect stops("a\u{fffd}b\u{fffc}") == [1, 3] }
 
 // Unicode files these as ordinary letters, symbols and marks, so no property gives them away.
 test "a blank is an oddity, though it's printable and takes up room" {
