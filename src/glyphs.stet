@@ -8,20 +8,29 @@ const max_marks = 2
 
 // Returns what to draw for a run of code points.
 pub fn draw(values: [Value]) -> Text {
+  claim is_harmless(result)
+
   var drawn = "", room_for_marks = 0
   for value in values {
+    invariant is_harmless(drawn)
+
     match value {
       :valid(char) if label(char) is none and unicode.char_width(char) > 0 => {
+        proof utf8_push(drawn, Int(char))
         drawn.push_char(char)
         room_for_marks = max_marks
       }
       :valid(char) if label(char) is none and room_for_marks > 0 => {
+        proof utf8_push(drawn, Int(char))
         drawn.push_char(char)
         room_for_marks -= 1
       }
       else => {
         name = if value is :valid(char) { label(char) else "MARK" } else { "BAD" }
-        drawn.add("<{name}>")
+        stand_in = "<{name}>"
+        proof ascii_is_harmless(stand_in)
+        proof utf8_chars_join(drawn, stand_in)
+        drawn.add(stand_in)
         room_for_marks = 0
       }
     }
@@ -31,11 +40,19 @@ pub fn draw(values: [Value]) -> Text {
 }
 
 // Returns outside text, such as a file's name, with stand-ins for what's risky in it.
-pub fn safe_text(text: Str) -> Text { draw(text.char_list().map(char => Value.valid(char))) }
+pub fn safe_text(text: Str) -> Text {
+  claim is_harmless(result)
+
+  draw(text.char_list().map(char => Value.valid(char)))
+}
 
 // Returns the label of the character's stand-in, or none if the character itself may be drawn.
 fn label(char: Char) -> Text? {
-  claim if is_terminal_control(Int(char)) or is_direction_control(Int(char)) { result is not none }
+  claim if is_risky(Int(char)) { result is not none }
+  claim if result is some(name) {
+    every byte in name.bytes { ' ' <= byte <= '~' }
+  }
+
   claim if ' ' <= char <= '~' { result is none }
 
   if char is ' '..='~' { return none }
@@ -67,6 +84,22 @@ pub fn is_right_to_left(char: Char) -> Bool {
     | '\u{10800}'..='\u{10fff}' | '\u{1e800}'..='\u{1efff}'
 }
 
+// Whether the text can neither command a terminal nor make it reorder a row.
+spec fn is_harmless(text: [u8]) -> Bool {
+  every code in utf8_chars(text) { not is_risky(code) }
+}
+
+proof fn ascii_is_harmless(text: [u8]) {
+  require every byte in text { ' ' <= byte <= '~' }
+  claim is_harmless(text)
+
+  if text.size > 0 { ascii_is_harmless(text[1..]) }
+}
+
+spec fn is_risky(code: Int) -> Bool {
+  is_terminal_control(code) or is_direction_control(code) or is_in_right_to_left_block(code)
+}
+
 // The C0 and C1 controls, Delete, and the line and paragraph separators.
 spec fn is_terminal_control(code: Int) -> Bool {
   code < 0x20 or 0x7f <= code <= 0x9f or code == 0x2028 or code == 0x2029
@@ -75,4 +108,14 @@ spec fn is_terminal_control(code: Int) -> Bool {
 // Unicode's Bidi_Control property.
 spec fn is_direction_control(code: Int) -> Bool {
   code == 0x61c or 0x200e <= code <= 0x200f or 0x202a <= code <= 0x202e or 0x2066 <= code <= 0x2069
+}
+
+// Where Unicode's DerivedBidiClass.txt makes right to left the default.
+spec fn is_in_right_to_left_block(code: Int) -> Bool {
+  0x590 <= code < 0x900
+    or 0xfb1d <= code < 0xfdd0
+    or 0xfdf0 <= code < 0xfe00
+    or 0xfe70 <= code < 0xff00
+    or 0x1_0800 <= code < 0x1_1000
+    or 0x1_e800 <= code < 0x1_f000
 }

@@ -34,3 +34,17 @@ test "by itself, every code point is printable and takes up room" {
     expect glyph.is_ascii() or glyph == "{char}"
   }
 }
+
+// This goes by script, where the code goes by block.
+test "nothing in a right-to-left script is drawn as it is" {
+  scripts = """
+    Adlm Arab Armi Avst Chrs Cprt Elym Gara Hatr Hebr Hung Khar Lydi Mand Mani Mend Merc Mero Narb
+    Nbat Nkoo Orkh Ougr Palm Phli Phlp Phnx Prti Rohg Samr Sarb Sidt Sogd Sogo Syrc Thaa Yezi
+    """
+  for script in scripts.words() {
+    ranges = unicode.property_ranges("Script={script}") else panic("Unicode has this script")
+    for range in ranges.chunks(2) {
+      for code in range[0]..=range[1] { expect safe_text("a{Char(u32(code))}").is_ascii() }
+    }
+  }
+}
