@@ -19,6 +19,8 @@ pub type App {
   // No key takes the cursor out of the file.
   claim @document.bytes.size == 0 or @cursor.offset < @document.bytes.size
   claim @rows.total() == @document.code_points.count()
+  claim @columns >= layout.widest_slot and @rows.value == layout.wrap(@document.value, @columns)
+  claim layout.rows_fit(@document, @rows.edges, @columns)
   claim oddities.lists_oddities(@stops.code_points, @document, @document.code_points.count())
 
 // The rows are wrapped to this width until the screen's is known.
@@ -42,6 +44,11 @@ pub fn App.is_empty(self) -> Bool { @document.bytes.is_empty() }
 // Wraps the rows to `columns`, unless they already are.
 pub fn App.fit(edit self, columns: Size) {
   require columns >= layout.widest_slot
+
+  // Whatever widths came before, the rows are those for this one, and the cursor stays.
+  claim @rows.value == layout.wrap(@document.value, columns)
+  claim layout.rows_fit(@document, @rows.edges, columns)
+  claim @cursor == old @cursor
 
   if columns == @columns { return }
   @rows = Frozen.of(layout.wrap(@document.value, columns))

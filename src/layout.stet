@@ -23,11 +23,23 @@ pub fn width(document: Document, code_points: Span) -> Size {
   total
 }
 
+// The columns that the slots from `start` up to `end` take.
+spec fn slots_width(document: Document, start: Int, end: Int) -> Int {
+  if start < 0 or end <= start or end > document.code_points.count() { return 0 }
+  slots_width(document, start, end - 1) + slot_width(document, end - 1)
+}
+
+// Whether no row is wider than `columns`.
+pub spec fn rows_fit(document: Document, edges: [Size], columns: Int) -> Bool {
+  every row in 0..edges.size - 1 { slots_width(document, edges[row], edges[row + 1]) <= columns }
+}
+
 // Cuts the code points into rows of at most `columns`. A line feed ends a row, so that two lines
 // can be compared one above the other. A character is split only if it's wider than a whole row.
 pub fn wrap(document: Document, columns: Size) -> Partition {
   require columns >= widest_slot
   claim result.total() == document.code_points.count()
+  claim rows_fit(document, result.edges, columns)
 
   var rows = Partition.new()
   while rows.total() < document.code_points.count() {
@@ -41,9 +53,13 @@ pub fn wrap(document: Document, columns: Size) -> Partition {
 fn row_end(document: Document, start: Size, columns: Size) -> Size {
   require start < document.code_points.count() and columns >= widest_slot
   claim start < result <= document.code_points.count()
+  claim slots_width(document, start, result) <= columns
 
   var used = 0
   for next in start..document.code_points.count() {
+    invariant used == slots_width(document, start, next)
+    invariant every end in start..=next { slots_width(document, start, end) <= columns }
+
     used += slot_width(document, next)
     if used > columns {
       character = document.character_around(next)

@@ -2,6 +2,7 @@
 import sockets { FakeSignals }
 import system { FakeDisk, FakeEnv, FakeLog, FakeStdin, FakeStdout }
 import unix { FakeTerminal }
+import extra/tui
 
 fn disk_with_suspect() -> FakeDisk {
   var disk = FakeDisk.new()
@@ -33,6 +34,23 @@ test "commands in the file never reach the terminal" {
   Stdin.after(20s, "q")
   expect main() == 0 and Stdout.out.contains("<ESC>") and Stdout.out.contains("<RLO>")
   for command in commands { expect not Stdout.out.contains(command) }
+}
+
+test "the rows are wrapped again each time that the terminal is resized" {
+  run_as_written()
+  Fs.files["suspect.txt"] = copy "x".repeat(50).bytes
+  for (time, columns) in [(1s, 40), (2s, 100)] {
+    Terminal.after(time, columns, 24)
+    Signals.after(time, :winch)
+  }
+
+  Stdin.after(3s, "q")
+  expect main() == 0
+
+  // Only what changes is sent, so play it all on an emulator, up to where the screen is put back.
+  var screen = tui.Pane.new(100, 24, 0)
+  _ = screen.push(Stdout.out.cut_bytes("\x1b[?1049l").0)
+  expect screen.frame(0).text().contains(" 13 │" + "  78  │".repeat(13) + "\n")
 }
 
 test "Ctrl-C isn't a success" {

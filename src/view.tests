@@ -200,6 +200,29 @@ test "the longest explanations fit the rows that are kept for them" {
 
 type Step = key(u8) | resize(u8, u8)
 
+test "after a resize, the screen is as if it had always been that size" (
+  fragments: List<Fragment>,
+  widths: List<u8>,
+) {
+  bytes = concat(["A line that's too long for any of these screens. ", samples.join(fragments)])
+  var app = App.new("suspect.txt", bytes), session = ui.Session.new((60, 24))
+  _ = session.render((edit provider) => with ui.View = edit provider { show(edit app) })
+  for width in [30, 120] + widths.first_items(4) {
+    size = (Int(width), 24)
+    session.resize(size)
+    frame = session.render((edit provider) => with ui.View = edit provider { show(edit app) })
+    expect frame.runs() == frame_after(bytes, "", size).runs()
+  }
+}
+
+test "a row holds as many slots as the screen has room for, and is closed by a divider" {
+  // The gutter takes 4 columns, each of these slots 7, and the last divider 1.
+  columns = each(17..=90)
+  for rows in band_rows(frame_after("x".repeat(50), "", (columns, 24))) {
+    expect rows[0].ends_with("│") and rows[0].count("│") == (columns - 5) / 7 + 1
+  }
+}
+
 test "after any keys and resizes, the selection is on screen" (
   fragments: List<Fragment>,
   steps: List<Step>,
