@@ -3,7 +3,7 @@ import ./cursor { Cursor, Direction }
 import ./document { Document }
 import ./layout
 import ./oddities { Stops }
-import ./partition { Partition }
+import ./partition { Partition, Span }
 
 // The large parts are frozen because the state is copied at every key.
 pub type App {
@@ -75,9 +75,25 @@ pub fn App.cursor_row(self) -> Size {
   @rows.piece_of(@document.piece_at(:code_points, @cursor.offset))
 }
 
+// Returns the rows that a band `height` rows tall shows.
+pub fn App.visible_rows(self, height: Size) -> Span {
+  require not @is_empty() and height > 0
+  claim result.has(@cursor_row())
+
+  layout.visible_rows(@rows.count(), height, @cursor_row())
+}
+
 // Moves to the start of the row that's `height` rows away, or to that end of the file.
 pub fn App.turn_page(edit self, direction: Direction, height: Size) {
-  require not @is_empty()
+  require not @is_empty() and height > 0
+  claim @cursor_row() == match direction {
+    :back => max((old self).cursor_row() - height, 0)
+    :forward => min((old self).cursor_row() + height, @rows.count() - 1)
+  }
+
+  // No row falls between what was shown and what's shown now.
+  claim @visible_rows(height).start <= (old self).visible_rows(height).end
+  claim (old self).visible_rows(height).start <= @visible_rows(height).end
 
   row = @cursor_row() + if direction is :forward { height } else { -height }
   if not 0 <= row < @rows.count() { return @go_to_end(direction) }

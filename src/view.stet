@@ -72,7 +72,7 @@ fn scene(app: App) -> Scene {
 }
 
 fn three_bands(app: App, height: Size) {
-  visible = layout.visible_rows(app.rows.count(), height, app.cursor_row())
+  visible = app.visible_rows(height)
   for band in Band.all { bands.show(scene(app), band, visible, height) }
 }
 

@@ -142,6 +142,28 @@ test "Home, End and the page keys scroll a long file" {
   expect lit(frame_after(text, page_down.repeat(40))) == "3E U+003E [>]"
 }
 
+// Returns the position in each row's gutter.
+fn gutters(rows: [Text]) -> List<Int> {
+  rows.map(row => row.words().first()?.to_int() else panic("a row begins with its position"))
+}
+
+test "paging through a file shows every row, and never turns less than a page" {
+  // Each line feed is a row, so a row's position is its number.
+  text = "\n".repeat(30)
+  size = (80, each(12, 15, 18, 24, 40))
+  (start, key) = each((home, page_down), (end, page_up))
+  height = band_rows(frame_after(text, start, size))[0].size
+  var seen = Set<Int>()
+  for page in 0..=30.ceil_div(height) {
+    frame = frame_after(text, start + key.repeat(page), size)
+    seen.extend(gutters(band_rows(frame)[0]))
+    moved = min(page * height, 29)
+    expect frame.text().contains(" at {if key == page_down { moved } else { 29 - moved }} ━")
+  }
+
+  expect seen.size == 30
+}
+
 test "n and p jump between oddities, and go around the ends" {
   text = concat(["a\u{200b}b", [0xc3], "c\u{202e}d"])
   expect lit(frame_after(text, "n")) == "E2 80 8B U+200B [<ZWSP>]"
