@@ -65,6 +65,11 @@ pub fn App.switch_band(edit self, direction: Direction) { @cursor.switch_band(di
 
 pub fn App.go_to_end(edit self, direction: Direction) {
   require not @is_empty()
+  claim @cursor.band == old @cursor.band
+  claim @cursor.piece(@document) == match direction {
+    :back => 0
+    :forward => @document.count(@cursor.band) - 1
+  }
 
   @cursor.offset = if direction is :back { 0 } else { @document.bytes.size - 1 }
 }
@@ -112,6 +117,11 @@ pub fn App.focus(self) -> Size {
     not @document.piece_at(:code_points, @cursor.offset) <= stop < result
   }
 
+  // If what's lit has an oddity, an oddity is what's explained.
+  claim every stop in @stops.code_points {
+    if @cursor.light(@document, :code_points, stop) is not :off { @stops.code_points.has(result) }
+  }
+
   here = @document.piece_at(:code_points, @cursor.offset)
   if @cursor.band is not :characters or @stops.has(here) { return here }
   character = @document.character_around(here)
@@ -134,6 +144,16 @@ pub fn App.jump(edit self, direction: Direction) {
         and not oddities.is_beyond(@focus(), stop, direction)
     }
   }
+
+  // With none left that way, it lands on the first from the other end.
+  claim if every stop in @stops.code_points {
+    not oddities.is_beyond(stop, (old self).focus(), direction)
+  } {
+    every stop in @stops.code_points { not oddities.is_beyond(@focus(), stop, direction) }
+  }
+
+  claim @cursor.band == old @cursor.band
+  claim if @stops.code_points.size == 0 { @cursor == old @cursor }
 
   other_end = if direction is :forward { -1 } else { @document.code_points.count() }
   target = @stops.nearest(@focus(), direction) else @stops.nearest(other_end, direction) else return

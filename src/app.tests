@@ -9,6 +9,12 @@ test "a selected character is explained by its oddity" {
   expect app.focus() == 1
 }
 
+test "a character is explained by its oddity when the cursor is past that, too" {
+  var app = App.new("f", "\u{1f468}\u{200d}\u{1f469}".bytes)
+  app.go_to_end(:forward)
+  expect app.focus() == 1
+}
+
 test "in any band, jumping visits every oddity once before it repeats" (
   fragments: List<Fragment>,
   band: Band,

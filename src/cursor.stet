@@ -38,7 +38,15 @@ pub fn Cursor.step(edit self, document: Document, direction: Direction) {
 }
 
 // Moves to the band above or below, if there is one.
-pub fn Cursor.switch_band(edit self, direction: Direction) { @band = neighbor(@band, direction) }
+pub fn Cursor.switch_band(edit self, direction: Direction) {
+  claim @offset == old @offset
+  claim Int(@band) == match direction {
+    :back => max(Int(old @band) - 1, 0)
+    :forward => min(Int(old @band) + 1, 2)
+  }
+
+  @band = neighbor(@band, direction)
+}
 
 table neighbor(band: Band, direction: Direction) -> Band {
   :bytes or :code_points      | :back    => :bytes
