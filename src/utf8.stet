@@ -35,6 +35,9 @@ pub fn decode(bytes: [u8], at: Size) -> Sequence {
   // Past its first byte, a sequence takes only continuation bytes, which begin no character.
   claim every inside in at + 1..at + result.size { 0x80 <= bytes[inside] <= 0xbf }
 
+  // A bad sequence is given the right name, and the right size.
+  claim if result.value is :broken(fault) { has_fault(bytes, at, result.size, fault) }
+
   lead = Int(bytes[at])
   if lead < 0x80 { return Sequence { size: 1, value: judge(lead, 1) } }
   if lead < 0xc0 { return Sequence { size: 1, value: :broken(:stray) } }
@@ -105,5 +108,45 @@ pub spec fn spells(bytes: [u8], at: Int, code: Int) -> Bool {
       and bytes[at + 1] == 0x80 + code / 4096 % 64
       and bytes[at + 2] == 0x80 + code / 64 % 64
       and bytes[at + 3] == 0x80 + code % 64
+  }
+}
+
+// Whether the `size` bytes at `at` are one bad sequence with that fault. This goes by the ranges of
+// bytes that section 4 of the RFC leaves out, where the reader goes by the value that they spell.
+spec fn has_fault(bytes: [u8], at: Int, size: Int, fault: Fault) -> Bool {
+  lead = bytes.get(at) else return false
+  second = bytes.get(at + 1) else 0
+  match fault {
+    :stray => size == 1 and lead is 0x80..=0xbf
+    :impossible => size == 1 and lead >= 0xf8
+    :truncated(whole) =>
+      size < whole and whole == size_for(lead) and bytes.get(at + size) is not some(0x80..=0xbf)
+    :overlong(code) => holds(bytes, at, size, code)
+      and (lead is 0xc0 | 0xc1 or lead == 0xe0 and second < 0xa0 or lead == 0xf0 and second < 0x90)
+    :surrogate(code) => holds(bytes, at, size, code) and lead == 0xed and second >= 0xa0
+    :too_large(code) =>
+      holds(bytes, at, size, code) and (lead is 0xf5..=0xf7 or lead == 0xf4 and second >= 0x90)
+  }
+}
+
+spec fn size_for(lead: u8) -> Int {
+  match lead {
+    0xc0..=0xdf => 2
+    0xe0..=0xef => 3
+    0xf0..=0xf7 => 4
+    else => 1
+  }
+}
+
+// Whether the `size` bytes at `at` are a whole sequence, whose low bits together make `code`.
+spec fn holds(bytes: [u8], at: Int, size: Int, code: Int) -> Bool {
+  if at < 0 or size < 2 or at + size > bytes.size or size != size_for(bytes[at]) { return false }
+  code == match size {
+    2 => bytes[at] % 32 * 64 + bytes[at + 1] % 64
+    3 => bytes[at] % 16 * 4096 + bytes[at + 1] % 64 * 64 + bytes[at + 2] % 64
+    else => bytes[at] % 8 * 262_144
+      + bytes[at + 1] % 64 * 4096
+      + bytes[at + 2] % 64 * 64
+      + bytes[at + 3] % 64
   }
 }

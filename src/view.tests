@@ -53,6 +53,22 @@ test "the bands show the same text in the same columns" {
   ]
 }
 
+test "each fault has its own label, and its own explanation" {
+  faults: List<(List<u8>, Text, Text)> = [
+    ([0x80], "stray", "80 is a stray continuation byte"),
+    ([0xf8], "invalid", "F8 is a byte that never appears"),
+    ([0xf0, 0x9f], "truncated", "F0 9F is a truncated sequence: it should have 4 bytes"),
+    ([0xe0, 0x80, 0xaf], "overlong", "E0 80 AF is an overlong form of U+002F"),
+    ([0xed, 0xa0, 0x80], "surrogate", "ED A0 80 encodes the surrogate U+D800"),
+    ([0xf4, 0x90, 0x80, 0x80], "too large", "F4 90 80 80 spells U+110000"),
+  ]
+  for (bytes, label, said) in faults {
+    frame = frame_after(bytes, "")
+    expect band_rows(frame)[1].map(row => row.split_text("│").list()[1].trim()) == [label]
+    expect frame.text().contains(said)
+  }
+}
+
 test "a character that's wider than a row is continued on the next" {
   frame = frame_after("👨\u{200d}👩\u{200d}👧", "", (40, 24))
   expect band_rows(frame)[2]
