@@ -37,6 +37,8 @@
   meaning, and `<HIDE>` is an invisible one that isn't in the table.
 - Any other character is sent to the terminal, which may leave its cell blank if it's too new.
 - The cursor starts on the first character. Switching bands keeps the place.
+- A band's title gives the first and last position that's lit, if there's room beside its name.
+- PgUp and PgDn move by the rows that a band shows, or to that end of the file.
 - After the last oddity, `n` goes to the first, and `p` does the reverse.
 - A line feed ends a row, so two lines can be compared one above the other. A character that's wider
   than a row is split, with `…` at the break.

@@ -1,6 +1,7 @@
 // A Session runs the view with no terminal.
 import codec
 import unicode
+import ./cursor { Light }
 import ./samples { Fragment }
 
 const up = "\x1b[A"
@@ -147,6 +148,147 @@ test "the arrows move the selection, and the matching pieces light up" {
   expect lit(frame_after(text, right + up + right)) == "CC 81 [U+0301] e\u{301}"
   expect lit(frame_after(text, up + up + right.repeat(3))) == "[81] U+0301 e\u{301}"
   expect lit(frame_after(text, up + up + right.repeat(3) + down + left)) == "65 [U+0065] e\u{301}"
+}
+
+// What the screen says of one band. It has a light for each piece, from the first.
+data SeenBand { title: Text, is_active: Bool, lights: List<Light> }
+
+fn seen_bands(frame: tui.Frame) -> List<SeenBand> {
+  var seen = List<SeenBand>()
+  for row in frame.runs()[1..] {
+    line = row.map(run => run.text).join("")
+    if line.starts_with("━") or line.starts_with("─") {
+      if seen.size == 3 { break }
+
+      // The heavy line and the color have to agree.
+      is_active = line.contains("━")
+      expect row.all(run => (run.style.color is :cyan) == is_active)
+      title = line.replace("━", "").replace("─", "").words().list().join(" ")
+      seen.push(SeenBand { title, is_active, lights: [] })
+    } else {
+      is_bytes = seen.size == 1
+      edit band = seen[seen.size - 1]
+      read_lights(edit band.lights, row, is_bytes)
+    }
+  }
+
+  seen
+}
+
+// The gutter and the dividers are dim, and each run between them is a cell, or some bytes.
+fn read_lights(edit lights: List<Light>, row: [tui.Run], is_bytes: Bool) {
+  var is_continued = false
+  for run in row {
+    light: Light = if run.style.reverse {
+      :selected
+    } else if run.style.underline {
+      :linked
+    } else {
+      :off
+    }
+
+    if run.style.dim {
+      is_continued = run.text.ends_with("…")
+    } else if is_bytes {
+      for _ in run.text.words() { lights.push(light) }
+    } else if is_continued {
+      expect lights.last() == light
+    } else {
+      lights.push(light)
+    }
+  }
+}
+
+// Returns the piece that each byte is in, for each band.
+fn owners(bytes: [u8]) -> List<List<Int>> {
+  cut = document.Document.new(bytes)
+  code_points =
+    List.filled_by(bytes.size, at => cut.code_points.edges[1..].count(edge => edge <= at))
+  characters = code_points.map(at => cut.characters.edges[1..].count(edge => edge <= at))
+  [List.filled_by(bytes.size, at => at), code_points, characters]
+}
+
+// Works out the bands from rule 5, a byte at a time.
+fn expected_bands(pieces: [List<Int>], active: Int, offset: Int, columns: Int) -> List<SeenBand> {
+  var bands = List<SeenBand>()
+  for band, name in ["Bytes", "Code points", "Characters"] {
+    var lights = List.filled(pieces[band][pieces[band].size - 1] + 1, Light.off)
+    var shared = List<Int>()
+    for at, piece in pieces[band] {
+      if pieces[active][at] != pieces[active][offset] { continue }
+      lights[piece] = if band == active { :selected } else { :linked }
+      shared.push_unique(piece)
+    }
+
+    last = if shared.size > 1 { " to {shared[shared.size - 1]}" } else { "" }
+    has_room = "─ {name} ─ at {shared[0]}{last} ─".char_count() <= columns
+    title = if has_room { "{name} at {shared[0]}{last}" } else { name }
+    bands.push(SeenBand { title, is_active: band == active, lights })
+  }
+
+  bands
+}
+
+table Arrow | keys: Str {
+  left      | "\x1b[D"
+  right     | "\x1b[C"
+  up        | "\x1b[A"
+  down      | "\x1b[B"
+}
+
+test "after any arrows, the lights and the titles agree with a plain model" (
+  fragments: List<Fragment>,
+  arrows: List<Arrow>,
+  extra: u8,
+) {
+  // The screen is tall enough for the whole file, whose first character is split if it's narrow.
+  bytes = concat(["e\u{301}\u{302}", samples.join(fragments.first_items(6))])
+  pieces = owners(bytes)
+  var app = App.new("f", bytes), session = ui.Session.new((20 + extra % 60, 110))
+  var active = 2, offset = 0
+  _ = session.render((edit provider) => with ui.View = edit provider { show(edit app) })
+  for arrow in [Arrow.down] + arrows.first_items(12) {
+    match arrow {
+      :up => active = max(active - 1, 0)
+      :down => active = min(active + 1, 2)
+      :left => offset = pieces[active].find(pieces[active][offset] - 1) else offset
+      :right => offset = pieces[active].find(pieces[active][offset] + 1) else offset
+    }
+
+    session.send_keys(arrow.keys)
+    frame = session.render((edit provider) => with ui.View = edit provider { show(edit app) })
+    expect seen_bands(frame) == expected_bands(pieces, active, offset, frame.columns)
+  }
+}
+
+test "the screen is as README.md shows it" {
+  bytes = concat(["caf\u{e9}\ncafe\u{301}\u{200b}", [0xc0, 0xaf], "\n"])
+  expect frame_after(bytes, "n").text().lines().filter(line => not line.is_blank()) == [
+    "suspect.txt                              18 bytes, 13 code points, 12 characters",
+    "─ Bytes ─────────────────────────────────────────────────────────── at 9 to 11 ─",
+    "  0 │  63  │  61  │  66  │C3 A9 │  0A  │",
+    "  6 │  63  │  61  │  66  │  65  │CC 81 │E2 80 8B│  C0 AF  │  0A  │",
+    "─ Code points ────────────────────────────────────────────────────── at 8 to 9 ─",
+    "  0 │U+0063│U+0061│U+0066│U+00E9│U+000A│",
+    "  5 │U+0063│U+0061│U+0066│U+0065│U+0301│ U+200B │overlong │U+000A│",
+    "━ Characters ━━━━━━━━━━━━━━━━━━━━━━━━━━━━━━━━━━━━━━━━━━━━━━━━━━━━━━━━━━━━ at 8 ━",
+    "  0 │  c   │  a   │  f   │  é   │ <LF> │",
+    "  5 │  c   │  a   │  f   │      e\u{301}      │ <ZWSP> │  <BAD>  │ <LF> │",
+    "─ Oddity 1 of 3 ────────────────────────────────────────────────────────────────",
+    "With U+0301, this character isn't in its usual form (NFC), which is U+00E9. The",
+    "two look the same, but are equal only after normalizing.",
+    "q quit   n/p next/previous oddity   ←→ step   ↑↓ band   PgUp PgDn Home End",
+  ]
+}
+
+test "the cursor doesn't move while the terminal is too small" {
+  var app = App.new("f", "a\tb".bytes), session = ui.Session.new(each((15, 24), (80, 11)))
+  _ = session.render((edit provider) => with ui.View = edit provider { show(edit app) })
+  session.send_keys(right + "n" + up + end)
+  _ = session.render((edit provider) => with ui.View = edit provider { show(edit app) })
+  session.resize((80, 24))
+  frame = session.render((edit provider) => with ui.View = edit provider { show(edit app) })
+  expect lit(frame) == "61 U+0061 [a]"
 }
 
 test "Home, End and the page keys scroll a long file" {
