@@ -46,3 +46,39 @@ test "no sentence repeats anything risky from the file" (fragments: List<Fragmen
     expect glyphs.safe_text(text) == text
   }
 }
+
+test "it admits to every code point that has no meaning, and to every one that it can't name" {
+  for code in 0..=0x10_ffff {
+    char = Char.of(u32(code)) else continue
+    if char is ' '..='~' or troublemakers.find(char) is not none { continue }
+    has_no_meaning = unicode.category(char) is :unassigned | :private_use
+    if has_no_meaning { expect glyphs.safe_text("{char}") == "<?>" }
+
+    // Any other oddity is explained by what's odd about it.
+    document = Document.new("{char}".bytes)
+    if has_no_meaning or oddities.find(document, 0) is none | some(:hidden) {
+      expect sentence(document, 0).contains("beyond what this program knows")
+    }
+  }
+}
+
+test "it says why a code point has no meaning" {
+  expect about(each("\u{e000}", "\u{f0000}", "\u{10fffd}")).contains("for private use")
+  expect about(each("\u{fdd0}", "\u{fdef}", "\u{fffe}", "\u{10ffff}")).contains("a noncharacter")
+  expect about(each("\u{378}", "\u{3fffd}", "\u{e0080}")).contains("doesn't assign it")
+}
+
+test "each other oddity has its own sentence" {
+  expect about("a \n", 1).contains("at the end of a line")
+  expect about("\u{301}").contains("no character to sit on")
+  expect about("i\u{307}", 1).contains("added to the character before it")
+  expect about("\u{13441}").starts_with("U+13441 (blank hieroglyph) looks like a space")
+  expect about("\u{fffd}").contains("damaged earlier")
+}
+
+test "an ordinary character isn't accused" {
+  expect about(" a") == "U+0020 is an ordinary space."
+  expect about("\n") == "U+000A (line feed) ends the line."
+  expect about("ж\u{430}", 1).ends_with("It looks like the ASCII a, but belongs in this word.")
+  expect about("\u{5d0}").ends_with("It runs right to left, so it gets a stand-in.")
+}

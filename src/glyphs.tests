@@ -5,6 +5,15 @@ test "controls and invisible characters get stand-ins" {
   expect safe_text("a\u{200b}\u{202e}\u{a0}\u{206a}") == "a<ZWSP><RLO><NBSP><HIDE>"
 }
 
+test "a stand-in has the usual abbreviation" {
+  expect safe_text("\0\x07\x08\t\x0b\x0c\r\x7f\u{85}")
+    == "<NUL><BEL><BS><TAB><VT><FF><CR><DEL><NEL>"
+  expect safe_text("\u{61c}\u{200e}\u{200f}") == "<ALM><LRM><RLM>"
+  expect safe_text("\u{202a}\u{202b}\u{202c}\u{202d}\u{202e}") == "<LRE><RLE><PDF><LRO><RLO>"
+  expect safe_text("\u{2066}\u{2067}\u{2068}\u{2069}") == "<LRI><RLI><FSI><PDI>"
+  expect safe_text("\u{ad}\u{34f}\u{200c}\u{2060}\u{feff}") == "<SHY><CGJ><ZWNJ><WJ><BOM>"
+}
+
 test "what a terminal might reorder or merge gets a stand-in" {
   expect safe_text("\u{5d0}\u{627}") == "<RTL><RTL>"
   expect safe_text("\u{1f1fa}\u{1f1f8}") == "<flag U><flag S>"

@@ -81,17 +81,42 @@ test "every byte is shown once, and the bands line up" (fragments: List<Fragment
   bytes = samples.join(fragments.first_items(12))
   if bytes.is_empty() or bytes.contains("│") or bytes.contains("…") { return }
   frame = frame_after(bytes, "", (20 + extra % 80, 200))
-  [hex, code_points, characters] = band_rows(frame) else panic("there are three bands")
-
-  digits = hex.map(row => row.cut_text("│").1 else panic("a row has a divider")).join("")
+  digits =
+    band_rows(frame)[0].map(row => row.cut_text("│").1 else panic("a row has a divider")).join("")
   expect codec.from_hex(digits.replace("│", "").replace(" ", "")) == bytes
-  expect hex.size == code_points.size == characters.size
+  expect_in_line(frame)
+}
+
+fn expect_in_line(frame: tui.Frame) {
+  [hex, code_points, characters] = band_rows(frame) else panic("there are three bands")
+  expect hex.size > 0 and hex.size == code_points.size == characters.size
   for row in 0..hex.size {
     slots = divider_columns(hex[row])
     cells = divider_columns(characters[row])
     expect divider_columns(code_points[row]) == slots
     expect cells.all(column => slots.has(column))
     expect cells.first() == slots.first() and cells.last() == slots.last()
+  }
+}
+
+test "the bands line up on an emulator, with each character next to its neighbors" {
+  set_time_limit(120s)
+  var chars = List<Char>()
+  for code in 0..=0x10_ffff {
+    char = Char.of(u32(code)) else continue
+    if glyphs.is_unknown(char) or char is '│' | '…' { continue }
+
+    // These are most of Unicode, and all alike, so a sample stands for them.
+    is_alike = unicode.script(char) is :han | :tangut or char is '\u{ac00}'..='\u{d7a3}'
+    if not is_alike or code % 100 == 0 { chars.push(char) }
+  }
+
+  // A band has 33 rows of at least 12 slots, so each screen holds all of its characters.
+  for some_chars in chars.chunks(360) {
+    frame = frame_after(some_chars.map(char => "{char}").join(""), "", (160, 107))
+    var display = tui.Display.new(tui.Modes {}), terminal = tui.Pane.new(160, 107, 0)
+    _ = terminal.push(display.draw(frame))
+    expect_in_line(terminal.frame(0))
   }
 }
 
