@@ -13,12 +13,15 @@ test "each other fault is named" {
   expect about([0x80]).starts_with("80 is a stray continuation byte")
   expect about([0xf4, 0x90, 0x80, 0x80]).starts_with("F4 90 80 80 spells U+110000")
   expect about([0xff, 0xfe, 0x61, 0x00], each(0, 1)).ends_with("probably UTF-16.")
+  expect about([0xfe, 0xff, 0x00, 0x61], each(0, 1)).ends_with("probably UTF-16.")
+  expect not about([0x9f]).contains("Latin-1")
   expect about([0xff]) == "FF is a byte that never appears in UTF-8. In Latin-1 it would be ÿ."
 }
 
 test "a pair of surrogates is put together, but only in the right order" {
   expect about([0xed, 0xa0, 0xbd, 0xed, 0xb8, 0x80], each(0, 1)).contains("stands for U+1F600")
   expect about([0xed, 0xb8, 0x80, 0xed, 0xa0, 0xbd], each(0, 1)).contains("pair is missing")
+  expect about([0xed, 0xa0, 0xbd, 0xed, 0xa0, 0xbd], each(0, 1)).contains("pair is missing")
 }
 
 test "an odd character is named, and its harm is explained" {
@@ -60,6 +63,12 @@ test "it admits to every code point that has no meaning, and to every one that i
       expect sentence(document, 0).contains("beyond what this program knows")
     }
   }
+}
+
+test "a conjunct that isn't joined comes with a warning" {
+  text = each("क्ष", "ক্ষ", "ક્ષ", "କ୍ଷ", "క్ష", "ക്ഷ", "က္က", "ក្ក")
+  expect Document.new(text.bytes).characters.count() == 2
+  expect about(text, each(0, 1, 2)).ends_with("A reader may group this script differently.")
 }
 
 test "it says why a code point has no meaning" {

@@ -57,3 +57,10 @@ test "nothing in a right-to-left script is drawn as it is" {
     }
   }
 }
+
+test "every flag letter and skin tone gets a stand-in" {
+  name = each("Regional_Indicator", "Emoji_Modifier")
+  ranges = unicode.property_ranges(name) else panic("Unicode has this property")
+  [first, last] = ranges else panic("it's one range")
+  for code in first..=last { expect safe_text("{Char(u32(code))}").is_ascii() }
+}

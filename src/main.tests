@@ -18,12 +18,26 @@ with Env = FakeEnv { vars: Map(), arguments: ["suspect.txt"] },
   Stdout, Console = FakeStdout.new(),
   Terminal = FakeTerminal.new()
 
+// Only what changes is sent, so this plays it all on an emulator, until the terminal is put back.
+fn last_screen(output: [u8], columns: tui.Dimension) -> Text {
+  var screen = tui.Pane.new(columns, 24, 0)
+  _ = screen.push(output.cut_bytes("\x1b[?1049l").0)
+  screen.frame(0).text()
+}
+
 test "q quits, and the terminal is put back" {
   // If the q were lost, the program would rightly keep running.
   run_as_written()
   Stdin.after(2s, "q")
   expect main() == 0 and Terminal.mode is :normal
   expect Stdout.out.contains("suspect.txt")
+}
+
+test "the file is read as it is, with nothing trimmed or converted" {
+  run_as_written()
+  Fs.files["suspect.txt"] = concat([each("\u{feff}", "\u{200b}", " \t "), [0xff], "a\0 \r\n"])
+  Stdin.after(1s, "q")
+  expect main() == 0 and last_screen(Stdout.out, 80).contains(" 9 bytes")
 }
 
 test "commands in the file never reach the terminal" {
@@ -46,11 +60,7 @@ test "the rows are wrapped again each time that the terminal is resized" {
 
   Stdin.after(3s, "q")
   expect main() == 0
-
-  // Only what changes is sent, so play it all on an emulator, up to where the screen is put back.
-  var screen = tui.Pane.new(100, 24, 0)
-  _ = screen.push(Stdout.out.cut_bytes("\x1b[?1049l").0)
-  expect screen.frame(0).text().contains(" 13 │" + "  78  │".repeat(13) + "\n")
+  expect last_screen(Stdout.out, 100).contains(" 13 │" + "  78  │".repeat(13) + "\n")
 }
 
 test "Ctrl-C isn't a success" {

@@ -371,6 +371,18 @@ test "oddities are yellow and bad sequences are red, in every band" {
   ]
 }
 
+test "the explanation's title has the color of what it explains" {
+  (keys, color) = each(("", tui.Color.usual), ("n", tui.Color.yellow), ("nn", tui.Color.red))
+  runs = frame_after(concat(["a\t", [0xff]]), keys).runs().flat_map(row => row)
+  expect runs.first_where(run => run.text.lower_ascii().contains("oddit"))?.style.color == color
+}
+
+test "a linked piece stands out by its background" {
+  runs = frame_after("a", "").runs().flat_map(row => row)
+  expect runs.filter(run => run.style.background is :cyan).map(run => run.text.trim())
+    == ["61", "U+0061"]
+}
+
 test "the oddity under the cursor is counted and explained" {
   text = "a\u{200b}e\u{301}"
   expect frame_after(text, "").text().contains("2 oddities elsewhere")
