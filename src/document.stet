@@ -98,6 +98,11 @@ pub fn Document.value(self, code_point: Size) -> Value {
     utf8.is_scalar(Int(char)) and utf8.spells(@bytes, @code_points.edges[code_point], Int(char))
   }
 
+  spec own = @code_points.span(code_point)
+  claim if result is :broken(fault) {
+    utf8.has_fault(@bytes, own.start, own.end - own.start, fault)
+  }
+
   utf8.decode(@bytes, @code_points.span(code_point).start).value
 }
 

@@ -113,7 +113,7 @@ pub spec fn spells(bytes: [u8], at: Int, code: Int) -> Bool {
 
 // Whether the `size` bytes at `at` are one bad sequence with that fault. This goes by the ranges of
 // bytes that section 4 of the RFC leaves out, where the reader goes by the value that they spell.
-spec fn has_fault(bytes: [u8], at: Int, size: Int, fault: Fault) -> Bool {
+pub spec fn has_fault(bytes: [u8], at: Int, size: Int, fault: Fault) -> Bool {
   lead = bytes.get(at) else return false
   second = bytes.get(at + 1) else 0
   match fault {
