@@ -12,16 +12,17 @@ pub fn draw(values: [Value]) -> Text {
 
   var drawn = "", room_for_marks = 0
   for value in values {
+    // Each pass adds a character that needs no stand-in, or else printable ASCII.
     invariant is_harmless(drawn)
 
     match value {
       :valid(char) if label(char) is none and unicode.char_width(char) > 0 => {
-        proof utf8_push(drawn, Int(char))
+        proof utf8_push(drawn, Int(char))  // This adds just that code point.
         drawn.push_char(char)
         room_for_marks = max_marks
       }
       :valid(char) if label(char) is none and room_for_marks > 0 => {
-        proof utf8_push(drawn, Int(char))
+        proof utf8_push(drawn, Int(char))  // This adds just that code point.
         drawn.push_char(char)
         room_for_marks -= 1
       }
@@ -29,7 +30,7 @@ pub fn draw(values: [Value]) -> Text {
         name = if value is :valid(char) { label(char) else "MARK" } else { "BAD" }
         stand_in = "<{name}>"
         proof ascii_is_harmless(stand_in)
-        proof utf8_chars_join(drawn, stand_in)
+        proof utf8_chars_join(drawn, stand_in)  // Joining two texts makes no new code point.
         drawn.add(stand_in)
         room_for_marks = 0
       }
