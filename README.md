@@ -35,20 +35,51 @@ character. Positions count from 0. It needs a UTF-8 terminal, and 40 by 16 is en
 whole file first: 50 MB took up to 5 seconds and 1.1 GB of memory.
 
 ## What's proved
+Each proof is about calls that return. None says that the program can't panic: what a function
+requires of its caller, and any index that isn't proved safe, is checked at run time.
+
+**Reading**
 - A sequence is called valid exactly when it's a character's UTF-8 as RFC 3629 defines it, and it's
   read as that character. So no overlong form or surrogate passes.
+- A bad sequence is given the right fault, size and value. The words for them are only tested.
 - A good character always gets a code point of its own, whatever bytes are around it, and a bad
   sequence is never grouped with anything else.
 - Every byte is in exactly one piece of each band.
-- A step moves by one piece until the band ends, and the cursor never leaves the file.
+
+**Oddities**
+- Every bad sequence is an oddity. So is every control but LF, and each direction mark, unusual
+  space, blank and other invisible character that `is_always_odd` lists in src/oddities.stet,
+  whatever is around it, and so are U+FFFC and U+FFFD.
+- So is any other character that the program finds to be invisible, unassigned or private. Finding
+  that in Unicode's tables is only tested.
+- Printable ASCII and LF are never oddities, except for a space before LF, CR or the end of the
+  file, which always is.
+- A jump lands on an oddity if there is one, and skips none, even when it goes around the end of the
+  file. If a lit code point is an oddity, then an oddity is the one that's chosen to be explained.
+
+**Moving**
+- A step moves by one piece until the band ends, and the cursor never leaves the file. Switching
+  bands keeps the place, and going to an end selects the band's first or last piece.
+- Turning a page moves by the height that it's given, until the file ends, and passes over no row.
+  That it's given the bands' real height is only tested.
 - A piece is marked to be lit exactly when it shares a byte with the selection.
-- Every bad sequence is an oddity. A jump lands on an oddity if there is one, and skips none that
-  lies ahead.
-- Every control character and direction mark is assigned a stand-in, and no printable ASCII is.
+
+**Drawing**
+- The text that's made for a character's cell or the file's name never has a control, a direction
+  mark or a code point that Unicode keeps for right-to-left scripts. No printable ASCII is assigned
+  a stand-in.
+- Whenever the rows are fitted to a width, they're the same as if they had been wrapped afresh, and
+  no row's slots add up to more. That they're fitted to the screen's width is only tested.
 
 ## What's only tested
-- Which fault a bad sequence has, which valid characters are oddities, how characters are grouped,
-  the explanations, and a jump that goes around the end of the file.
-- The keys, and all drawing: that stand-ins and lights reach the screen, that each byte is shown
-  once, and that the bands stay in line, even if the terminal disagrees about a width. Every code
-  point is checked, by itself, to be drawn as printable text that fits its cell.
+- The other oddities: look-alikes, misplaced marks, and what NFC or NFKC would change. Every
+  look-alike is tried, every mark on ASCII, and every character that has another spelling.
+- How characters are grouped, and the explanations. Every code point is tried by itself, to see that
+  the program admits what it doesn't know.
+- The keys, resizing, and all that reaches the screen: stand-ins, labels, colors, and each byte
+  shown once. The lights and the titles are compared with a plain model.
+- That the bands stay in line, even if the terminal disagrees about a width. Every code point is
+  checked, by itself, to be drawn as printable text that fits its cell.
+
+Unicode has no property for a letter or a mark that's drawn as nothing, such as U+13441. Those are
+listed by hand, and nothing checks that the list is complete.
