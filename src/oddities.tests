@@ -29,6 +29,12 @@ test "a character with another spelling is reported once" {
   expect found("\u{212a}") == [(0, :respelled("K"))]
 }
 
+test "the code point that spoils a spelling is reported, and not a mark beside it" {
+  // NFC takes the second letter of this Hindi word apart, and leaves its vowel sign alone.
+  expect found("\u{92c}\u{95c}\u{93e}") == [(1, :respelled("\u{921}\u{93c}\u{93e}"))]
+  expect found("\u{915}\u{947}\u{94d}\u{93c}") == [(3, :respelled("\u{915}\u{947}\u{93c}\u{94d}"))]
+}
+
 test "a character that's stored in pieces is an oddity, however it's split" {
   for code in 0..=0x10_ffff {
     char = Char.of(u32(code)) else continue
