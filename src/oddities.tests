@@ -46,6 +46,44 @@ test "a character that's stored in pieces is an oddity, however it's split" {
   }
 }
 
+// Returns every text of a letter and up to three marks. NFC replaces, merges or reorders some of
+// them, and leaves others alone.
+fn marked_letters() -> List<Text> {
+  marks = "\u{301}\u{323}\u{344}\u{93c}\u{93e}\u{947}\u{94d}\u{f73}\u{f75}\u{fb2}".char_list()
+  var texts =
+    "eé\u{212b}\u{915}\u{928}\u{95c}\u{f40}\u{f43}\u{f900}".char_list().map(char => "{char}")
+  for _ in 0..3 {
+    texts += texts.flat_map(text => marks.map(mark => "{text}{mark}"))
+  }
+
+  texts
+}
+
+test "a code point is blamed for a spelling only if normalizing changes it" {
+  for text in marked_letters() {
+    normal = unicode.nfc(text)
+    starts = unicode.char_indices(text).map(pair => pair.0) + [text.size]
+    blamed = found(text).filter(pair => pair.1 is :respelled(_))
+    expect blamed.size == if normal == text { 0 } else { 1 }
+    for (at, _) in blamed {
+      expect not normal.starts_with(text[..starts[at + 1]])
+      expect not normal.ends_with(text[starts[at]..])
+    }
+  }
+}
+
+test "NFKC is said to be needed only where NFC isn't enough" {
+  for code in 0..=0x10_ffff {
+    char = Char.of(u32(code)) else continue
+    if unicode.nfkc("{char}") == "{char}" { continue }
+    for text in ["{char}", "{char}\u{301}", "\u{f40}\u{f73}{char}"] {
+      for (at, oddity) in found(text) {
+        if oddity is :variant(plain) { expect unicode.nfc("{text.char_list()[at]}") != plain }
+      }
+    }
+  }
+}
+
 test "every code point that NFC or NFKC would change is an oddity" {
   for code in 0..=0x10_ffff {
     char = Char.of(u32(code)) else continue
