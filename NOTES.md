@@ -25,7 +25,9 @@
   characters, even inside an emoji or a word of their own script; blanks, unusual spaces, and a
   space that ends a line; unassigned and private-use code points; U+FFFD and U+FFFC; look-alikes of
   ASCII; whatever NFC or NFKC would change; a mark that's alone, repeated in one character, or not
-  of its letter's own script; and a stacking sign with no letter to stack.
+  of its letter's own script; a stacking sign with no letter to stack; and whatever follows the
+  30th mark on a character.
+- A character that NFC would change is reported once, at the code point where it stops being in NFC.
 - A Greek or Cyrillic look-alike isn't an oddity in a word that's plainly in that script. Within 16
   letters on each side, the word must have no other script, and a letter that's no look-alike.
 - A character takes the marks, joiners, skin tones and tags that follow it, unless it's a control or

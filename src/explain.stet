@@ -93,6 +93,8 @@ fn odd_char(char: Char, oddity: Oddity) -> Text {
       + "it may be hard to see."
     :idle_stacker => "{subject} stacks the next letter under the one before it. No letter of its "
       + "script follows, so it may not be seen."
+    :piled => "{subject} is in a pile of more than {oddities.max_attached} on one character, which "
+      + "no language needs."
   }
 }
 

@@ -81,6 +81,7 @@ test "each other oddity has its own sentence" {
   expect about("a \n", 1).contains("at the end of a line")
   expect about("\u{301}").contains("no character to sit on")
   expect about("i\u{307}", 1).contains("added to the character before it")
+  expect about("a" + "\u{301}".repeat(31), 31).contains("a pile of more than 30")
   expect about("\u{13441}").starts_with("U+13441 (blank hieroglyph) looks like a space")
   expect about("\u{fffd}").contains("damaged earlier")
 }

@@ -4,6 +4,7 @@ import ./cursor { Direction }
 import ./document { Document }
 import ./glyphs
 import ./look_alikes
+import ./partition { Span }
 import ./troublemakers
 import ./utf8 { Fault }
 
@@ -19,6 +20,11 @@ pub type Oddity =
   | lone_mark
   | added_mark
   | idle_stacker
+  | piled
+
+// Unicode's UAX 15 finds 30 marks on one letter to be more than any language needs. Each code point
+// is judged by those before it, so this keeps an endless pile from taking quadratic time.
+pub const max_attached = 30
 
 pub fn find(document: Document, code_point: Size) -> Oddity? {
   require code_point < document.code_points.count()
@@ -54,8 +60,11 @@ pub fn find(document: Document, code_point: Size) -> Oddity? {
   if glyphs.is_unknown(char) { return :unknown }
   if glyphs.is_hidden(char) { return :hidden }
   if look_alikes.passes_for(document, code_point) is some(twin) { return :look_alike(twin) }
-  respelling(document, code_point)
-    else misplaced_mark(document, code_point, char)
+
+  character = document.character_around(code_point)
+  if code_point - character.start > max_attached { return :piled }
+  respelling(document, character, code_point)
+    else misplaced_mark(document, character.start, code_point, char)
     else variant(char)
 }
 
@@ -91,30 +100,33 @@ fn ends_line(document: Document, code_point: Size) -> Bool {
     or document.char(code_point + 1) is some('\n' | '\r')
 }
 
-// A character that has another standard spelling is reported once: at its first mark if it has one.
-fn respelling(document: Document, code_point: Size) -> Oddity? {
-  character = document.character_around(code_point)
-  if code_point != min(character.start + 1, character.end - 1) { return none }
+// A character that has another standard spelling is reported once, at the code point with which it
+// stops being in NFC. No later one can put it back, since any part of a text in NFC is in NFC too.
+fn respelling(document: Document, character: Span, code_point: Size) -> Oddity? {
+  if is_normal(text_of(document, character.start, code_point + 1)) { return none }
+  if not is_normal(text_of(document, character.start, code_point)) { return none }
+  :respelled(unicode.nfc(text_of(document, character.start, character.end)))
+}
 
-  bytes = document.span(:characters, document.characters.piece_of(code_point))
-  text = document.bytes[bytes.start..bytes.end].utf8() else panic("a bad sequence stands alone")
-  normal = unicode.nfc(text)
-  if normal == text { none } else { :respelled(normal) }
+fn is_normal(text: Str) -> Bool { unicode.nfc(text) == text }
+
+// Returns the code points from `start` up to `end`, which are all in one good character.
+fn text_of(document: Document, start: Size, end: Size) -> Str {
+  edges = document.code_points.edges
+  document.bytes[edges[start]..edges[end]].utf8() else panic("a bad sequence stands alone")
 }
 
 // A mark is ordinary on a letter of its own script, as a Hindi vowel sign is, unless it's doubled.
-fn misplaced_mark(document: Document, code_point: Size, char: Char) -> Oddity? {
+fn misplaced_mark(document: Document, start: Size, code_point: Size, char: Char) -> Oddity? {
   is_mark = unicode.category(char) is :nonspacing_mark | :spacing_mark | :enclosing_mark
   if not is_mark and unicode.char_width(char) > 0 { return none }
 
-  start = document.character_around(code_point).start
   if start == code_point { return :lone_mark }
   base = document.char(start) else panic("a bad sequence stands alone")
   script = unicode.script(char)
   if script is :inherited | :common or script != unicode.script(base) { return :added_mark }
 
-  // Looking from the nearest mark back keeps an endless pile of them from taking quadratic time.
-  for earlier in reverse start..code_point {
+  for earlier in start..code_point {
     if document.char(earlier) == char { return :added_mark }
   }
 
@@ -131,9 +143,11 @@ fn is_stacker(char: Char) -> Bool {
     | '\u{11f42}'
 }
 
+// What NFC would change as well is left to `respelling`.
 fn variant(char: Char) -> Oddity? {
-  plain = unicode.nfkc("{char}")
-  if plain == "{char}" { none } else { :variant(plain) }
+  text = "{char}"
+  plain = unicode.nfkc(text)
+  if plain == text or plain == unicode.nfc(text) { none } else { :variant(plain) }
 }
 
 // The code points that are oddities, in order.

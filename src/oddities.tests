@@ -111,6 +111,15 @@ test "a mark is odd by itself, on another script's letter, or doubled" {
   expect found("\u{e01}\u{e48}\u{e48}") == [(2, :added_mark)]
 }
 
+test "whatever comes after the 30th mark on a character is odd" {
+  // Tibetan has this many different letters that go under another, and NFC changes none of these.
+  below = List
+    .filled_by(44, at => "{Char(u32(0xf8d + at))}")
+    .filter(mark => unicode.nfc(mark) == mark and mark != "\u{f98}")
+  expect found("\u{f40}" + below[..30].join("")) == []
+  expect found("\u{f40}" + below[..32].join("")) == [(31, :piled), (32, :piled)]
+}
+
 test "a doubled mark is odd even with another between the two" {
   expect found("\u{915}\u{902}\u{947}\u{902}") == [(3, :added_mark)]
   expect found("\u{915}\u{902}\u{915}\u{902}") == []
