@@ -155,6 +155,10 @@ test "a sign that stacks letters is odd unless it has a letter to stack" {
   expect found("{letter}{stacker}{each("", ".", "a")}") == [(1, :idle_stacker)]
 }
 
+test "a sign that stacks letters is odd after a digit or a full stop of its script" {
+  expect found("{each("\u{17e1}", "\u{17d4}")}\u{17d2}\u{1780}") == [(1, :idle_stacker)]
+}
+
 test "after a letter, every code point that takes no room or isn't printable is an oddity" {
   for code in 0..=0x10_ffff {
     char = Char.of(u32(code)) else continue
