@@ -133,26 +133,42 @@ test "no mark passes on an ASCII letter, digit or space" {
   }
 }
 
+// Unicode's invisible stackers, each after a letter of its script.
+const stackers: List<Text> = [
+  "\u{1000}\u{1039}",
+  "\u{1780}\u{17d2}",
+  "\u{1a20}\u{1a60}",
+  "\u{1b8a}\u{1bab}",
+  "\u{aae2}\u{aaf6}",
+  "\u{10a10}\u{10a3f}",
+  "\u{11107}\u{11133}",
+  "\u{11392}\u{113d0}",
+  "\u{1190c}\u{1193e}",
+  "\u{11a0b}\u{11a47}",
+  "\u{11a5c}\u{11a99}",
+  "\u{11d0c}\u{11d45}",
+  "\u{11d71}\u{11d97}",
+  "\u{11f12}\u{11f42}",
+]
+
 test "a sign that stacks letters is odd unless it has a letter to stack" {
-  // These are Unicode's invisible stackers, each after a letter of its script.
-  [letter, stacker] = each(
-    "\u{1000}\u{1039}",
-    "\u{1780}\u{17d2}",
-    "\u{1a20}\u{1a60}",
-    "\u{1b8a}\u{1bab}",
-    "\u{aae2}\u{aaf6}",
-    "\u{10a10}\u{10a3f}",
-    "\u{11107}\u{11133}",
-    "\u{11392}\u{113d0}",
-    "\u{1190c}\u{1193e}",
-    "\u{11a0b}\u{11a47}",
-    "\u{11a5c}\u{11a99}",
-    "\u{11d0c}\u{11d45}",
-    "\u{11d71}\u{11d97}",
-    "\u{11f12}\u{11f42}",
-  ).char_list() else panic("it's a pair")
+  [letter, stacker] = each(stackers).char_list() else panic("it's a pair")
   expect found("{letter}{stacker}{letter}") == []
   expect found("{letter}{stacker}{each("", ".", "a")}") == [(1, :idle_stacker)]
+}
+
+test "whatever of its script is on each side, a stacking sign passes only between letters" {
+  [letter, stacker] = each(stackers).char_list() else panic("it's a pair")
+  ranges = unicode.property_ranges("Script={unicode.script(letter).label}")
+    else panic("Unicode has this script")
+  for range in ranges.chunks(2) {
+    for code in range[0]..=range[1] {
+      other = Char(u32(code))
+      for text in ["{other}{stacker}{letter}", "{letter}{stacker}{other}"] {
+        if not unicode.is_letter(other) { expect stops(text) != [] }
+      }
+    }
+  }
 }
 
 test "a sign that stacks letters is odd after a digit or a full stop of its script" {
