@@ -25,7 +25,7 @@
   characters, even inside an emoji or a word of their own script; blanks, unusual spaces, and a
   space that ends a line; unassigned and private-use code points; U+FFFD and U+FFFC; look-alikes of
   ASCII; whatever NFC or NFKC would change; a mark that's alone, repeated in one character, or not
-  of its letter's own script; a stacking sign with no letter to stack; and whatever follows the
+  of its letter's own script; a stacking sign that isn't between letters; and whatever follows the
   30th mark on a character.
 - A character that NFC would change is reported once, at the code point where it stops being in NFC.
 - A Greek or Cyrillic look-alike isn't an oddity in a word that's plainly in that script. Within 16

@@ -91,8 +91,8 @@ fn odd_char(char: Char, oddity: Oddity) -> Text {
     :lone_mark => "{subject} is a combining mark with no character to sit on."
     :added_mark => "{subject} is a combining mark that's added to the character before it, where "
       + "it may be hard to see."
-    :idle_stacker => "{subject} stacks the next letter under the one before it. No letter of its "
-      + "script follows, so it may not be seen."
+    :idle_stacker => "{subject} stacks the next letter under the one before it. It isn't "
+      + "between two letters of its script, so it may not be seen."
     :piled => "{subject} is in a pile of more than {oddities.max_attached} on one character, which "
       + "no language needs."
   }

@@ -130,10 +130,11 @@ fn misplaced_mark(document: Document, start: Size, code_point: Size, char: Char)
     if document.char(earlier) == char { return :added_mark }
   }
 
-  has_letter_next = document.char(code_point + 1) is some(next)
+  is_between_letters = unicode.is_letter(base)
+    and document.char(code_point + 1) is some(next)
     and unicode.is_letter(next)
     and unicode.script(next) == script
-  if is_stacker(char) and not has_letter_next { :idle_stacker } else { none }
+  if is_stacker(char) and not is_between_letters { :idle_stacker } else { none }
 }
 
 // Unicode's invisible stackers. They have no shape, and show only by moving the next letter.
