@@ -125,6 +125,10 @@ test "a doubled mark is odd even with another between the two" {
   expect found("\u{915}\u{902}\u{915}\u{902}") == []
 }
 
+test "a doubled mark is odd even if the first is built into its letter" {
+  expect found("\u{929}\u{93c}") == [(1, :added_mark)]
+}
+
 test "no mark passes on an ASCII letter, digit or space" {
   for code in 0..=0x10_ffff {
     char = Char.of(u32(code)) else continue
