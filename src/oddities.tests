@@ -129,10 +129,37 @@ test "a doubled mark is odd even if the first is built into its letter" {
   expect found("\u{929}\u{93c}") == [(1, :added_mark)]
 }
 
+// Returns the first letter of each script, by the script's name.
+fn first_letters() -> Map<Text, Char> {
+  var letters = Map<Text, Char>()
+  for code in 0..=0x10_ffff {
+    char = Char.of(u32(code)) else continue
+    if unicode.is_letter(char) and not letters.has(unicode.script(char).name) {
+      letters[unicode.script(char).name] = char
+    }
+  }
+
+  letters
+}
+
+fn is_mark(char: Char) -> Bool { unicode.category(char).label.starts_with("M") }
+
+test "no mark passes twice on one letter, however either copy is spelled" {
+  letters = first_letters()
+  for code in 0..=0x10_ffff {
+    char = Char.of(u32(code)) else continue
+    for mark in unicode.nfd("{char}").char_list().filter(is_mark) {
+      letter = letters.get(unicode.script(char).name) else 'a'
+      expect stops("{letter}{char}{mark}") != []
+      if is_mark(char) { expect stops("{letter}{mark}{char}") != [] }
+    }
+  }
+}
+
 test "no mark passes on an ASCII letter, digit or space" {
   for code in 0..=0x10_ffff {
     char = Char.of(u32(code)) else continue
-    if not unicode.category(char).label.starts_with("M") { continue }
+    if not is_mark(char) { continue }
     for base in "a1 ".chars { expect stops("{base}{char}") == [1] }
   }
 }
@@ -188,14 +215,7 @@ test "after a letter, every code point that takes no room or isn't printable is 
 }
 
 test "every invisible code point is an oddity, even after a letter of its own script" {
-  var letters = Map<Text, Char>()
-  for code in 0..=0x10_ffff {
-    char = Char.of(u32(code)) else continue
-    if unicode.is_letter(char) and not letters.has(unicode.script(char).name) {
-      letters[unicode.script(char).name] = char
-    }
-  }
-
+  letters = first_letters()
   for code in 0..=0x10_ffff {
     char = Char.of(u32(code)) else continue
     if char is '\n' | ' ' { continue }
