@@ -126,8 +126,10 @@ fn misplaced_mark(document: Document, start: Size, code_point: Size, char: Char)
   script = unicode.script(char)
   if script is :inherited | :common or script != unicode.script(base) { return :added_mark }
 
-  for earlier in start..code_point {
-    if document.char(earlier) == char { return :added_mark }
+  // Either copy of a doubled mark may be built into another code point, so both are taken apart.
+  earlier = unicode.nfd(text_of(document, start, code_point))
+  if unicode.nfd("{char}").char_list().any(part => earlier.contains("{part}")) {
+    return :added_mark
   }
 
   is_between_letters = unicode.is_letter(base)
