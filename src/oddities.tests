@@ -243,6 +243,9 @@ test "a mark with no shape is an oddity, even between letters of its own script"
       "\u{13000}\u{13440}\u{13001}",  // hieroglyph mirroring sign
       "\u{18b00}\u{16fe4}\u{18b01}",  // Khitan filler
       "\u{1bc02}\u{1bc9d}\u{1bc03}",  // Duployan thick letter selector
+      "\u{1d800}\u{1da9b}\u{1d801}",  // SignWriting fill modifier
+      "\u{1d800}\u{1daa1}\u{1d801}",  // SignWriting rotation modifier
+      "\u{16f00}\u{16f8f}\u{16f01}",  // Miao tone position
       "\u{1780}\u{17b4}\u{1781}",     // Khmer inherent vowel
       "\u{1820}\u{180b}\u{1821}",     // Mongolian variation selector
     )
