@@ -79,6 +79,7 @@ spec fn is_always_odd(code: Int) -> Bool {
   is_selector = code is 0xfe00..=0xfe0f | 0xe_0100..=0xe_01ef
   is_tag = code is 0xe_0001 | 0xe_0020..=0xe_007f
   is_shapeless_mark = code is 0x2d7f | 0x1_107f | 0x1_3440 | 0x1_6fe4 | 0x1_bc9d
+    | 0x1_6f8f..=0x1_6f92 | 0x1_da9b..=0x1_da9f | 0x1_daa1..=0x1_daaf
   is_replacement = code is 0xfffc | 0xfffd
   is_control
     or is_direction_control
