@@ -85,6 +85,9 @@ pub table find(char: Char) -> Entry? {
   '\u{13440}'                               => entry("MIRROR", "hieroglyph mirroring sign", :selector)
   '\u{16fe4}'                               => entry("FILLER", "Khitan filler", :invisible)
   '\u{1bc9d}'                               => entry("THICK", "Duployan thick letter selector", :selector)
+  '\u{16f8f}'..='\u{16f92}'                 => entry("TONE", "Miao tone position", :selector)
+  '\u{1da9b}'..='\u{1da9f}'                 => entry("FILL", "SignWriting fill modifier", :selector)
+  '\u{1daa1}'..='\u{1daaf}'                 => entry("ROTATE", "SignWriting rotation modifier", :selector)
 
   '\u{61c}'                                 => entry("ALM", "Arabic letter mark", :direction)
   '\u{200e}'                                => entry("LRM", "left-to-right mark", :direction)
