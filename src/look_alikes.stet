@@ -99,6 +99,12 @@ test "a Cyrillic letter is caught in a Latin word, or in a word of nothing but l
 
 test "a Russian or Greek word is left alone" { expect twins("привет λόγος") == "............" }
 
+test "a word goes on past an accent, or an apostrophe that's filed as a letter" {
+  expect twins("п\u{430}\u{301}\u{440}\u{430}") == "....."
+  expect twins("м\u{2bc}я\u{441}\u{43e}") == ".'..."
+  expect twins("e\u{301}\u{430}ж") == "..a."
+}
+
 test "punctuation is caught anywhere" { expect twins("ж\u{2013}\u{2019}") == ".-'" }
 
 // Each string of look-alikes, in Unicode's order, is paired with what it's mistaken for.
