@@ -105,6 +105,35 @@ test "a word goes on past an accent, or an apostrophe that's filed as a letter" 
   expect twins("e\u{301}\u{430}ж") == "..a."
 }
 
+test "marks on a word's letters don't change which of them are look-alikes" (
+  choices: List<(u8, u8)>,
+) {
+  letters = "z ж\u{430}\u{43e}λ\u{3bf}\u{2bc}".char_list()
+  marks = ["", "\u{301}", "\u{306}\u{301}", "\u{483}", "\u{200d}"]
+  var bare = "", marked = ""
+  for (letter, mark) in choices {
+    bare.push_char(letters[letter % letters.size])
+    marked.add("{letters[letter % letters.size]}{marks[mark % marks.size]}")
+  }
+
+  verdicts = twins(marked)
+  var kept = ""
+  for at, char in marked.char_list() {
+    if letters.has(char) { kept.add(verdicts[at..at + 1]) }
+  }
+
+  expect kept == twins(bare)
+}
+
+test "a letter of no script neither vouches for a look-alike nor accuses it" {
+  for code in 0..=0x10_ffff {
+    char = Char.of(u32(code)) else continue
+    if not unicode.is_letter(char) or unicode.script(char) is not :common { continue }
+    expect twins("\u{430}{char}ж").starts_with(".")
+    expect twins("\u{430}{char}\u{430}").starts_with("a")
+  }
+}
+
 test "punctuation is caught anywhere" { expect twins("ж\u{2013}\u{2019}") == ".-'" }
 
 // Each string of look-alikes, in Unicode's order, is paired with what it's mistaken for.
