@@ -30,6 +30,7 @@
 - A character that NFC would change is reported once, at the code point where it stops being in NFC.
 - A Greek or Cyrillic look-alike isn't an oddity in a word that's plainly in that script. Within 16
   letters on each side, the word must have no other script, and a letter that's no look-alike.
+  Marks and letters of no script don't end the word, and don't count for it or against it.
 - A character takes the marks, joiners, skin tones and tags that follow it, unless it's a control or
   a format character. Joined emoji, a flag, a Korean syllable's parts and CR LF are one each. A
   syllable takes one vowel and one final consonant, and a spare one is a mark that's alone. Indic

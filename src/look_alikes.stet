@@ -21,17 +21,25 @@ const reach = 16
 
 // Whether the word has no letter of another script, and has one that can't pass for ASCII.
 fn is_at_home(document: Document, code_point: Size, script: unicode.Script) -> Bool {
+  own = document.characters.piece_of(code_point)
   var is_plain = false
   for side in [-1, 1] {
     for distance in 1..=reach {
-      letter = document.char(code_point + side * distance) else break
-      if not unicode.is_letter(letter) { break }
+      letter = letter_of(document, own + side * distance) else break
+      if unicode.script(letter) is :common { continue }  // It's of no script, like U+02BC.
       if unicode.script(letter) != script { return false }
       if twin(letter) is none { is_plain = true }
     }
   }
 
   is_plain
+}
+
+// Returns the character's letter without its marks, or none if it isn't a letter or isn't there.
+fn letter_of(document: Document, character: Int) -> Char? {
+  if not 0 <= character < document.characters.count() { return none }
+  first = try document.char(document.characters.span(character).start)
+  if unicode.is_letter(first) { first } else { none }
 }
 
 // The codes from 391 to 3c1 are Greek, and those from 405 to 51d are Cyrillic.
