@@ -18,6 +18,10 @@ test "each other fault is named" {
   expect about([0xff]) == "FF is a byte that never appears in UTF-8. In Latin-1 it would be ÿ."
 }
 
+test "a file in UTF-32 isn't taken for UTF-16" {
+  expect about([0xff, 0xfe, 0x00, 0x00, 0x61, 0x00, 0x00, 0x00]).ends_with("probably UTF-32.")
+}
+
 test "a pair of surrogates is put together, but only in the right order" {
   expect about([0xed, 0xa0, 0xbd, 0xed, 0xb8, 0x80], each(0, 1)).contains("stands for U+1F600")
   expect about([0xed, 0xb8, 0x80, 0xed, 0xa0, 0xbd], each(0, 1)).contains("pair is missing")
