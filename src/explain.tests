@@ -22,6 +22,23 @@ test "a file in UTF-32 isn't taken for UTF-16" {
   expect about([0xff, 0xfe, 0x00, 0x00, 0x61, 0x00, 0x00, 0x00]).ends_with("probably UTF-32.")
 }
 
+test "each bad byte of any byte order mark names its encoding, and a later one doesn't" {
+  bits = each(16, 32)
+  is_little_endian = each(true, false)
+  var bytes = List<u8>()
+  for char in "\u{feff}a\u{ff}".chars {
+    unit = u32(char).be_bytes()[4 - bits / 8..].reversed()
+    bytes.extend(if is_little_endian { unit } else { unit.reversed() })
+  }
+
+  // Each of these bytes is a code point of its own.
+  for at, byte in bytes {
+    if byte < 0x80 { continue }
+    guess = if at < bits / 8 { "probably UTF-{bits}." } else { "In Latin-1 it would be ÿ." }
+    expect about(bytes, at).ends_with(guess)
+  }
+}
+
 test "a pair of surrogates is put together, but only in the right order" {
   expect about([0xed, 0xa0, 0xbd, 0xed, 0xb8, 0x80], each(0, 1)).contains("stands for U+1F600")
   expect about([0xed, 0xb8, 0x80, 0xed, 0xa0, 0xbd], each(0, 1)).contains("pair is missing")
