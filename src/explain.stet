@@ -65,12 +65,22 @@ fn surrogate_pair(document: Document, first: Int) -> Int? {
 
 // A single bad byte is usually text in some other encoding.
 fn other_encoding(bytes: [u8], offset: Size) -> Text {
-  if offset < 2 and bytes is [0xff, 0xfe, ..] | [0xfe, 0xff, ..] {
-    return " The file begins with a UTF-16 byte order mark, so it's probably UTF-16."
+  if byte_order_mark(bytes) is some((name, size)) and offset < size {
+    return " The file begins with a {name} byte order mark, so it's probably {name}."
   }
 
   if bytes[offset] < 0xa0 { return "" }
   " In Latin-1 it would be {glyphs.safe_text("{Char(u32(bytes[offset]))}")}."
+}
+
+// Returns the encoding whose byte order mark begins the file, and the mark's size. UTF-32 comes
+// first, since one of its marks begins with one of UTF-16's.
+fn byte_order_mark(bytes: [u8]) -> (Text, Size)? {
+  match bytes {
+    [0xff, 0xfe, 0, 0, ..] | [0, 0, 0xfe, 0xff, ..] => ("UTF-32", 4)
+    [0xff, 0xfe, ..] | [0xfe, 0xff, ..] => ("UTF-16", 2)
+    else => none
+  }
 }
 
 fn odd_char(char: Char, oddity: Oddity) -> Text {
