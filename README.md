@@ -67,9 +67,10 @@ requires of its caller, and any index that isn't proved safe, is checked at run 
 **Drawing**
 - The text that's made for a character's cell or the file's name never has a control, a direction
   mark or a code point that Unicode keeps for right-to-left scripts. No printable ASCII is assigned
-  a stand-in.
+  a stand-in. The text has at least as many code points as it stands for.
 - Whenever the rows are fitted to a width, they're the same as if they had been wrapped afresh, and
-  no row's slots add up to more. That they're fitted to the screen's width is only tested.
+  no row's slots add up to more. A slot has room for its bytes in hex. That the rows are fitted to
+  the screen's width is only tested.
 
 ## What's only tested
 - The other oddities: look-alikes, misplaced marks, and what NFC or NFKC would change. Every

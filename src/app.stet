@@ -27,6 +27,8 @@ pub type App {
 const first_columns = 80
 
 pub fn App.new(name: Str, take bytes: List<u8>) -> App {
+  claim result.document.bytes == old bytes
+
   document = Document.new(bytes)
   rows = layout.wrap(document, first_columns)
   stops = Stops.of(document)

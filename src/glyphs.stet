@@ -10,10 +10,13 @@ const max_marks = 2
 pub fn draw(values: [Value]) -> Text {
   claim is_harmless(result)
 
+  // It doesn't get there by leaving code points out.
+  claim utf8_chars(result).size >= values.size
+
   var drawn = "", room_for_marks = 0
-  for value in values {
+  for at, value in values {
     // Each pass adds a character that needs no stand-in, or else printable ASCII.
-    invariant is_harmless(drawn)
+    invariant is_harmless(drawn) and utf8_chars(drawn).size >= at
 
     match value {
       :valid(char) if label(char) is none and unicode.char_width(char) > 0 => {
@@ -43,6 +46,7 @@ pub fn draw(values: [Value]) -> Text {
 // Returns outside text, such as a file's name, with stand-ins for what's risky in it.
 pub fn safe_text(text: Str) -> Text {
   claim is_harmless(result)
+  claim utf8_chars(result).size >= utf8_chars(text).size
 
   draw(text.char_list().map(char => Value.valid(char)))
 }

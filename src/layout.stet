@@ -11,6 +11,10 @@ pub fn slot_width(document: Document, code_point: Size) -> Size {
   require code_point < document.code_points.count()
   claim result <= widest_slot
 
+  // There's room for each byte's two digits, and for a divider or a space before them.
+  spec own = document.code_points.span(code_point)
+  claim result >= 3 * (own.end - own.start)
+
   bytes = document.code_points.span(code_point)
   hex_width = 3 * (bytes.end - bytes.start) - 1
   label = if document.value(code_point) is :valid(_) { "U+0000" } else { "truncated" }
