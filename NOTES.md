@@ -1,10 +1,20 @@
 # Notes
 
 ## Open questions
+- **Should any word that mixes scripts be an oddity?** Today only the look-alikes in the table are.
+  So `google` with the Armenian U+0585 for each o gets "No oddities found", and so does a Russian
+  word with a Latin o, if it has no look-alike of its own. A rule about mixing would catch those,
+  but would also stop at `10kΩ`, and would make some ASCII letters oddities.
+- **Should a very new character get a stand-in?** The program knows Unicode 17. An older terminal
+  leaves the cell of a new emoji or letter blank, so that it looks like a space, though the other
+  bands are right. A stand-in would hide it on the terminals that can draw it.
+- **Should a huge file be refused?** It's read whole, and can take over 20 times its size in memory.
+  There's no limit, so a large enough file, or an endless one such as /dev/zero, uses it all up.
 - **What is one bad sequence?** The spec doesn't say. Here it's a lead byte and the continuation
   bytes that it calls for, so `C0 AF` is one overlong slash and `ED A0 80` is one surrogate, which
   can be explained as such. A browser would show two and three U+FFFD for those. The same bytes are
-  bad either way.
+  bad either way. It also means that a lone `C0` or `F5` is called truncated, though nothing that
+  followed could make it valid.
 - **Is a sign invisible if it only moves other letters?** Khmer's U+17D2 and 13 like it have no
   shape, and stack the next letter under the last. Between letters of their script they aren't
   oddities here, or most Khmer and Burmese words would be. Anywhere else they are.
@@ -23,10 +33,10 @@
 - A bad sequence counts as one code point and one character.
 - These are oddities: bad sequences; controls other than LF, including tab and CR; invisible
   characters, even inside an emoji or a word of their own script; blanks, unusual spaces, and a
-  space that ends a line; unassigned and private-use code points; U+FFFD and U+FFFC; look-alikes of
-  ASCII; whatever NFC or NFKC would change; a mark that's alone, repeated in one character, or not
-  of its letter's own script; a stacking sign that isn't between letters; and whatever follows the
-  30th mark on a character.
+  space that ends a line; unassigned and private-use code points; U+FFFD and U+FFFC; the look-alikes
+  of ASCII in the table; whatever NFC or NFKC would change; a mark that's alone, repeated in one
+  character however it's spelled, or not of its letter's own script; a stacking sign that isn't
+  between letters; and whatever follows the 30th mark on a character.
 - A character that NFC would change is reported once, at the code point where it stops being in NFC.
 - A Greek or Cyrillic look-alike isn't an oddity in a word that's plainly in that script. Within 16
   letters on each side, the word must have no other script, and a letter that's no look-alike.
@@ -35,10 +45,13 @@
   a format character. Joined emoji, a flag, a Korean syllable's parts and CR LF are one each. A
   syllable takes one vowel and one final consonant, and a spare one is a mark that's alone. Indic
   conjuncts aren't joined, and the explanation warns of that.
-- Right-to-left letters, flag letters, skin tones, and marks after a character's second get
-  stand-ins, since terminals reorder, merge or drop them. `<?>` is a code point with no known
-  meaning, and `<HIDE>` is an invisible one that isn't in the table.
+- Right-to-left letters, flag letters, skin tones, and marks after the second in one place get
+  stand-ins, since terminals reorder, merge or drop them. A mark that has a column of its own is
+  drawn, and can take two more. `<?>` is a code point with no known meaning, and `<HIDE>` is an
+  invisible one that isn't in the table.
 - Any other character is sent to the terminal, which may leave its cell blank if it's too new.
+- Arabic's vowel marks are oddities, since Unicode gives them no script of their own.
+- On a narrow screen the heading and the list of keys are cut short, and the file's name goes first.
 - The cursor starts on the first character. Switching bands keeps the place.
 - A band's title gives the first and last position that's lit, if there's room beside its name.
 - PgUp and PgDn move by the rows that a band shows, or to that end of the file.

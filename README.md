@@ -74,7 +74,8 @@ requires of its caller, and any index that isn't proved safe, is checked at run 
 
 ## What's only tested
 - The other oddities: look-alikes, misplaced marks, and what NFC or NFKC would change. Every
-  look-alike is tried, every mark on ASCII, and every character that has another spelling.
+  look-alike is tried, every mark on ASCII, and every character that has another spelling. Which
+  code point is blamed for a spelling is tested on a sample of letters and marks.
 - How characters are grouped, and the explanations. Every code point is tried by itself, to see that
   the program admits what it doesn't know.
 - The keys, resizing, and all that reaches the screen: stand-ins, labels, colors, and each byte
