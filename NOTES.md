@@ -5,19 +5,9 @@
   So `google` with the Armenian U+0585 for each o gets "No oddities found", and so does a Russian
   word with a Latin o, if it has no look-alike of its own. A rule about mixing would catch those,
   but would also stop at `10kΩ`, and would make some ASCII letters oddities.
-- **Should a very new character get a stand-in?** The program knows Unicode 17. An older terminal
-  leaves the cell of a new emoji or letter blank, so that it looks like a space, though the other
-  bands are right. A stand-in would hide it on the terminals that can draw it.
 - **Should a huge file be refused?** It's read whole, and can take over 20 times its size in memory.
   There's no limit, so a large enough file, or an endless one such as /dev/zero, uses it all up.
-- **What is one bad sequence?** The spec doesn't say. Here it's a lead byte and the continuation
-  bytes that it calls for, so `C0 AF` is one overlong slash and `ED A0 80` is one surrogate, which
-  can be explained as such. A browser would show two and three U+FFFD for those. The same bytes are
-  bad either way. It also means that a lone `C0` or `F5` is called truncated, though nothing that
-  followed could make it valid.
-- **Is a sign invisible if it only moves other letters?** Khmer's U+17D2 and 13 like it have no
-  shape, and stack the next letter under the last. Between letters of their script they aren't
-  oddities here, or most Khmer and Burmese words would be. Anywhere else they are.
+- **Should a lone `C0` or `F5` be called truncated?** Nothing that followed could make it valid.
 
 ## Rules that must always hold
 1. Bytes are called valid exactly when they're valid UTF-8. An overlong form, an encoded surrogate
@@ -30,13 +20,15 @@
 7. When the program doesn't know a character, it says so.
 
 ## Other rules
-- A bad sequence counts as one code point and one character.
+- A bad sequence is a lead byte and the continuation bytes that it calls for, so `C0 AF` is one
+  overlong slash and `ED A0 80` is one surrogate. It counts as one code point and one character.
 - These are oddities: bad sequences; controls other than LF, including tab and CR; invisible
   characters, even inside an emoji or a word of their own script; blanks, unusual spaces, and a
   space that ends a line; unassigned and private-use code points; U+FFFD and U+FFFC; the look-alikes
   of ASCII in the table; whatever NFC or NFKC would change; a mark that's alone, repeated in one
   character however it's spelled, or not of its letter's own script; a stacking sign that isn't
   between letters; and whatever follows the 30th mark on a character.
+- A stacking sign, such as Khmer's U+17D2, is no oddity between letters of its script.
 - A character that NFC would change is reported once, at the code point where it stops being in NFC.
 - A Greek or Cyrillic look-alike isn't an oddity in a word that's plainly in that script. Within 16
   letters on each side, the word must have no other script, and a letter that's no look-alike.
