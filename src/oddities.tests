@@ -105,6 +105,29 @@ test "look-alikes and variants are oddities" {
   expect found("\u{fb01}\u{b5}") == [(0, :variant("fi")), (1, :variant("\u{3bc}"))]
 }
 
+test "a letter that doesn't belong in its word is an oddity, even an ASCII one" {
+  expect stops("g\u{585}\u{585}gle") == [1, 2]
+  expect stops("\u{13c0}oogle") == [0]
+  expect stops("\u{434}o\u{43c}") == [1]
+}
+
+test "a tie goes to Latin, and otherwise to the alphabet that comes first" {
+  expect stops("10k\u{3a9}") == [3]
+  expect stops("5\u{3bc}m") == [1]
+  expect stops("\u{436}\u{3bb}") == [1]
+  expect stops("\u{436}\u{483}z\u{2bc}\u{436}") == [2, 3]
+}
+
+test "a look-alike in a mixed word is still a look-alike, and counts once" {
+  spoof = "\u{440}\u{430}\u{443}\u{440}\u{430}l"
+  expect stops(spoof) == [0, 1, 2, 3, 4, 5]
+  expect found(spoof)[..5].all(pair => pair.1 is :look_alike(_))
+}
+
+test "alphabets may meet outside a word, and a word may be in any one of them" {
+  expect stops(each("iPhone\u{3092}", "abc\u{548c}жил", "abc_жил", "\u{585}\u{585}")) == []
+}
+
 test "a mark is odd by itself, on another script's letter, or doubled" {
   expect found("\u{301}") == [(0, :lone_mark)]
   expect found("i\u{307}") == [(1, :added_mark)]
