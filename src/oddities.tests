@@ -128,6 +128,70 @@ test "alphabets may meet outside a word, and a word may be in any one of them" {
   expect stops(each("iPhone\u{3092}", "abc\u{548c}жил", "abc_жил", "\u{585}\u{585}")) == []
 }
 
+// Two letters of each alphabet, with Latin first. None of them is odd by itself.
+const alphabets: List<Text> = ["zþ", "λΩ", "жЯ", "\u{585}\u{531}", "\u{13c0}\u{ab70}"]
+
+fn alphabet_of(char: Char) -> Int? { alphabets.find_where(letters => letters.contains("{char}")) }
+
+// Works out from the rule's words whether the code point is a letter that doesn't belong.
+fn is_out_of_place(chars: [Char], at: Size, word_ends: [Char]) -> Bool {
+  alphabet = alphabet_of(chars[at]) else return false
+  start = (chars[..at].find_last_where(char => word_ends.has(char)) else -1) + 1
+  rest = chars[start..]
+  word = rest[..rest.find_where(char => word_ends.has(char)) else rest.size].filter_map(alphabet_of)
+  tied = word.filter(own => {
+    word.all(other => word.count(letter => letter == other) <= word.count(letter => letter == own))
+  })
+
+  alphabet != if tied.has(0) { 0 } else { tied[0] }
+}
+
+test "in any text, the letters that are odd are those that a plain model finds out of place" (
+  choices: List<(u8, u8)>,
+) {
+  word_ends = " 1\u{548c}\u{200b}".char_list()
+  pool = (alphabets.join("") + "\u{483}\u{200d}\u{2bc}\u{30fc}").char_list() + word_ends
+
+  // Short runs make ties, and a long one carries a word past any window.
+  chars = choices.first_items(16).flat_map(((choice, run)) => {
+    List.filled([1, 1, 1, 1, 2, 2, 3, 20][run % 8], pool[choice % pool.size])
+  })
+
+  odd = stops(chars.map(char => "{char}").join(""))
+  for at, char in chars {
+    if alphabet_of(char) is not none { expect odd.has(at) == is_out_of_place(chars, at, word_ends) }
+  }
+}
+
+test "every letter of the five alphabets is odd in a word of any other" {
+  for code in 0..=0x10_ffff {
+    char = Char.of(u32(code)) else continue
+    script = unicode.script(char)
+    if not unicode.is_letter(char) { continue }
+    if script is not :latin | :greek | :cyrillic | :armenian | :cherokee { continue }
+    for letters in alphabets {
+      host = letters.char_list()[0]
+      if unicode.script(host) != script { expect stops("{host}{char}{host}") == [1] }
+    }
+  }
+}
+
+test "a word goes on past a mark or a letter of no script, and anything else ends it" {
+  for code in 0..=0x10_ffff {
+    char = Char.of(u32(code)) else continue
+    script = unicode.script(char)
+
+    // Joiners, skin tones and tags go with the letter before them, as marks do.
+    goes_on = is_mark(char)
+      or code is 0x200c | 0x200d | 0x1_f3fb..=0x1_f3ff | 0xe_0020..=0xe_007f
+      or unicode.is_letter(char)
+        and script is :common | :latin | :greek | :cyrillic | :armenian | :cherokee
+    expect stops("zzz{char}ж").has(4) == goes_on
+  }
+
+  expect stops(concat(["zzz", [0xff], "ж"])) == [3]
+}
+
 test "a mark is odd by itself, on another script's letter, or doubled" {
   expect found("\u{301}") == [(0, :lone_mark)]
   expect found("i\u{307}") == [(1, :added_mark)]
