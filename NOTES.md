@@ -1,10 +1,6 @@
 # Notes
 
 ## Open questions
-- **Should any word that mixes scripts be an oddity?** Today only the look-alikes in the table are.
-  So `google` with the Armenian U+0585 for each o gets "No oddities found", and so does a Russian
-  word with a Latin o, if it has no look-alike of its own. A rule about mixing would catch those,
-  but would also stop at `10kΩ`, and would make some ASCII letters oddities.
 - **Should a huge file be refused?** It's read whole, and can take over 20 times its size in memory.
   There's no limit, so a large enough file, or an endless one such as /dev/zero, uses it all up.
 - **Should a lone `C0` or `F5` be called truncated?** Nothing that followed could make it valid.
@@ -18,6 +14,10 @@
 5. What lights up in the other two bands is exactly what shares bytes with my selection.
 6. Jumping from oddity to oddity never skips one, and nothing broken or invisible goes unreported.
 7. When the program doesn't know a character, it says so.
+8. A word that mixes Latin, Greek, Cyrillic, Armenian or Cherokee letters always has an oddity,
+   however long it is.
+9. In a file of nothing but ASCII, the only oddities are controls other than LF, and a space that
+   ends a line.
 
 ## Other rules
 - A bad sequence is a lead byte and the continuation bytes that it calls for, so `C0 AF` is one
@@ -27,12 +27,19 @@
   space that ends a line; unassigned and private-use code points; U+FFFD and U+FFFC; the look-alikes
   of ASCII in the table; whatever NFC or NFKC would change; a mark that's alone, repeated in one
   character however it's spelled, or not of its letter's own script; a stacking sign that isn't
-  between letters; and whatever follows the 30th mark on a character.
+  between letters; whatever follows the 30th mark on a character; and a letter that's out of place.
+- A word is a run of Latin, Greek, Cyrillic, Armenian and Cherokee letters, of any length. Marks and
+  letters of no script neither end it nor count, and nor do the joiners, skin tones and tags that a
+  letter takes as it does marks. Anything else ends it, a letter of any other script included.
+- A word's own script has the most letters in it. A tie goes to Latin if Latin is in the tie, and
+  otherwise to the tied script that comes first. Each letter of another script is out of place, even
+  an ASCII one, and its sentence names both scripts. If it's odd for another reason too, it counts
+  once, and that reason is the one that's given.
 - A stacking sign, such as Khmer's U+17D2, is no oddity between letters of its script.
 - A character that NFC would change is reported once, at the code point where it stops being in NFC.
-- A Greek or Cyrillic look-alike isn't an oddity in a word that's plainly in that script. Within 16
-  letters on each side, the word must have no other script, and a letter that's no look-alike.
-  Marks and letters of no script don't end the word, and don't count for it or against it.
+- A Greek or Cyrillic look-alike isn't called one among letters that are plainly in that script.
+  Within 16 letters on each side, there must be no other script, and a letter that's no look-alike.
+  Marks and letters of no script are passed over here too, but a letter of any other script counts.
 - A character takes the marks, joiners, skin tones and tags that follow it, unless it's a control or
   a format character. Joined emoji, a flag, a Korean syllable's parts and CR LF are one each. A
   syllable takes one vowel and one final consonant, and a spare one is a mark that's alone. Indic

@@ -34,6 +34,10 @@ Oddities are yellow, bad sequences are red, and a label such as `<ZWSP>` stands 
 character. Positions count from 0. It needs a UTF-8 terminal, and 40 by 16 is enough. It reads the
 whole file first: 50 MB took up to 5 seconds and 1.1 GB of memory.
 
+In a word that mixes Latin, Greek, Cyrillic, Armenian or Cherokee letters, it stops at each one that
+doesn't belong. A word that's wholly in one alphabet is caught only by the table of look-alikes,
+which is short and has no Armenian or Cherokee letters.
+
 ## What's proved
 Each proof is about calls that return. None says that the program can't panic: what a function
 requires of its caller, and any index that isn't proved safe, is checked at run time.
@@ -52,8 +56,8 @@ requires of its caller, and any index that isn't proved safe, is checked at run 
   whatever is around it, and so are U+FFFC and U+FFFD.
 - So is any other character that the program finds to be invisible, unassigned or private. Finding
   that in Unicode's tables is only tested.
-- Printable ASCII and LF are never oddities, except for a space before LF, CR or the end of the
-  file, which always is.
+- Printable ASCII and LF are never oddities, except for a letter that's found to be out of place,
+  and a space before LF, CR or the end of the file, which always are.
 - A jump lands on an oddity if there is one, and skips none, even when it goes around the end of the
   file. If a lit code point is an oddity, then an oddity is the one that's chosen to be explained.
 

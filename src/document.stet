@@ -3,6 +3,7 @@
 import ./grouping
 import ./partition { Partition, Span }
 import ./utf8 { Value }
+import ./words { Alphabet, Part }
 
 pub table Band | title: Str    | noun: Str {
   bytes        | "Bytes"       | "byte"
@@ -14,8 +15,13 @@ pub type Document {
   pub readonly bytes: List<u8>,
   pub readonly code_points: Partition,  // of the bytes
   pub readonly characters: Partition,   // of the code points
+
+  // For each code point that's a letter out of place, this has the alphabet of its word. It's
+  // worked out once, since a word can be as long as the file.
+  pub readonly hosts: List<Alphabet?>,
 }
   claim @code_points.total() == @bytes.size and @characters.total() == @code_points.count()
+  claim @hosts.size == @code_points.count()
   claim follows_decoder(@bytes, @code_points.edges)
   claim keeps_faults_apart(@bytes, @code_points.edges, @characters.edges)
 
@@ -46,8 +52,18 @@ pub fn Document.new(take bytes: List<u8>) -> Document {
   claim result.bytes == old bytes
 
   code_points = cut_code_points(bytes)
+  hosts = words.hosts(word_parts(bytes, code_points))
   characters = cut_characters(bytes, code_points)
-  Document { bytes, code_points, characters }
+  Document { bytes, code_points, characters, hosts }
+}
+
+fn word_parts(bytes: [u8], code_points: Partition) -> List<Part> {
+  require code_points.total() == bytes.size
+
+  List.filled_by(
+    code_points.count(),
+    at => words.part(utf8.decode(bytes, code_points.edges[at]).value),
+  )
 }
 
 fn cut_code_points(bytes: [u8]) -> Partition {

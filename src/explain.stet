@@ -105,6 +105,8 @@ fn odd_char(char: Char, oddity: Oddity) -> Text {
       + "between two letters of its script, so it may not be seen."
     :piled => "{subject} is in a pile of more than {oddities.max_attached} on one character, which "
       + "no language needs."
+    :out_of_place(host) => "{subject} is {kind(char)}, but its word is in the {host.title} "
+      + "script. A word that mixes alphabets can pass for another."
   }
 }
 

@@ -56,6 +56,38 @@ test "an odd character is named, and its harm is explained" {
   expect about("\u{1780}\u{17d2}", 1).starts_with("U+17D2 stacks the next letter")
 }
 
+test "a letter that's out of place is named with its script and its word's" {
+  expect about("g\u{585}\u{585}gle", each(1, 2))
+    == "U+0585 is a letter in the Armenian script, but its word is in the Latin script. A word that mixes alphabets can pass for another."
+  expect about("\u{434}o\u{43c}", 1)
+    .starts_with("U+006F is a letter in the Latin script, but its word is in the Cyrillic")
+}
+
+test "each alphabet is named rightly, as a letter's and as a word's" {
+  letters = [
+    ("z", "Latin"),
+    ("λ", "Greek"),
+    ("ж", "Cyrillic"),
+    ("\u{585}", "Armenian"),
+    ("\u{13c0}", "Cherokee"),
+  ]
+  (guest, its_script) = each(letters)
+  (host, word_script) = each(letters)
+  if guest == host { return }
+  expect about("{guest}{host}{host}")
+    .contains("in the {its_script} script, but its word is in the {word_script} script")
+}
+
+test "a letter that's odd for another reason too is explained by that reason" {
+  expect about("p\u{430}y", 1) == about("\u{430}")
+  expect about("10k\u{2126}", 3) == about("\u{2126}")
+  expect about("жж\u{fb01}", 2) == about("\u{fb01}")
+}
+
+test "a look-alike isn't said to belong in a long word that's mostly in another alphabet" {
+  expect about("\u{430}" + "ж".repeat(16) + "z".repeat(17)).contains("its word is in the Latin")
+}
+
 test "it admits what it doesn't know" {
   expect about(each("\u{e000}", "\u{378}", "\u{ffff}", "\u{206a}", "漢", "\u{915}", "\u{5d0}"))
     .contains("beyond what this program knows")

@@ -7,6 +7,7 @@ import ./look_alikes
 import ./partition { Span }
 import ./troublemakers
 import ./utf8 { Fault }
+import ./words { Alphabet }
 
 pub type Oddity =
   | broken(Fault)
@@ -21,6 +22,7 @@ pub type Oddity =
   | added_mark
   | idle_stacker
   | piled
+  | out_of_place(Alphabet)  // holds the alphabet of the word
 
 // Unicode's UAX 15 finds 30 marks on one letter to be more than any language needs. Each code point
 // is judged by those before it, so this keeps an endless pile from taking quadratic time.
@@ -40,10 +42,15 @@ pub fn find(document: Document, code_point: Size) -> Oddity? {
     if glyphs.is_hidden(valid) or glyphs.is_unknown(valid) { result is not none }
   }
 
-  // Printable ASCII and LF are left alone, apart from a space that ends a line.
+  // Printable ASCII and LF are left alone, apart from a space that ends a line and a letter that's
+  // out of place.
   spec at = document.code_points.edges[code_point]
   claim if document.bytes[at] is ' '..='~' | '\n' {
-    (result is not none) == (document.bytes[at] == ' ' and is_line_end(document.bytes, at + 1))
+    (result is not none) == match document.bytes[at] {
+      ' ' => is_line_end(document.bytes, at + 1)
+      'A'..='Z' | 'a'..='z' => document.hosts[code_point] is not none
+      else => false
+    }
   }
 
   char = match document.value(code_point) {
@@ -51,6 +58,7 @@ pub fn find(document: Document, code_point: Size) -> Oddity? {
     :broken(fault) => return :broken(fault)
   }
 
+  if char is 'A'..='Z' | 'a'..='z' { return out_of_place(document, code_point) }
   if char is '!'..='~' | '\n' { return none }
   if char == ' ' {
     return if ends_line(document, code_point) { :trailing_space } else { none }
@@ -66,6 +74,11 @@ pub fn find(document: Document, code_point: Size) -> Oddity? {
   respelling(document, character, code_point)
     else misplaced_mark(document, character.start, code_point, char)
     else variant(char)
+    else out_of_place(document, code_point)
+}
+
+fn out_of_place(document: Document, code_point: Size) -> Oddity? {
+  :out_of_place(try document.hosts[code_point])
 }
 
 // This is the list in NOTES.md. It's written apart from the table of troublemakers, so that a row

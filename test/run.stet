@@ -60,4 +60,10 @@ fn main() {
   ])
   inspect("\u{915}" + "\u{902}\u{947}".repeat(500_000), [("p", "Oddity 999998 of 999998")])
   inspect("\u{430}".repeat(1_000_000), [("p", "Oddity 1000000 of 1000000")])
+
+  // The word's alphabet is decided by a single letter.
+  inspect("z".repeat(1_000_000) + "ж".repeat(999_999), [
+    ("n", "Oddity 1 of 999999"),
+    ("", " at 1000000 ━"),
+  ])
 }
