@@ -56,8 +56,15 @@ requires of its caller, and any index that isn't proved safe, is checked at run 
   whatever is around it, and so are U+FFFC and U+FFFD.
 - So is any other character that the program finds to be invisible, unassigned or private. Finding
   that in Unicode's tables is only tested.
-- Printable ASCII and LF are never oddities, except for a letter that's found to be out of place,
-  and a space before LF, CR or the end of the file, which always are.
+- A word that mixes alphabets has an oddity, however long it is: of any two of its letters that are
+  in different alphabets, at least one is an oddity. A letter is out of place only if its word has a
+  letter of the other alphabet that's named. Which code points are letters of which alphabet, and
+  which end a word, is only tested.
+- The alphabet that's chosen for a word has the most letters, and a tie goes to Latin, or else to the
+  first. That the choice is made over the whole word, and spares its own letters, is only tested.
+- Printable ASCII and LF are never oddities, except for a letter that's out of place, and a space
+  before LF, CR or the end of the file, which always are. In a file of nothing but ASCII, the
+  oddities are exactly those spaces and the controls other than LF.
 - A jump lands on an oddity if there is one, and skips none, even when it goes around the end of the
   file. If a lit code point is an oddity, then an oddity is the one that's chosen to be explained.
 
@@ -80,6 +87,8 @@ requires of its caller, and any index that isn't proved safe, is checked at run 
 - The other oddities: look-alikes, misplaced marks, and what NFC or NFKC would change. Every
   look-alike is tried, every mark on ASCII, and every character that has another spelling. Which
   code point is blamed for a spelling is tested on a sample of letters and marks.
+- Exactly which letters are out of place, which is compared with a plain model. Every letter of the
+  five alphabets is tried in a word of each other one, and every code point in the middle of a word.
 - How characters are grouped, and the explanations. Every code point is tried by itself, to see that
   the program admits what it doesn't know.
 - The keys, resizing, and all that reaches the screen: stand-ins, labels, colors, and each byte

@@ -21,9 +21,11 @@ pub type Document {
   pub readonly hosts: List<Alphabet?>,
 }
   claim @code_points.total() == @bytes.size and @characters.total() == @code_points.count()
-  claim @hosts.size == @code_points.count()
   claim follows_decoder(@bytes, @code_points.edges)
   claim keeps_faults_apart(@bytes, @code_points.edges, @characters.edges)
+  claim @hosts.size == @code_points.count()
+  claim words.catches_mixing(parts_of(@bytes, @code_points.edges), @hosts)
+  claim words.accuses_fairly(parts_of(@bytes, @code_points.edges), @hosts)
 
 // Whether each piece is one sequence.
 spec fn follows_decoder(bytes: [u8], edges: [Size]) -> Bool {
@@ -48,6 +50,17 @@ spec fn is_single_or_valid(bytes: [u8], edges: [Size], start: Int, end: Int) -> 
   }
 }
 
+// What each piece is to a word.
+pub spec fn parts_of(bytes: [u8], edges: [Size]) -> [Part] {
+  range_list(0, edges.size - 1).map(piece => {
+    if edges[piece] < bytes.size {
+      words.part(utf8.decode(bytes, edges[piece]).value)
+    } else {
+      Part.divider
+    }
+  })
+}
+
 pub fn Document.new(take bytes: List<u8>) -> Document {
   claim result.bytes == old bytes
 
@@ -59,6 +72,7 @@ pub fn Document.new(take bytes: List<u8>) -> Document {
 
 fn word_parts(bytes: [u8], code_points: Partition) -> List<Part> {
   require code_points.total() == bytes.size
+  claim result == parts_of(bytes, code_points.edges)
 
   List.filled_by(
     code_points.count(),

@@ -42,6 +42,9 @@ pub fn find(document: Document, code_point: Size) -> Oddity? {
     if glyphs.is_hidden(valid) or glyphs.is_unknown(valid) { result is not none }
   }
 
+  // So is a letter that's out of place.
+  claim if document.hosts[code_point] is not none { result is not none }
+
   // Printable ASCII and LF are left alone, apart from a space that ends a line and a letter that's
   // out of place.
   spec at = document.code_points.edges[code_point]
@@ -79,6 +82,27 @@ pub fn find(document: Document, code_point: Size) -> Oddity? {
 
 fn out_of_place(document: Document, code_point: Size) -> Oddity? {
   :out_of_place(try document.hosts[code_point])
+}
+
+// A word that mixes alphabets has an oddity, however long it is.
+pub proof fn mixed_word_is_odd(file: Document, first: Size, last: Size) {
+  require words.is_mixed(document.parts_of(file.bytes, file.code_points.edges), first, last)
+  claim if find(file, first) returns one {
+    if find(file, last) returns other { one is not none or other is not none }
+  }
+}
+
+// In a file of nothing but ASCII, just the controls other than LF are odd, and a space that ends a
+// line.
+pub proof fn oddities_of_ascii(file: Document, code_point: Size) {
+  require code_point < file.code_points.count() and every byte in file.bytes { byte < 0x80 }
+
+  spec at = file.code_points.edges[code_point]
+  claim (find(file, code_point) is not none) == match file.bytes[at] {
+    '!'..='~' | '\n' => false
+    ' ' => is_line_end(file.bytes, at + 1)
+    else => true
+  }
 }
 
 // This is the list in NOTES.md. It's written apart from the table of troublemakers, so that a row

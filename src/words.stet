@@ -35,12 +35,36 @@ table letter_part(script: unicode.Script) -> Part {
 
 // For each part, returns its word's alphabet if it's a letter of another, and otherwise none.
 pub fn hosts(parts: [Part]) -> List<Alphabet?> {
+  claim catches_mixing(parts, result) and accuses_fairly(parts, result)
+
   var found = List<Alphabet?>.filled(parts.size, none), start = 0
   while start < parts.size {
+    invariant found.size == parts.size
+      and (start == 0 or start > parts.size or parts[start - 1] is :divider)
+    invariant every at in start..parts.size { found[at] is none }
+    invariant every last in 0..min(start, parts.size) {
+      every first in 0..last {
+        if is_mixed(parts, first, last) { found[first] is not none or found[last] is not none }
+      }
+    }
+
+    invariant accuses_fairly(parts, found)
+
     rest = parts[start..]
     word = rest[..rest.find(:divider) else rest.size]
     own = own_alphabet(word)
+    spec before = found
     for at, part in word {
+      invariant found.size == parts.size
+      invariant every other in 0..parts.size {
+        found[other]
+          == if start <= other < start + at and parts[other] is :letter(its) and its != own {
+            some(own)
+          } else {
+            before[other]
+          }
+      }
+
       if part is :letter(alphabet) and alphabet != own { found[start + at] = own }
     }
 
@@ -50,10 +74,62 @@ pub fn hosts(parts: [Part]) -> List<Alphabet?> {
   found
 }
 
+// Whether these two are letters of different alphabets, with nothing between that ends a word.
+pub spec fn is_mixed(parts: [Part], first: Int, last: Int) -> Bool {
+  0 <= first < last < parts.size
+    and parts[first] is :letter(one)
+    and parts[last] is :letter(other)
+    and one != other
+    and every between in first..last { parts[between] is not :divider }
+}
+
+// Whether one of every such pair is out of place, however far apart they are.
+pub spec fn catches_mixing(parts: [Part], hosts: [Alphabet?]) -> Bool {
+  hosts.size == parts.size and every last in 0..parts.size {
+    every first in 0..last {
+      if is_mixed(parts, first, last) { hosts[first] is not none or hosts[last] is not none }
+    }
+  }
+}
+
+// Whether each letter that's out of place shares its word with a letter of the alphabet that's
+// named.
+pub spec fn accuses_fairly(parts: [Part], hosts: [Alphabet?]) -> Bool {
+  hosts.size == parts.size and every at in 0..parts.size {
+    if hosts[at] is some(host) {
+      any other in 0..parts.size {
+        parts[other] == :letter(host) and (is_mixed(parts, at, other) or is_mixed(parts, other, at))
+      }
+    }
+  }
+}
+
+spec fn letters(word: [Part], alphabet: Alphabet) -> Int {
+  word.count(part => part == :letter(alphabet))
+}
+
 // Returns the alphabet with the most letters. A tie goes to Latin, or else to the one that's first.
 fn own_alphabet(word: [Part]) -> Alphabet {
+  claim every other: Alphabet { letters(word, other) <= letters(word, result) }
+  claim if letters(word, :latin) == letters(word, result) { result is :latin }
+  claim if result is not :latin {
+    every at in 0..word.size {
+      if word[at] is :letter(tied) and letters(word, tied) == letters(word, result) {
+        word[..at + 1].has(:letter(result))
+      }
+    }
+  }
+
+  claim if word.any(part => part is :letter(_)) { word.has(:letter(result)) }
+
   var counts = [0; 5], most = 0
-  for part in word {
+  for at, part in word {
+    invariant every alphabet: Alphabet {
+      counts[Int(alphabet)] == letters(word[..at], alphabet) <= most
+    }
+
+    invariant counts.has(most)
+
     :letter(alphabet) = part else continue
     counts[Int(alphabet)] += 1
     most = max(most, counts[Int(alphabet)])
