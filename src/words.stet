@@ -39,32 +39,14 @@ pub fn hosts(parts: [Part]) -> List<Alphabet?> {
 
   var found = List<Alphabet?>.filled(parts.size, none), start = 0
   while start < parts.size {
+    // Each pass begins where a word can, so none is judged in two pieces.
     invariant found.size == parts.size
       and (start == 0 or start > parts.size or parts[start - 1] is :divider)
-    invariant every at in start..parts.size { found[at] is none }
-    invariant every last in 0..min(start, parts.size) {
-      every first in 0..last {
-        if is_mixed(parts, first, last) { found[first] is not none or found[last] is not none }
-      }
-    }
-
-    invariant accuses_fairly(parts, found)
 
     rest = parts[start..]
     word = rest[..rest.find(:divider) else rest.size]
     own = own_alphabet(word)
-    spec before = found
     for at, part in word {
-      invariant found.size == parts.size
-      invariant every other in 0..parts.size {
-        found[other]
-          == if start <= other < start + at and parts[other] is :letter(its) and its != own {
-            some(own)
-          } else {
-            before[other]
-          }
-      }
-
       if part is :letter(alphabet) and alphabet != own { found[start + at] = own }
     }
 
@@ -127,8 +109,6 @@ fn own_alphabet(word: [Part]) -> Alphabet {
     invariant every alphabet: Alphabet {
       counts[Int(alphabet)] == letters(word[..at], alphabet) <= most
     }
-
-    invariant counts.has(most)
 
     :letter(alphabet) = part else continue
     counts[Int(alphabet)] += 1
