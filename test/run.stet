@@ -3,7 +3,6 @@ import exec
 import io
 import net
 import random
-import settings
 import tasks
 import extra/tui
 
@@ -15,19 +14,37 @@ fn wait_for(terminal: net.Conn, edit screen: tui.Pane, text: Str) {
   }
 }
 
-// Opens a file that holds `contents`. Each step is some keys, and the text to wait for after them.
-fn inspect(contents: [u8], steps: [(Str, Str)]) {
-  program = settings.program("PROGRAM") else panic("PROGRAM isn't set")
+// Runs a line of shell on a new terminal. The exit code is 99 if the terminal's modes
+// aren't left as they were.
+fn start(line: Literal) -> exec.Child {
   options = exec.Start {
     input: :terminal,
     output: :terminal,
+    error: :terminal,
     rows: 24,
     columns: 80,
     input_permit: exec.any_input(),
   }
 
+  script: Text = """
+    inspect() \{ "$PROGRAM" "$@"; }
+    modes=$(stty -g)
+    {line}
+    code=$?
+    [ "$modes" = "$(stty -g)" ] && exit $code || exit 99
+    """
+  :started(child) = exec.start(exec.any_shell("sh", script), options) else panic("it didn't start")
+  child
+}
+
+// Opens a file that holds `contents`. Each step is some keys, and the text to wait for after them.
+fn inspect(contents: [u8], steps: [(Str, Str)]) {
   io.save("suspect.txt", contents, durable: false)
-  :started(child) = exec.start("{program} suspect.txt", options) else panic("it didn't start")
+  expect_screens("inspect suspect.txt", steps)
+}
+
+fn expect_screens(line: Literal, steps: [(Str, Str)]) {
+  child = start(line)
   terminal = Exec.stream(child, :input) else panic("it has no terminal")
   var screen = tui.Pane.new(80, 24, 0)
   wait_for(terminal, edit screen, "q quit")
@@ -40,7 +57,25 @@ fn inspect(contents: [u8], steps: [(Str, Str)]) {
 
   // Read to the end, since it can't end while the terminal's buffer is full.
   while tasks.limit_waits(10s, () => terminal.next()) is not none {}
-  if not exec.wait_for_end(child) is :exited(0) { panic("it didn't end cleanly") }
+  if not exec.wait_for_end(child) is :exited(0) { panic("{line} didn't end cleanly") }
+}
+
+// Nothing may reach the terminal but one line, which names the input and the limit.
+fn expect_too_large(line: Literal, name: Str) {
+  child = start(line)
+  terminal = Exec.stream(child, :input) else panic("it has no terminal")
+  var output = List<u8>()
+  while tasks.limit_waits(60s, () => terminal.next()) is some(more) {
+    output.extend(more)
+    if output.has(0x1b) { panic("{line} opened the screen") }
+  }
+
+  said = output.utf8_lossy()
+  if said.lines().size != 1 or not said.contains(name) or not said.contains("64 MiB") {
+    panic("{line} said {said}")
+  }
+
+  if not exec.wait_for_end(child) is :exited(1) { panic("{line} didn't exit with 1") }
 }
 
 fn main() {
@@ -66,4 +101,12 @@ fn main() {
     ("n", "Oddity 1 of 999999"),
     ("", " at 1000000 ━"),
   ])
+
+  // The largest file opens, down to its last byte, and one byte more is refused.
+  largest = "\u{1f600}".repeat(16_777_216)
+  inspect(largest, [("", "67,108,864 bytes"), ("\x1b[F", " at 67108860 to 67108863 ")])
+  io.save("huge.txt", largest + "a", durable: false)
+  expect_too_large("inspect huge.txt", "huge.txt")
+  expect_too_large("inspect /dev/zero", "/dev/zero")
+  expect_too_large("yes | inspect /dev/fd/3 3<&0 </dev/tty", "/dev/fd/3")
 }
