@@ -9,6 +9,15 @@ import extra/term_ui as ui
 import ./app { App }
 import ./view
 
+// No read goes on past 64 MiB, and nothing smaller is refused for its size.
+claim before io.read(_, limit) { limit == 67_108_864 }
+claim never uses files except [io.read]
+
+// What's shown is all that one read gave, and a read fails if there's more.
+claim before App.new(_, shown) {
+  shown.size <= 67_108_864 and any io.read(_, _) returned whole { shown == whole }
+}
+
 // Shows FILE as bytes, code points and characters, and explains what's odd in it.
 data Options { file: cli.File }
 
