@@ -1,8 +1,6 @@
 # Notes
 
 ## Open questions
-- **Should a huge file be refused?** It's read whole, and can take over 20 times its size in memory.
-  There's no limit, so a large enough file, or an endless one such as /dev/zero, uses it all up.
 - **Should a lone `C0` or `F5` be called truncated?** Nothing that followed could make it valid.
 
 ## Rules that must always hold
@@ -18,6 +16,7 @@
    however long it is.
 9. In a file of nothing but ASCII, the only oddities are controls other than LF, and a space that
    ends a line.
+10. Part of a file is never shown as if it were the whole.
 
 ## Other rules
 - A bad sequence is a lead byte and the continuation bytes that it calls for, so `C0 AF` is one
@@ -58,5 +57,7 @@
 - A line feed ends a row, so two lines can be compared one above the other. A character that's wider
   than a row is split, with `…` at the break.
 - While the terminal is too small for the bands, it says so, and the cursor doesn't move.
+- An input over 64 MiB (67,108,864 bytes) is refused before the screen opens, even from a pipe or a
+  device, with exit code 1 and one line on standard error that names the input and the limit.
 - The exit code is 0 after `q`, 1 if the file or the terminal can't be used, 2 for a wrong command
   line and 130 after Ctrl-C.

@@ -32,7 +32,8 @@ After `n`, the screen has these rows:
 
 Oddities are yellow, bad sequences are red, and a label such as `<ZWSP>` stands in for a risky
 character. Positions count from 0. It needs a UTF-8 terminal, and 40 by 16 is enough. It reads the
-whole file first: 50 MB took up to 5 seconds and 1.1 GB of memory.
+whole file first, and refuses one that's over 64 MiB. At that size it took up to 10 seconds, and
+1.3 GB of memory for English text, or 2.6 GB for nothing but line feeds.
 
 In a word that mixes Latin, Greek, Cyrillic, Armenian or Cherokee letters, it stops at each one that
 doesn't belong. A word that's wholly in one alphabet is caught only by the table of look-alikes,
@@ -43,6 +44,8 @@ Each proof is about calls that return. None says that the program can't panic: w
 requires of its caller, and any index that isn't proved safe, is checked at run time.
 
 **Reading**
+- The input is read with a limit of exactly 64 MiB, and what's opened is all that a successful read
+  gave. The message for a larger input is only tested.
 - A sequence is called valid exactly when it's a character's UTF-8 as RFC 3629 defines it, and it's
   read as that character. So no overlong form or surrogate passes.
 - A bad sequence is given the right fault, size and value. The words for them are only tested.

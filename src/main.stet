@@ -23,6 +23,10 @@ data Options { file: cli.File }
 
 Options is cli.Cli { file as "FILE" }
 
+// The input is read whole, and takes many times its size in memory.
+const max_mebibytes = 64
+const max_bytes = max_mebibytes * 1024 * 1024
+
 // How long the program has to finish after a signal such as SIGTERM.
 const time_to_stop = 5s
 
@@ -43,7 +47,14 @@ fn run_on_screen(edit app: App) -> ui.Ending {
 
 fn main() -> u8 {
   options = cli.read<Options>("inspect") catch e { return cli.report(e) }
-  bytes = io.read(options.file.path()) catch e { return io.report(1, "inspect: {e}") }
+  bytes = io.read(options.file.path(), max_bytes) catch e {
+    if e.reason is not :too_large { return io.report(1, "inspect: {e}") }
+    return io.report(
+      1,
+      "inspect: {e.path}: over the limit of {max_mebibytes} MiB ({max_bytes} bytes)",
+    )
+  }
+
   var app = App.new(options.file.text(), bytes)
   ending = run_on_screen(edit app) catch e {
     return io.report(1, "inspect: can't use the terminal: {e}")

@@ -88,6 +88,14 @@ test "a missing file is reported before the screen is taken over" {
   expect Stdout.out.is_empty()
 }
 
+test "a file over 64 MiB is refused in one line, before the screen is taken over" {
+  run_as_written()
+  Env.arguments = ["huge\n\x1bc.txt"]
+  Fs.files["huge\n\x1bc.txt"] = List.filled(67_108_865, u8('a'))
+  expect main() == 1 and Stdout.out.is_empty() and not Terminal.has_set_mode
+  expect Log.lines == [`inspect: "huge\x0a\x1bc.txt": over the limit of 64 MiB (67108864 bytes)`]
+}
+
 test "it needs a file" {
   Env.arguments = []
   expect main() == 2

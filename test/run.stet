@@ -102,8 +102,9 @@ fn main() {
     ("", " at 1000000 ━"),
   ])
 
-  // The largest file opens, down to its last byte, and one byte more is refused.
-  largest = "\u{1f600}".repeat(16_777_216)
+  // The largest file opens, down to its last byte, and one byte more is refused. A private-use
+  // code point is the quickest to judge.
+  largest = "\u{f0000}".repeat(16_777_216)
   inspect(largest, [("", "67,108,864 bytes"), ("\x1b[F", " at 67108860 to 67108863 ")])
   io.save("huge.txt", largest + "a", durable: false)
   expect_too_large("inspect huge.txt", "huge.txt")
