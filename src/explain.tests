@@ -8,6 +8,12 @@ test "a truncated sequence says what cut it short" {
   expect about([0xe9, 0x20]).ends_with("something else begins after 1. In Latin-1 it would be é.")
 }
 
+test "a sequence that no bytes could complete says so, and a single byte keeps its hint" {
+  expect about(concat(["sch", [0xf6], "n"]), 3)
+    == "F6 is invalid: no valid character begins with that byte. In Latin-1 it would be ö."
+  expect about([0xed, 0xa0]) == "ED A0 is invalid: no valid character begins with those bytes."
+}
+
 test "each other fault is named" {
   expect about([0xc0, 0xaf]).starts_with("C0 AF is an overlong form of U+002F.")
   expect about([0x80]).starts_with("80 is a stray continuation byte")

@@ -70,6 +70,35 @@ test "each fault has its own label, and its own explanation" {
   }
 }
 
+// Returns the label of the first code point, and all that's on the screen as one line.
+fn first_label(bytes: [u8]) -> (Text, Text) {
+  frame = frame_after(bytes, "")
+  (band_rows(frame)[1][0].split_text("│").list()[1].trim(), frame.text().words().list().join(" "))
+}
+
+fn from_hex(hex: Str) -> List<u8> { codec.from_hex(hex.replace(" ", "")) else panic("it's hex") }
+
+test "an unfinished sequence that nothing could make valid is invalid, and not truncated" {
+  hex = each("C0", "C1", "F5", "F6", "F5 80", "E0 9F", "ED A0", "F0 8F", "F0 80 80", "F4 90")
+  after = each("", "A")
+  (label, screen) = first_label(concat([from_hex(hex), after]))
+  expect label == "invalid" and not screen.contains("truncated")
+  expect screen.contains("Oddity 1 of 1 ") and screen.contains(" {1 + after.size} code point")
+  expect screen.contains("{hex} is invalid: no valid character begins with ")
+}
+
+test "an unfinished sequence that more bytes could make valid is truncated" {
+  hex = each("C2", "E0", "E0 A0", "ED", "ED 9F", "F0 90", "F4", "F4 8F BF")
+  (label, screen) = first_label(concat([from_hex(hex), each("", "A")]))
+  expect label == "truncated" and screen.contains("{hex} is a truncated sequence")
+}
+
+test "a finished sequence is named by its value, even if it was hopeless from the start" {
+  (hex, label) =
+    each(("C0 AF", "overlong"), ("ED A0 80", "surrogate"), ("F5 80 80 80", "too large"))
+  expect first_label(from_hex(hex)).0 == label
+}
+
 test "a character that's wider than a row is continued on the next" {
   frame = frame_after("👨\u{200d}👩\u{200d}👧", "", (40, 24))
   expect band_rows(frame)[2]
