@@ -119,13 +119,36 @@ pub spec fn has_fault(bytes: [u8], at: Int, size: Int, fault: Fault) -> Bool {
   match fault {
     :stray => size == 1 and lead is 0x80..=0xbf
     :impossible => size == 1 and lead >= 0xf8
-    :truncated(whole) =>
-      size < whole and whole == size_for(lead) and bytes.get(at + size) is not some(0x80..=0xbf)
+    :truncated(whole) => whole == size_for(lead)
+      and is_unfinished(bytes, at, size)
+      and can_become_valid(bytes, at, size)
     :overlong(code) => holds(bytes, at, size, code)
       and (lead is 0xc0 | 0xc1 or lead == 0xe0 and second < 0xa0 or lead == 0xf0 and second < 0x90)
     :surrogate(code) => holds(bytes, at, size, code) and lead == 0xed and second >= 0xa0
     :too_large(code) =>
       holds(bytes, at, size, code) and (lead is 0xf5..=0xf7 or lead == 0xf4 and second >= 0x90)
+  }
+}
+
+spec fn is_unfinished(bytes: [u8], at: Int, size: Int) -> Bool {
+  bytes.get(at) is some(lead)
+    and size < size_for(lead)
+    and bytes.get(at + size) is not some(0x80..=0xbf)
+}
+
+// Whether some character's UTF-8 begins with the `size` bytes at `at`, and has more.
+spec fn can_become_valid(bytes: [u8], at: Int, size: Int) -> Bool {
+  any code: Int { is_scalar(code) and begins(bytes, at, size, code) }
+}
+
+spec fn begins(bytes: [u8], at: Int, size: Int, code: Int) -> Bool {
+  if at < 0 or size < 1 or size >= shortest(code) or at + size > bytes.size { return false }
+  match shortest(code) {
+    2 => bytes[at] == 0xc0 + code / 64
+    3 => bytes[at] == 0xe0 + code / 4096 and (size < 2 or bytes[at + 1] == 0x80 + code / 64 % 64)
+    else => bytes[at] == 0xf0 + code / 262_144
+      and (size < 2 or bytes[at + 1] == 0x80 + code / 4096 % 64)
+      and (size < 3 or bytes[at + 2] == 0x80 + code / 64 % 64)
   }
 }
 

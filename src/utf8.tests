@@ -56,3 +56,25 @@ test "it agrees with the standard library's decoder" {
     }
   }
 }
+
+test "a sequence is called truncated exactly when it's the start of what the library writes" {
+  var starts = Set<List<u8>>()
+  for code in 0..=0x10_ffff {
+    text = "{Char.of(u32(code)) else continue}"
+    for size in 1..text.size { starts.add(copy text.bytes[..size]) }
+  }
+
+  // These are all the runs of a byte and up to two continuation bytes.
+  var runs = List.filled_by(256, lead => List.filled(1, u8(lead)))
+  for _ in 0..3 {
+    for run in runs {
+      sequence = decode(run, 0)
+      expect (sequence.size == run.size and sequence.value is :broken(:truncated(_)))
+        == starts.has(run)
+    }
+
+    runs = runs
+      .filter(run => run.size < 3)
+      .flat_map(run => List.filled_by(64, low => run + [u8(0x80 + low)]))
+  }
+}
