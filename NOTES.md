@@ -1,7 +1,7 @@
 # Notes
 
 ## Open questions
-- **Should a lone `C0` or `F5` be called truncated?** Nothing that followed could make it valid.
+None.
 
 ## Rules that must always hold
 1. Bytes are called valid exactly when they're valid UTF-8. An overlong form, an encoded surrogate
@@ -17,10 +17,13 @@
 9. In a file of nothing but ASCII, the only oddities are controls other than LF, and a space that
    ends a line.
 10. Part of a file is never shown as if it were the whole.
+11. An unfinished sequence is called truncated exactly when more bytes could make it valid.
 
 ## Other rules
 - A bad sequence is a lead byte and the continuation bytes that it calls for, so `C0 AF` is one
   overlong slash and `ED A0 80` is one surrogate. It counts as one code point and one character.
+- An unfinished sequence that isn't truncated, such as `F6` or `ED A0`, is labeled "invalid", and its
+  sentence says that no valid character begins that way. A single byte keeps its hint of an encoding.
 - These are oddities: bad sequences; controls other than LF, including tab and CR; invisible
   characters, even inside an emoji or a word of their own script; blanks, unusual spaces, and a
   space that ends a line; unassigned and private-use code points; U+FFFD and U+FFFC; the look-alikes

@@ -48,7 +48,8 @@ requires of its caller, and any index that isn't proved safe, is checked at run 
   gave. The message for a larger input is only tested.
 - A sequence is called valid exactly when it's a character's UTF-8 as RFC 3629 defines it, and it's
   read as that character. So no overlong form or surrogate passes.
-- A bad sequence is given the right fault, size and value. The words for them are only tested.
+- A bad sequence is given the right fault, size and value. An unfinished one is truncated exactly when
+  some character's UTF-8 begins with its bytes. The labels and the words are only tested.
 - A good character always gets a code point of its own, whatever bytes are around it, and a bad
   sequence is never grouped with anything else.
 - Every byte is in exactly one piece of each band.

@@ -107,6 +107,7 @@ table code_point_label(value: Value) -> Text {
   :broken(:stray)        => "stray"
   :broken(:impossible)   => "invalid"
   :broken(:truncated(_)) => "truncated"
+  :broken(:hopeless)     => "invalid"
   :broken(:overlong(_))  => "overlong"
   :broken(:surrogate(_)) => "surrogate"
   :broken(:too_large(_)) => "too large"

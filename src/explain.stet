@@ -36,6 +36,8 @@ fn bad_sequence(document: Document, code_point: Size, fault: Fault) -> Text {
 
       "is a truncated sequence: it should have {size} bytes, but {cause} after {bytes.size}."
     }
+    :hopeless => "is invalid: no valid character begins with "
+      + if bytes.size == 1 { "that byte." } else { "those bytes." }
     :overlong(number) => "is an overlong form of {code(number)}. UTF-8 allows only the shortest "
       + "spelling, since a longer one can slip past a filter."
     :surrogate(number) => "encodes the surrogate {code(number)}, which belongs to UTF-16 and is "

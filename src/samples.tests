@@ -40,6 +40,8 @@ const broken: List<List<u8>> = [
   [0xc3],
   [0xe2, 0x82],
   [0xf0, 0x9f, 0x98],
+  [0xf6],
+  [0xed, 0xa0],
   [0xc0, 0xaf],
   [0xe0, 0x80, 0x80],
   [0xed, 0xa0, 0xbd],

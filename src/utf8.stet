@@ -6,7 +6,8 @@
 pub type Fault =
   | stray           // a continuation byte that no lead byte calls for
   | impossible      // F8 to FF, which begin nothing
-  | truncated(Int)  // holds the size that the lead byte calls for
+  | truncated(Int)  // more bytes could make it valid; holds the size that the lead byte calls for
+  | hopeless        // it's unfinished too, but no valid character begins that way
   | overlong(Int)   // this and the rest hold the value that the bytes spell
   | surrogate(Int)
   | too_large(Int)
@@ -44,19 +45,17 @@ pub fn decode(bytes: [u8], at: Size) -> Sequence {
   if lead >= 0xf8 { return Sequence { size: 1, value: :broken(:impossible) } }
 
   size = if lead < 0xe0 { 2 } else if lead < 0xf0 { 3 } else { 4 }
-  second = payload(bytes, at + 1) else return truncated(1, size)
-  if size == 2 {
-    return Sequence { size, value: judge((lead - 0xc0) * 0x40 + second, size) }
-  }
+  var bits = lead - if size == 2 { 0xc0 } else if size == 3 { 0xe0 } else { 0xf0 }
+  second = payload(bytes, at + 1) else return unfinished(bytes[at..at + 1], bits, size)
+  bits = bits * 0x40 + second
+  if size == 2 { return Sequence { size, value: judge(bits, size) } }
 
-  third = payload(bytes, at + 2) else return truncated(2, size)
-  if size == 3 {
-    return Sequence { size, value: judge((lead - 0xe0) * 0x1000 + second * 0x40 + third, size) }
-  }
+  third = payload(bytes, at + 2) else return unfinished(bytes[at..at + 2], bits, size)
+  bits = bits * 0x40 + third
+  if size == 3 { return Sequence { size, value: judge(bits, size) } }
 
-  fourth = payload(bytes, at + 3) else return truncated(3, size)
-  code = (lead - 0xf0) * 0x4_0000 + second * 0x1000 + third * 0x40 + fourth
-  Sequence { size, value: judge(code, size) }
+  fourth = payload(bytes, at + 3) else return unfinished(bytes[at..at + 3], bits, size)
+  Sequence { size, value: judge(bits * 0x40 + fourth, size) }
 }
 
 // Returns the six bits of the continuation byte at `at`, or none if there's no such byte there.
@@ -65,8 +64,26 @@ fn payload(bytes: [u8], at: Int) -> Int? {
   if 0x80 <= byte <= 0xbf { Int(byte) - 0x80 } else { none }
 }
 
-fn truncated(size: SequenceSize, called_for: Int) -> Sequence {
-  Sequence { size, value: :broken(:truncated(called_for)) }
+// Judges a sequence that stops after the bytes in `start`, which hold `bits`. The missing bytes
+// could spell a range of values, and if any of those is valid, then its lowest or its highest is.
+fn unfinished(start: [u8], bits: Int, called_for: SequenceSize) -> Sequence {
+  require bits >= 0 and 1 <= start.size < called_for
+
+  choices = match called_for - start.size {
+    1 => 0x40
+    2 => 0x1000
+    else => 0x4_0000
+  }
+
+  lowest = bits * choices
+  highest = lowest + choices - 1
+
+  // The claim asks for a character that completes it, and these are the two to try.
+  proof completes(start, lowest)
+  proof completes(start, highest)
+  has_hope = judge(lowest, called_for) is :valid(_) or judge(highest, called_for) is :valid(_)
+  fault: Fault = if has_hope { :truncated(called_for) } else { :hopeless }
+  Sequence { size: start.size, value: :broken(fault) }
 }
 
 // Judges the value that a whole sequence of `size` bytes spells.
@@ -121,7 +138,8 @@ pub spec fn has_fault(bytes: [u8], at: Int, size: Int, fault: Fault) -> Bool {
     :impossible => size == 1 and lead >= 0xf8
     :truncated(whole) => whole == size_for(lead)
       and is_unfinished(bytes, at, size)
-      and can_become_valid(bytes, at, size)
+      and can_become_valid(bytes[at..at + size])
+    :hopeless => is_unfinished(bytes, at, size) and not can_become_valid(bytes[at..at + size])
     :overlong(code) => holds(bytes, at, size, code)
       and (lead is 0xc0 | 0xc1 or lead == 0xe0 and second < 0xa0 or lead == 0xf0 and second < 0x90)
     :surrogate(code) => holds(bytes, at, size, code) and lead == 0xed and second >= 0xa0
@@ -131,25 +149,29 @@ pub spec fn has_fault(bytes: [u8], at: Int, size: Int, fault: Fault) -> Bool {
 }
 
 spec fn is_unfinished(bytes: [u8], at: Int, size: Int) -> Bool {
-  bytes.get(at) is some(lead)
-    and size < size_for(lead)
+  0 <= at < at + size <= bytes.size
+    and size < size_for(bytes[at])
     and bytes.get(at + size) is not some(0x80..=0xbf)
 }
 
-// Whether some character's UTF-8 begins with the `size` bytes at `at`, and has more.
-spec fn can_become_valid(bytes: [u8], at: Int, size: Int) -> Bool {
-  any code: Int { is_scalar(code) and begins(bytes, at, size, code) }
+// Whether some character's UTF-8 begins with these bytes, and has more.
+spec fn can_become_valid(start: [u8]) -> Bool {
+  any code: Int { is_scalar(code) and begins(start, code) }
 }
 
-spec fn begins(bytes: [u8], at: Int, size: Int, code: Int) -> Bool {
-  if at < 0 or size < 1 or size >= shortest(code) or at + size > bytes.size { return false }
+spec fn begins(start: [u8], code: Int) -> Bool {
+  if not 1 <= start.size < shortest(code) { return false }
   match shortest(code) {
-    2 => bytes[at] == 0xc0 + code / 64
-    3 => bytes[at] == 0xe0 + code / 4096 and (size < 2 or bytes[at + 1] == 0x80 + code / 64 % 64)
-    else => bytes[at] == 0xf0 + code / 262_144
-      and (size < 2 or bytes[at + 1] == 0x80 + code / 4096 % 64)
-      and (size < 3 or bytes[at + 2] == 0x80 + code / 64 % 64)
+    2 => start[0] == 0xc0 + code / 64
+    3 => start[0] == 0xe0 + code / 4096 and (start.size < 2 or start[1] == 0x80 + code / 64 % 64)
+    else => start[0] == 0xf0 + code / 262_144
+      and (start.size < 2 or start[1] == 0x80 + code / 4096 % 64)
+      and (start.size < 3 or start[2] == 0x80 + code / 64 % 64)
   }
+}
+
+proof fn completes(start: [u8], code: Int) {
+  claim if is_scalar(code) and begins(start, code) { can_become_valid(start) }
 }
 
 spec fn size_for(lead: u8) -> Int {
