@@ -81,6 +81,15 @@ fn expect_too_large(line: Literal, name: Str) {
 fn main() {
   inspect("pay\u{200b}pal", [("", "9 bytes"), ("n", "zero-width space")])
 
+  // The same bytes come through a pipe or from a file, and the keys still come from the terminal.
+  io.save("piped.txt", [0x61, 0xe2, 0x80, 0x8b], durable: false)
+  steps = [("", "4 bytes, 2 code points, 2 characters"), ("n", "zero-width space")]
+  expect_screens("cat piped.txt | inspect /dev/stdin", steps)
+  expect_screens("cat piped.txt | inspect -", steps)
+  expect_screens("inspect /dev/stdin < piped.txt", steps)
+  expect_screens("inspect - < piped.txt", steps)
+  expect_screens("true | inspect -", [("", "The file is empty.")])
+
   // Ten megabytes of noise, which ends in the middle of a character.
   var rng = random.new(1)
   noise = List.filled_by(10_000_000, _ => u8(rng.below(256)))
