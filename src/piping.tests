@@ -1,0 +1,38 @@
+// These tests run main on a simulated machine, where a pipe and the terminal are separate.
+import tasks
+import extra/tui
+import server/scenarios { HostProcess, start_command, write_file }
+import ./main
+import ./samples { Fragment }
+
+// Returns what's on the screen at first and after each key, and then quits. The input's name is
+// left out.
+fn screens(inspector: HostProcess, name: Str, keys: [Str]) -> List<Text> {
+  var seen = List<Text>()
+  for key in [""] + keys {
+    inspector.type_text(key)
+    _ = tasks.sleep(1s)
+    var screen = tui.Pane.new(80, 24, 0)
+    _ = screen.push(inspector.terminal_output().bytes)
+    seen.push(screen.frame(0).text().trim_prefix(name).trim_start())
+  }
+
+  inspector.type_text("q")
+  expect inspector.wait_for_exit(1s) == 0
+  seen
+}
+
+test "whatever is piped in opens as a file of the same bytes does, and the keys work" (
+  fragments: List<Fragment>,
+  choice: u8,
+) with scenarios {
+  run_as_written()
+  name = ["-", "/dev/stdin", "/dev/fd/0", "/proc/self/fd/0"][choice % 4]
+  bytes = samples.join(fragments)
+  keys = ["n", "\x1b[A", "\x1b[F"]
+  scenarios.run(main.main, autostart: false, () => {
+    write_file("saved", bytes)
+    expect screens(start_command(name, piped_input: bytes, has_terminal: true), name, keys)
+      == screens(start_command("saved", has_terminal: true), "saved", keys)
+  })
+}
