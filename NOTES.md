@@ -60,6 +60,9 @@ None.
 - A line feed ends a row, so two lines can be compared one above the other. A character that's wider
   than a row is split, with `…` at the break.
 - While the terminal is too small for the bands, it says so, and the cursor doesn't move.
+- The names `-`, /dev/stdin, /dev/fd/0 and /proc/self/fd/0 all mean standard input. It's read to its
+  end and opens as a file of the same bytes would, and the keys then come from the terminal. With any
+  other name, standard input has to be the terminal. Giving no name is a wrong command line.
 - An input over 64 MiB (67,108,864 bytes) is refused before the screen opens, even from a pipe or a
   device, with exit code 1 and one line on standard error that names the input and the limit.
 - The exit code is 0 after `q`, 1 if the file or the terminal can't be used, 2 for a wrong command

@@ -30,6 +30,8 @@ After `n`, the screen has these rows:
 | PgUp, PgDn, Home, End | Move through a long file |
 | q | Quit |
 
+To pipe the text in, give `-` or /dev/stdin as the name, as in `pbpaste | tmp/main -`.
+
 Oddities are yellow, bad sequences are red, and a label such as `<ZWSP>` stands in for a risky
 character. Positions count from 0. It needs a UTF-8 terminal, and 40 by 16 is enough. It reads the
 whole file first, and refuses one that's over 64 MiB. At that size it took up to 10 seconds, and
@@ -97,6 +99,7 @@ requires of its caller, and any index that isn't proved safe, is checked at run 
   the program admits what it doesn't know.
 - The keys, resizing, and all that reaches the screen: stand-ins, labels, colors, and each byte
   shown once. The lights and the titles are compared with a plain model.
+- That piped text opens as a file of the same bytes does, and that the keys work afterwards.
 - That the bands stay in line, even if the terminal disagrees about a width. Every code point is
   checked, by itself, to be drawn as printable text that fits its cell.
 

@@ -1,6 +1,6 @@
 // inspect FILE
 //
-// Shows a file as bytes, code points and characters until the user quits.
+// Shows a file, or standard input, as bytes, code points and characters until the user quits.
 import cli
 import io
 import screen_io { ScreenIo }
@@ -11,21 +11,27 @@ import ./view
 
 // No read goes on past 64 MiB, and nothing smaller is refused for its size.
 claim before io.read(_, limit) { limit == 67_108_864 }
+claim before io.read_stdin(limit) { limit == 67_108_864 }
 claim never uses files except [io.read]
 
 // What's shown is all that one read gave, and a read fails if there's more.
 claim before App.new(_, shown) {
-  shown.size <= 67_108_864 and any io.read(_, _) returned whole { shown == whole }
+  shown.size <= 67_108_864
+    and (any io.read(_, _) returned whole { shown == whole }
+      or any io.read_stdin(_) returned whole { shown == whole })
 }
 
-// Shows FILE as bytes, code points and characters, and explains what's odd in it.
-data Options { file: cli.File }
+// Shows FILE as bytes, code points and characters, and explains what's odd in it. If FILE is -, it
+// reads standard input.
+data Options { file: cli.FileOrDash }
 
 Options is cli.Cli { file as "FILE" }
 
 // The input is read whole, and takes many times its size in memory.
 const max_mebibytes = 64
 const max_bytes = max_mebibytes * 1024 * 1024
+
+const stdin_paths: List<Text> = ["/dev/stdin", "/dev/fd/0", "/proc/self/fd/0"]
 
 // How long the program has to finish after a signal such as SIGTERM.
 const time_to_stop = 5s
@@ -45,13 +51,23 @@ fn run_on_screen(edit app: App) -> ui.Ending {
   ending
 }
 
+// Standard input is read as that, and not by its path, because the terminal takes its place as the
+// source of keys only once it has been read to its end.
+fn read_input(file: cli.FileOrDash) -> List<u8> {
+  if file.path() is some(path) and not stdin_paths.has(file.text()) {
+    return io.read(path, max_bytes)
+  }
+
+  io.read_stdin(max_bytes)
+}
+
 fn main() -> u8 {
   options = cli.read<Options>("inspect") catch e { return cli.report(e) }
-  bytes = io.read(options.file.path(), max_bytes) catch e {
+  bytes = read_input(options.file) catch e {
     if e.reason is not :too_large { return io.report(1, "inspect: {e}") }
     return io.report(
       1,
-      "inspect: {e.path}: over the limit of {max_mebibytes} MiB ({max_bytes} bytes)",
+      "inspect: {options.file.text()}: over the limit of {max_mebibytes} MiB ({max_bytes} bytes)",
     )
   }
 

@@ -118,5 +118,8 @@ fn main() {
   io.save("huge.txt", largest + "a", durable: false)
   expect_too_large("inspect huge.txt", "huge.txt")
   expect_too_large("inspect /dev/zero", "/dev/zero")
+  expect_too_large("inspect /dev/stdin < huge.txt", "/dev/stdin")
+  expect_too_large("cat huge.txt | inspect /dev/stdin", "/dev/stdin")
+  expect_too_large("yes | inspect -", "-")
   expect_too_large("yes | inspect /dev/fd/3 3<&0 </dev/tty", "/dev/fd/3")
 }
