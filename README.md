@@ -34,7 +34,7 @@ To pipe the text in, give `-` or /dev/stdin as the name, as in `pbpaste | tmp/ma
 
 Oddities are yellow, bad sequences are red, and a label such as `<ZWSP>` stands in for a risky
 character. Positions count from 0. It needs a UTF-8 terminal, and 40 by 16 is enough. It reads the
-whole file first, and refuses one that's over 64 MiB. At that size it took up to 10 seconds, and
+whole file first, and refuses one that's over 64 MiB. At that size it took up to 12 seconds, and
 1.3 GB of memory for English text, or 2.6 GB for nothing but line feeds.
 
 In a word that mixes Latin, Greek, Cyrillic, Armenian or Cherokee letters, it stops at each one that

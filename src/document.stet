@@ -121,7 +121,7 @@ fn character_end(bytes: [u8], code_points: Partition, start: Size) -> Size {
   code_points.count()
 }
 
-pub fn Document.value(self, code_point: Size) -> Value {
+pub inline fn Document.value(self, code_point: Size) -> Value {
   require code_point < @code_points.count()
 
   claim if result is :valid(char) {

@@ -16,8 +16,9 @@ pub type Value = valid(Char) | broken(Fault)
 pub type SequenceSize = Int where 1 <= it <= 4
 pub data Sequence { size: SequenceSize, value: Value }
 
-// Reads the sequence that begins at `at`.
-pub fn decode(bytes: [u8], at: Size) -> Sequence {
+// Reads the sequence that begins at `at`. It's inline, as `Document.value` is, because opening a
+// file calls them several times for each code point.
+pub inline fn decode(bytes: [u8], at: Size) -> Sequence {
   require at < bytes.size
   claim at + result.size <= bytes.size
 
