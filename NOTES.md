@@ -22,8 +22,9 @@ None.
 ## Other rules
 - A bad sequence is a lead byte and the continuation bytes that it calls for, so `C0 AF` is one
   overlong slash and `ED A0 80` is one surrogate. It counts as one code point and one character.
-- An unfinished sequence that isn't truncated, such as `F6` or `ED A0`, is labeled "invalid", and its
-  sentence says that no valid character begins that way. A single byte keeps its hint of an encoding.
+- An unfinished sequence that isn't truncated, such as `F6` or `ED A0`, is labeled "invalid", and
+  its sentence says that no valid character begins that way. A single byte keeps its hint of an
+  encoding.
 - These are oddities: bad sequences; controls other than LF, including tab and CR; invisible
   characters, even inside an emoji or a word of their own script; blanks, unusual spaces, and a
   space that ends a line; unassigned and private-use code points; U+FFFD and U+FFFC; the look-alikes
@@ -61,8 +62,8 @@ None.
   than a row is split, with `…` at the break.
 - While the terminal is too small for the bands, it says so, and the cursor doesn't move.
 - The names `-`, /dev/stdin, /dev/fd/0 and /proc/self/fd/0 all mean standard input. It's read to its
-  end and opens as a file of the same bytes would, and the keys then come from the terminal. With any
-  other name, standard input has to be the terminal. Giving no name is a wrong command line.
+  end and opens as a file of the same bytes would, and the keys then come from the terminal. With
+  any other name, standard input has to be the terminal. Giving no name is a wrong command line.
 - An input over 64 MiB (67,108,864 bytes) is refused before the screen opens, even from a pipe or a
   device, with exit code 1 and one line on standard error that names the input and the limit.
 - The exit code is 0 after `q`, 1 if the file or the terminal can't be used, 2 for a wrong command

@@ -50,8 +50,8 @@ requires of its caller, and any index that isn't proved safe, is checked at run 
   gave. The message for a larger input is only tested.
 - A sequence is called valid exactly when it's a character's UTF-8 as RFC 3629 defines it, and it's
   read as that character. So no overlong form or surrogate passes.
-- A bad sequence is given the right fault, size and value. An unfinished one is truncated exactly when
-  some character's UTF-8 begins with its bytes. The labels and the words are only tested.
+- A bad sequence is given the right fault, size and value. An unfinished one is truncated exactly
+  when some character's UTF-8 begins with its bytes. The labels and the words are only tested.
 - A good character always gets a code point of its own, whatever bytes are around it, and a bad
   sequence is never grouped with anything else.
 - Every byte is in exactly one piece of each band.
@@ -66,8 +66,9 @@ requires of its caller, and any index that isn't proved safe, is checked at run 
   in different alphabets, at least one is an oddity. A letter is out of place only if its word has a
   letter of the other alphabet that's named. Which code points are letters of which alphabet, and
   which end a word, is only tested.
-- The alphabet that's chosen for a word has the most letters, and a tie goes to Latin, or else to the
-  first. That the choice is made over the whole word, and spares its own letters, is only tested.
+- The alphabet that's chosen for a word has the most letters, and a tie goes to Latin, or else to
+  the first. That the choice is made over the whole word, and spares its own letters, is only
+  tested.
 - Printable ASCII and LF are never oddities, except for a letter that's out of place, and a space
   before LF, CR or the end of the file, which always are. In a file of nothing but ASCII, the
   oddities are exactly those spaces and the controls other than LF.
