@@ -139,10 +139,8 @@ fn is_out_of_place(chars: [Char], at: Size, word_ends: [Char]) -> Bool {
   start = (chars[..at].find_last_where(char => word_ends.has(char)) else -1) + 1
   rest = chars[start..]
   word = rest[..rest.find_where(char => word_ends.has(char)) else rest.size].filter_map(alphabet_of)
-  tied = word.filter(own => {
-    word.all(other => word.count(letter => letter == other) <= word.count(letter => letter == own))
-  })
-
+  counts = List.filled_by(alphabets.size, own => word.count(letter => letter == own))
+  tied = word.filter(own => counts.all(count => count <= counts[own]))
   alphabet != if tied.has(0) { 0 } else { tied[0] }
 }
 
