@@ -18,6 +18,10 @@ None.
    ends a line.
 10. Part of a file is never shown as if it were the whole.
 11. An unfinished sequence is called truncated exactly when more bytes could make it valid.
+12. Two inputs are called identical exactly when they have the same bytes.
+13. Outside the differences, both inputs have the same characters in the same order, even in a rough
+    lineup, and `d` and `D` never skip a difference.
+14. Each input of a comparison has the same pieces and oddities as when it's opened alone.
 
 ## Other rules
 - A bad sequence is a lead byte and the continuation bytes that it calls for, so `C0 AF` is one
@@ -63,8 +67,43 @@ None.
 - While the terminal is too small for the bands, it says so, and the cursor doesn't move.
 - The names `-`, /dev/stdin, /dev/fd/0 and /proc/self/fd/0 all mean standard input. It's read to its
   end and opens as a file of the same bytes would, and the keys then come from the terminal. With
-  any other name, standard input has to be the terminal. Giving no name is a wrong command line.
+  any other name, standard input has to be the terminal. Giving no name, giving three, or naming
+  standard input twice is a wrong command line.
 - An input over 64 MiB (67,108,864 bytes) is refused before the screen opens, even from a pipe or a
   device, with exit code 1 and one line on standard error that names the input and the limit.
-- The exit code is 0 after `q`, 1 if the file or the terminal can't be used, 2 for a wrong command
+- The exit code is 0 after `q`, 1 if an input or the terminal can't be used, 2 for a wrong command
   line and 130 after Ctrl-C.
+
+## Other rules for comparing
+- Given two names, A and B, each is read with its own limit. The heading gives each one's name,
+  counts and number of oddities, and says "Identical" or how many differences there are.
+- Two characters match if they have the same bytes. The inputs are lined up with the fewest edits,
+  where an edit adds, drops or replaces one character. Their common beginning is always matched, and
+  so is the common end of what's left. A difference is a run of edits with no match between them.
+- Beyond 2,000 edits, or 1 MiB in either input, the lineup may have more edits than it needs, and
+  then the heading calls it rough. Comparing never adds more than about ten seconds.
+- In each band, each row of A is directly above its row of B, with its own positions, and matched
+  characters are in the same columns. A line feed in either input ends the row of both.
+- In a difference, the two sides' characters are paired from the left, and so are the code points of
+  each pair. Where one side has nothing to pair, it gets a gap. A row that's all gap has the
+  position of that input's next piece.
+- The cursor is in one input, and the keys and lights of a single file work within it. If a page's
+  turn would end on a row that's all gap, it stops short at the input's furthest row on the way, or
+  else goes on to its next one.
+- `d` and `D` go to the next and the previous difference, passing over the one that the cursor is
+  in, and go around the ends. They land on the difference's first character in the cursor's input,
+  or in the other input if this side is empty.
+- Tab goes to the other input: to the same byte of the matched character, or to the first character
+  of that side of the difference. If that side is empty, it goes to the character after the gap, or
+  else to the last one. If the other input is empty, it does nothing.
+- `d`, `D` and Tab keep the band. The cursor starts where `d` would land on the first difference
+  from A, or at A's start if there's none.
+- In a difference, the screen gives its number, the line where it begins in each input, each side's
+  first four code points, and the first cause that fits all of it: only in A or only in B, a line
+  ending, equal after NFC, equal after NFKC, or an encoding. The code point under the cursor still
+  gets its sentence, and an oddity its number. The list of keys gives way to a long sentence.
+- Lines are counted from 1, and only LF ends one.
+- Several line endings in a row, as at a blank line, are a line ending too.
+- A side with a bad sequence is never equal after NFC or NFKC.
+- It's an encoding if one side's bytes, read as Latin-1 or as Windows-1252, spell the other side.
+  The five bytes that Windows-1252 leaves out are read as in Latin-1, as browsers read them.
