@@ -3,9 +3,11 @@ import extra/term_ui as ui
 import extra/tui { Style }
 import ./app { App }
 import ./bands { Scene }
+import ./cursor { Direction }
 import ./document { Band }
 import ./explain
 import ./glyphs
+import ./input { Input, Move }
 import ./layout
 
 // The heading, the explanation's title and the list of keys.
@@ -19,11 +21,11 @@ const key_help = "q quit   n/p next/previous oddity   ←→ step   ↑↓ band 
 // This runs again after every key, so it moves the cursor only inside a handler.
 pub fn show(edit app: App) {
   ui.with_size((columns, rows) => {
-    slot_columns = bands.slot_columns(app.document.value, columns)
+    slot_columns = bands.slot_columns(app.input.document.value, columns)
     explanation_rows = explanation_cells.ceil_div(max(columns, 1))
     band_height = (rows - fixed_rows - explanation_rows) / 3 - 1
-    heading(app)
-    if app.is_empty() {
+    heading(app.input)
+    if app.input.is_empty() {
       ui.text("The file is empty.")
     } else if slot_columns < layout.widest_slot or band_height < 1 {
       ui.text("The terminal is too small.")
@@ -31,7 +33,8 @@ pub fn show(edit app: App) {
       app.fit(slot_columns)
       three_bands(app, band_height)
       explanation(app)
-      handle_keys(edit app, band_height)
+      if pressed_move() is some(move) { app.apply(move) }
+      if pressed_page() is some(direction) { app.turn_page(direction, band_height) }
     }
 
     ui.spacer()
@@ -41,33 +44,38 @@ pub fn show(edit app: App) {
   if ui.is_pressed(:char('q')) { ui.quit() }
 }
 
-fn handle_keys(edit app: App, page_height: Size) {
-  if ui.is_pressed(:left) { app.step(:back) }
-  if ui.is_pressed(:right) { app.step(:forward) }
-  if ui.is_pressed(:up) { app.switch_band(:back) }
-  if ui.is_pressed(:down) { app.switch_band(:forward) }
-  if ui.is_pressed(:char('n')) { app.jump(:forward) }
-  if ui.is_pressed(:char('p')) { app.jump(:back) }
-  if ui.is_pressed(:page_up) { app.turn_page(:back, page_height) }
-  if ui.is_pressed(:page_down) { app.turn_page(:forward, page_height) }
-  if ui.is_pressed(:home) { app.go_to_end(:back) }
-  if ui.is_pressed(:end) { app.go_to_end(:forward) }
+fn pressed_move() -> Move? {
+  if ui.is_pressed(:left) { return :step(:back) }
+  if ui.is_pressed(:right) { return :step(:forward) }
+  if ui.is_pressed(:up) { return :switch_band(:back) }
+  if ui.is_pressed(:down) { return :switch_band(:forward) }
+  if ui.is_pressed(:char('n')) { return :jump(:forward) }
+  if ui.is_pressed(:char('p')) { return :jump(:back) }
+  if ui.is_pressed(:home) { return :go_to_end(:back) }
+  if ui.is_pressed(:end) { return :go_to_end(:forward) }
+  none
 }
 
-fn heading(app: App) {
-  counts = Band.all.map(band => app.document.count(band).with_noun(band.noun, "{band.noun}s"))
+fn pressed_page() -> Direction? {
+  if ui.is_pressed(:page_up) { return :back }
+  if ui.is_pressed(:page_down) { return :forward }
+  none
+}
+
+fn heading(input: Input) {
+  counts = Band.all.map(band => input.document.count(band).with_noun(band.noun, "{band.noun}s"))
   ui.row(gap: 2, () => {
-    ui.label(glyphs.safe_text(app.name), style: Style { bold: true }, width: :fill)
+    ui.label(glyphs.safe_text(input.name), style: Style { bold: true }, width: :fill)
     ui.label(counts.join(", "))
   })
 }
 
 fn scene(app: App) -> Scene {
   Scene {
-    document: app.document.value,
-    stops: app.stops.value,
+    document: app.input.document.value,
+    stops: app.input.stops.value,
     rows: app.rows.value,
-    cursor: app.cursor,
+    cursor: app.input.cursor,
   }
 }
 
@@ -77,10 +85,10 @@ fn three_bands(app: App, height: Size) {
 }
 
 fn explanation(app: App) {
-  focus = app.focus()
-  total = app.stops.code_points.size
-  title = if app.stops.has(focus) {
-    "Oddity {app.stops.count_before(focus) + 1} of {total}"
+  focus = app.input.focus()
+  total = app.input.stops.code_points.size
+  title = if app.input.stops.has(focus) {
+    "Oddity {app.input.stops.count_before(focus) + 1} of {total}"
   } else if total == 0 {
     "No oddities found"
   } else {
@@ -93,5 +101,5 @@ fn explanation(app: App) {
     frame.put(1, 0, " {title} ", Style { color, bold: true })
   })
 
-  ui.text(explain.sentence(app.document, focus))
+  ui.text(explain.sentence(app.input.document, focus))
 }

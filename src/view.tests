@@ -426,7 +426,7 @@ test "an explanation is shown whole" (fragments: List<Fragment>, columns: u8) {
   if bytes.is_empty() { return }
   app = App.new("f", bytes)
   screen = frame_after(bytes, "", (40 + columns % 90, 18)).text()
-  said = explain.sentence(app.document, app.focus())
+  said = explain.sentence(app.input.document, app.input.focus())
   expect screen.words().list().join("").contains(said.words().list().join(""))
 }
 
@@ -487,6 +487,6 @@ test "after any keys and resizes, the selection is on screen" (
 
     frame = session.render((edit provider) => with ui.View = edit provider { show(edit app) })
     if session.has_quit() { return }
-    if size.0 >= 40 and size.1 >= 16 { expect lit(frame).contains("[") == not app.is_empty() }
+    if size.0 >= 40 and size.1 >= 16 { expect lit(frame).contains("[") == not app.input.is_empty() }
   }
 }
