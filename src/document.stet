@@ -150,6 +150,25 @@ pub fn Document.character_around(self, code_point: Size) -> Span {
   @characters.span(@characters.piece_of(code_point))
 }
 
+// Returns the byte at which a character begins, or the end of the file after the last one.
+pub fn Document.offset_of(self, character: Size) -> Size {
+  require character <= @characters.count()
+
+  @code_points.edges[@characters.edges[character]]
+}
+
+pub fn Document.bytes_of(self, characters: Span) -> [u8] {
+  require characters.start <= characters.end <= @characters.count()
+
+  @bytes[@offset_of(characters.start)..@offset_of(characters.end)]
+}
+
+pub fn Document.character(self, character: Size) -> [u8] {
+  require character < @characters.count()
+
+  @bytes_of(Span { start: character, end: character + 1 })
+}
+
 // Returns how many pieces the band has.
 pub fn Document.count(self, band: Band) -> Size {
   match band {

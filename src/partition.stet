@@ -5,6 +5,10 @@ pub data Span { start: Size, end: Size }
 
 pub fn Span.has(self, item: Int) -> Bool { @start <= item < @end }
 
+pub fn Span.size(self) -> Int { @end - @start }
+
+pub fn Span.is_empty(self) -> Bool { @end <= @start }
+
 // Piece n runs from `edges[n]` to `edges[n + 1]`.
 pub type Partition { pub readonly edges: List<Size> = [0] }
   claim @edges.size > 0 and @edges[0] == 0

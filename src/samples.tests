@@ -62,3 +62,20 @@ pub fn join(fragments: [Fragment]) -> List<u8> {
 
   bytes
 }
+
+pub type Change = kept(Fragment) | dropped(Fragment) | added(Fragment) | letters(u8, u8)
+
+// Returns two files that have much in common. The letters are few, so that there are many ties.
+pub fn join_both(changes: [Change]) -> (List<u8>, List<u8>) {
+  var a = List<Fragment>(), b = List<Fragment>()
+  for change in changes {
+    if change is :kept(fragment) | :dropped(fragment) { a.push(fragment) }
+    if change is :kept(fragment) | :added(fragment) { b.push(fragment) }
+    if change is :letters(in_a, in_b) {
+      a.push(:byte('x' + in_a % 2))
+      b.push(:byte('x' + in_b % 2))
+    }
+  }
+
+  (join(a), join(b))
+}
