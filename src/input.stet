@@ -57,6 +57,12 @@ pub fn Input.go_to_end(edit self, direction: Direction) {
   @cursor.offset = if direction is :back { 0 } else { @document.bytes.size - 1 }
 }
 
+pub fn Input.go_to(edit self, cursor: Cursor) {
+  require cursor.offset < @document.bytes.size
+
+  @cursor = cursor
+}
+
 // Moves to the start of a code point, and keeps the band.
 pub fn Input.go_to_code_point(edit self, code_point: Size) {
   require code_point < @document.code_points.count()

@@ -1,8 +1,9 @@
 // Lines up the characters of two inputs, and lists where they differ.
+import ./cursor { Direction }
 import ./document { Document }
 import ./partition { Span }
 import ./search
-import ./sides { Both }
+import ./sides { Both, Side }
 
 // A run of edits with no match between them. It has each side's characters, and an empty side lies
 // just before the character at which it starts.
@@ -65,4 +66,37 @@ fn trim_end(a: Document, b: Document, edit rest: Both<Span>) {
     rest.a.end -= 1
     rest.b.end -= 1
   }
+}
+
+// Returns how many differences lie wholly before a character of that side.
+fn Lineup.count_before(self, side: Side, character: Size) -> Size {
+  @differences.partition_point(difference => difference.of(side).end <= character)
+}
+
+// Returns the difference that a character is in, or none if the character is matched.
+pub fn Lineup.difference_at(self, side: Side, character: Size) -> Size? {
+  index = @count_before(side, character)
+  if (try @differences.get(index)).of(side).has(character) { index } else { none }
+}
+
+// Returns the nearest difference that way from a character, passing over the one that it's in. Past
+// the last one, it starts again from the other end.
+pub fn Lineup.nearest(self, side: Side, character: Size, direction: Direction) -> Size {
+  require @differences.size > 0
+
+  before = @count_before(side, character)
+  if direction is :back {
+    return if before > 0 { before - 1 } else { @differences.size - 1 }
+  }
+
+  next = if @difference_at(side, character) is none { before } else { before + 1 }
+  if next < @differences.size { next } else { 0 }
+}
+
+// Returns the character of the other side that a matched character is lined up with.
+pub fn Lineup.match_of(self, side: Side, character: Size) -> Size {
+  require @difference_at(side, character) is none
+
+  previous = @differences.get(@count_before(side, character) - 1) else return character
+  previous.of(side.other()).end + character - previous.of(side).end
 }
