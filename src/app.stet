@@ -17,15 +17,12 @@ pub type App {
     and @rows.value == layout.wrap(@input.document.value, @columns)
   claim layout.rows_fit(@input.document, @rows.edges, @columns)
 
-// The rows are wrapped to this width until the screen's is known.
-const first_columns = 80
-
 pub fn App.new(name: Str, take bytes: List<u8>) -> App {
   claim result.input.document.bytes == old bytes
 
   input = Input.new(name, bytes)
-  rows = layout.wrap(input.document, first_columns)
-  App { input, rows: Frozen.of(rows), columns: first_columns }
+  rows = layout.wrap(input.document, layout.first_columns)
+  App { input, rows: Frozen.of(rows), columns: layout.first_columns }
 }
 
 // Wraps the rows to `columns`, unless they already are.

@@ -2,8 +2,11 @@
 import ./causes { Cause }
 import ./cursor { Cursor, Direction }
 import ./document { Document }
+import ./grid { Grid }
 import ./input { Input, Move }
+import ./layout
 import ./lineup { Difference, Lineup }
+import ./partition { Partition, Span }
 import ./sides { Both, Side }
 
 // What's said of a difference: the line where it begins in each input, from 1, and its cause.
@@ -20,15 +23,25 @@ pub type Comparison {
   // There's one for each difference. They're worked out once, since a difference can be as long as
   // the file.
   pub readonly accounts: Frozen<List<Account>>,
+  pub readonly grid: Frozen<Grid>,
+
+  // The grid's slots, wrapped to `columns`.
+  pub readonly rows: Frozen<Partition>,
+  columns: Size,
 }
 
 pub fn Comparison.new(take a: Input, take b: Input) -> Comparison {
   lineup = Lineup.new(a.document, b.document)
   accounts = account_for(a.document, b.document, lineup.differences)
+  grid = Grid.new(a.document, b.document, lineup.differences)
+  rows = grid.wrap(layout.first_columns)
   var comparison = Comparison {
     inputs: Both { a, b },
     lineup: Frozen.of(lineup),
     accounts: Frozen.of(accounts),
+    grid: Frozen.of(grid),
+    rows: Frozen.of(rows),
+    columns: layout.first_columns,
   }
 
   if not comparison.is_identical() { comparison.go_to_difference(0) }
@@ -119,4 +132,49 @@ fn Comparison.go_to(edit self, side: Side, offset: Size) {
   cursor = Cursor { band: @input().cursor.band, offset }
   @inputs.of(side).go_to(cursor)
   @side = side
+}
+
+// Wraps the rows to `columns`, unless they already are.
+pub fn Comparison.fit(edit self, columns: Size) {
+  require columns >= layout.widest_slot
+
+  if columns == @columns { return }
+  @rows = Frozen.of(@grid.wrap(columns))
+  @columns = columns
+}
+
+// Returns the row of one of the code points in the cursor's input.
+fn Comparison.row_of(self, code_point: Size) -> Size {
+  @rows.piece_of(@grid.slot_of(@side, code_point))
+}
+
+// Returns the code points that the cursor's input has in a row.
+fn Comparison.in_row(self, row: Size) -> Span { @grid.code_points(@side, @rows.span(row)) }
+
+// Returns the rows that a band shows, if it has room for `height` of each input's.
+pub fn Comparison.visible_rows(self, height: Size) -> Span {
+  require not @is_empty() and height > 0
+
+  layout.visible_rows(@rows.count(), height, @row_of(@input().code_point()))
+}
+
+// Moves to the start of the row that's `height` rows away, or to that end of the input. If that row
+// is all gap, it stops at the input's furthest row on the way, or else goes on to its next one.
+pub fn Comparison.turn_page(edit self, direction: Direction, height: Size) {
+  require not @is_empty() and height > 0
+
+  from = @row_of(@input().code_point())
+  to = from + if direction is :forward { height } else { -height }
+  if not 0 <= to < @rows.count() { return @apply(:go_to_end(direction)) }
+  target = match direction {
+    :back => min(@in_row(to).start, @in_row(from).start - 1)
+    :forward => max(@in_row(to).end - 1, @in_row(from).end)
+  }
+
+  if not 0 <= target < @input().document.code_points.count() {
+    return @apply(:go_to_end(direction))
+  }
+
+  start = @in_row(@row_of(target)).start
+  @inputs.of(@side).go_to_code_point(start)
 }

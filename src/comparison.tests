@@ -13,6 +13,8 @@ fn places(a: [u8], b: [u8], keys: Str) -> Text {
       '\t' => comparison.switch_input()
       'n' => comparison.apply(:jump(:forward))
       '>' => comparison.apply(:step(:forward))
+      ']' => comparison.turn_page(:forward, 3)
+      '[' => comparison.turn_page(:back, 3)
       else => {}
     }
 
@@ -95,5 +97,37 @@ test "from a matched byte, Tab goes to the same byte, and back again" (changes: 
     expect b[comparison.input().cursor.offset] == byte
     comparison.switch_input()
     expect comparison.side is :a and comparison.input().cursor == start
+  }
+}
+
+test "a page turns within the cursor's input, however long a gap is" {
+  lines = "a\n".repeat(8)
+  expect places(lines, lines, "]]][[[") == "A0 A6 A12 A15 A8 A2 A0"
+
+  // B has ten rows of its own after A's third row.
+  (a, b) = ("1\nb\nc\nd\ne\nf\n", "2\nb\nc\n" + "-\n".repeat(10) + "d\ne\ng\n")
+  expect places(a, b, "]]][[[") == "A0 A4 A6 A11 A6 A4 A0"
+  expect places(a, b, "\t]]") == "A0 B0 B6 B12"
+}
+
+test "paging through an input shows every row that it has something in" (
+  changes: List<Change>,
+  direction: Direction,
+  extra: u8,
+) {
+  (a, b) = samples.join_both(changes)
+  var comparison = compare(a, b), seen = Set<Size>()
+  if comparison.is_empty() { return }
+  height = 1 + extra % 5
+  comparison.fit(layout.widest_slot)
+  comparison.apply(:go_to_end(if direction is :back { :forward } else { :back }))
+  for _ in 0..=comparison.rows.count() {
+    visible = comparison.visible_rows(height)
+    for row in visible.start..visible.end { seen.add(row) }
+    comparison.turn_page(direction, height)
+  }
+
+  for row in 0..comparison.rows.count() {
+    expect seen.has(row) or comparison.in_row(row).is_empty()
   }
 }

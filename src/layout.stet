@@ -6,6 +6,9 @@ import ./partition { Partition, Span }
 // A divider, and four bytes with spaces between them.
 pub const widest_slot = 12
 
+// The rows are wrapped to this width until the screen's is known.
+pub const first_columns = 80
+
 // Returns the columns that a code point takes, including the divider on its left.
 pub fn slot_width(document: Document, code_point: Size) -> Size {
   require code_point < document.code_points.count()
