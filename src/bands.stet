@@ -1,81 +1,115 @@
-// Draws one band: a title, and then a row of cells for each row of the shared grid.
+// Draws the parts of a band: its title, and a row of cells for each row of the shared grid.
 import extra/term_ui as ui
-import extra/tui { Frame, Run, Style }
+import extra/tui { Run, Style }
 import ./cursor { Cursor, Light }
 import ./document { Band, Document }
 import ./glyphs
-import ./layout
 import ./notation
 import ./oddities { Stops }
-import ./partition { Partition, Span }
+import ./partition { Span }
 import ./utf8 { Value }
 
 pub const muted = Style { dim: true }
-const active = Style { color: :cyan, bold: true }
+pub const active = Style { color: :cyan, bold: true }
+pub const different = Style { color: :magenta, bold: true }
 
-// What the three bands have in common.
-pub data Scene { document: read Document, stops: read Stops, rows: read Partition, cursor: Cursor }
+// What an input's rows have in common. Nothing is lit in an input that the cursor isn't in.
+pub data Scene { document: read Document, stops: read Stops, cursor: Cursor? }
 
-// Returns the columns that are left for slots, after the gutter and the last divider.
-pub fn slot_columns(document: Document, columns: Size) -> Int { columns - gutter(document) - 1 }
+// A row has the code points from `start` on, one in each slot that isn't a gap.
+pub data Row { start: Size, slots: List<Slot> }
+pub data Slot { width: Size, is_gap: Bool = false, is_different: Bool = false }
 
 // The gutter has the position of each row's first piece.
-fn gutter(document: Document) -> Size { "{document.bytes.size}".size + 2 }
+pub fn gutter(document: Document) -> Size { "{document.bytes.size}".size + 2 }
 
-pub fn show(scene: Scene, band: Band, visible: Span, height: Size) {
-  ui.canvas(height: :fixed(1), (edit frame) => draw_title(edit frame, scene, band))
-  ui.column(height: :fixed(height), () => {
-    for row in visible.start..visible.end { ui.row(() => cells(scene, band, scene.rows.span(row))) }
-  })
-}
-
-fn draw_title(edit frame: Frame, scene: Scene, band: Band) {
-  is_active = band == scene.cursor.band
+// `place` comes before the position, to say which input that's in.
+pub fn show_title(document: Document, cursor: Cursor, band: Band, place: Str = "") {
+  is_active = band == cursor.band
   line = if is_active { active } else { muted }
-  frame.put(0, 0, (if is_active { "━" } else { "─" }).repeat(frame.columns), line)
-  frame.put(1, 0, " {band.title} ", if is_active { active } else { Style {} })
-
-  selection = scene.cursor.selection(scene.document)
-  first = scene.document.piece_at(band, selection.start)
-  last = scene.document.piece_at(band, selection.end - 1)
-  position = if first == last { " at {first} " } else { " at {first} to {last} " }
-  column = frame.columns - position.size - 1
-  if column > frame.write_position().0 { frame.put(column, 0, position, line) }
+  selection = cursor.selection(document)
+  first = document.piece_at(band, selection.start)
+  last = document.piece_at(band, selection.end - 1)
+  position = place + if first == last { " at {first} " } else { " at {first} to {last} " }
+  ui.canvas(height: :fixed(1), (edit frame) => {
+    frame.put(0, 0, (if is_active { "━" } else { "─" }).repeat(frame.columns), line)
+    frame.put(1, 0, " {band.title} ", if is_active { active } else { Style {} })
+    column = frame.columns - position.size - 1
+    if column > frame.write_position().0 { frame.put(column, 0, position, line) }
+  })
 }
 
 // Each cell has to be a widget of its own. The terminal's cursor is placed afresh after a widget,
 // so a glyph can't move its neighbors, whatever width it gets. That isn't so inside a canvas.
-fn cells(scene: Scene, band: Band, code_points: Span) {
+pub fn cells(scene: Scene, band: Band, row: Row, gutter_width: Size) {
   document = scene.document
-  first = document.piece_at(band, document.code_points.span(code_points.start).start)
-  ui.label("{first} ".pad_start(gutter(document)), style: muted)
+  ui.label("{position(document, band, row.start)} ".pad_start(gutter_width), style: muted)
 
-  var start = code_points.start
-  while start < code_points.end {
+  var at = 0, start = row.start, was_different = false
+  while at < row.slots.size {
+    slot = row.slots[at]
+
     // A character's cell spans the slots of those of its code points that are in this row.
-    end = if band is :characters { document.character_around(start).end } else { start + 1 }
-    cell = Span { start, end: min(end, code_points.end) }
-    width = layout.width(document, cell) - 1
-    runs = match band {
-      :bytes => bytes_cell(scene, start)
-      :code_points => [code_point_cell(scene, start, width)]
-      :characters => [character_cell(scene, cell, width)]
+    count = if band is :characters and not slot.is_gap {
+      min(document.character_around(start).end - start, row.slots.size - at)
+    } else {
+      1
     }
 
-    ui.label(divider(document, band, start), style: muted)
+    width = row.slots[at..at + count].sum(it => it.width) - 1
+    var runs = match band {
+      _ if slot.is_gap => [Run { text: "░".repeat(width) }]
+      :bytes => bytes_cell(scene, start)
+      :code_points => [code_point_cell(scene, start, width)]
+      :characters => [character_cell(scene, Span { start, end: start + count }, width)]
+    }
+
+    if slot.is_different {
+      for edit run in runs { emphasize(edit run.style) }
+    }
+
+    show_divider(is_split(document, band, start), was_different, slot.is_different)
     ui.styled_text(runs, wraps: false, align: :center, width: :fixed(width))
-    start = cell.end
+    at += count
+    if not slot.is_gap { start += count }
+    was_different = slot.is_different
   }
 
-  ui.label(divider(document, band, code_points.end), style: muted)
+  show_divider(is_split(document, band, start), was_different, false)
 }
 
-// Returns what's drawn before a code point's slot. An ellipsis shows that a character is split.
-fn divider(document: Document, band: Band, code_point: Size) -> Str {
-  is_split = band is :characters
+// Returns the band's piece at the start of a code point, or the count of them after the last.
+fn position(document: Document, band: Band, code_point: Size) -> Size {
+  if code_point == document.code_points.count() { return document.count(band) }
+  document.piece_at(band, document.code_points.span(code_point).start)
+}
+
+// Whether a divider before the code point would be inside a character's cell.
+fn is_split(document: Document, band: Band, code_point: Size) -> Bool {
+  band is :characters
     and code_point < document.code_points.count()
     and document.character_around(code_point).start != code_point
-  if is_split { "…" } else { "│" }
+}
+
+fn show_divider(is_inside: Bool, left_differs: Bool, right_differs: Bool) {
+  style = if left_differs or right_differs { different } else { muted }
+  ui.label(divider(is_inside, left_differs, right_differs), style: style)
+}
+
+// An ellipsis shows that a character is split. The heavy dividers point to a difference's cells, so
+// that those stand out even without color.
+table divider(is_inside: Bool, left_differs: Bool, right_differs: Bool) -> Str {
+  true  | _     | _     => "…"
+  false | false | false => "│"
+  false | false | true  => "┣"
+  false | true  | true  => "╋"
+  false | true  | false => "┫"
+}
+
+// An oddity or a light in a difference keeps its own color.
+fn emphasize(edit style: Style) {
+  style.bold = true
+  if style.color is :usual { style.color = different.color }
 }
 
 fn bytes_cell(scene: Scene, code_point: Size) -> List<Run> {
@@ -85,7 +119,7 @@ fn bytes_cell(scene: Scene, code_point: Size) -> List<Run> {
     if offset > bytes.start { runs.push(Run { text: " " }) }
     runs.push(Run {
       text: notation.hex(scene.document.bytes[offset..offset + 1]),
-      style: lit(scene.tint(code_point), scene.cursor.light(scene.document, :bytes, offset)),
+      style: lit(scene.tint(code_point), scene.light(:bytes, offset)),
     })
   }
 
@@ -95,10 +129,7 @@ fn bytes_cell(scene: Scene, code_point: Size) -> List<Run> {
 fn code_point_cell(scene: Scene, code_point: Size, width: Size) -> Run {
   Run {
     text: center(code_point_label(scene.document.value(code_point)), width),
-    style: lit(
-      scene.tint(code_point),
-      scene.cursor.light(scene.document, :code_points, code_point),
-    ),
+    style: lit(scene.tint(code_point), scene.light(:code_points, code_point)),
   }
 }
 
@@ -115,7 +146,7 @@ table code_point_label(value: Value) -> Text {
 
 fn character_cell(scene: Scene, code_points: Span, width: Size) -> Run {
   document = scene.document
-  light = scene.cursor.light(document, :characters, document.characters.piece_of(code_points.start))
+  light = scene.light(:characters, document.characters.piece_of(code_points.start))
   first_odd = scene.stops.nearest(code_points.start - 1, :forward)
   color = if first_odd is some(odd) and code_points.has(odd) { scene.tint(odd) } else { :usual }
   count = code_points.end - code_points.start
@@ -127,6 +158,10 @@ fn character_cell(scene: Scene, code_points: Span, width: Size) -> Run {
 fn center(text: Str, width: Size) -> Text {
   spare = width - tui.display_width(text)
   " ".repeat(spare / 2) + text + " ".repeat(spare - spare / 2)
+}
+
+fn Scene.light(self, band: Band, piece: Size) -> Light {
+  if @cursor is some(cursor) { cursor.light(@document, band, piece) } else { :off }
 }
 
 pub fn Scene.tint(self, code_point: Size) -> tui.Color {

@@ -24,12 +24,6 @@ pub fn slot_width(document: Document, code_point: Size) -> Size {
   1 + max(hex_width, label.size)
 }
 
-pub fn width(document: Document, code_points: Span) -> Size {
-  var total = 0
-  for code_point in code_points.start..code_points.end { total += slot_width(document, code_point) }
-  total
-}
-
 // The columns that the slots from `start` up to `end` take.
 spec fn slots_width(document: Document, start: Int, end: Int) -> Int {
   if start < 0 or end <= start or end > document.code_points.count() { return 0 }

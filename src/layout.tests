@@ -15,6 +15,12 @@ test "a character moves to the next row whole, unless it's wider than a row" {
   expect row_edges("ae\u{301}\u{301}\u{301}b", 21) == [0, 1, 4, 6]
 }
 
+fn width(document: Document, code_points: Span) -> Size {
+  var total = 0
+  for code_point in code_points.start..code_points.end { total += slot_width(document, code_point) }
+  total
+}
+
 test "no row is too wide" (fragments: List<Fragment>, extra: u8) {
   document = Document.new(samples.join(fragments))
   rows = wrap(document, widest_slot + Int(extra))

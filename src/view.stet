@@ -4,11 +4,12 @@ import extra/tui { Style }
 import ./app { App }
 import ./bands { Scene }
 import ./cursor { Direction }
-import ./document { Band }
+import ./document { Band, Document }
 import ./explain
 import ./glyphs
 import ./input { Input, Move }
 import ./layout
+import ./partition { Span }
 
 // The heading, the explanation's title and the list of keys.
 const fixed_rows = 3
@@ -21,7 +22,8 @@ const key_help = "q quit   n/p next/previous oddity   ←→ step   ↑↓ band 
 // This runs again after every key, so it moves the cursor only inside a handler.
 pub fn show(edit app: App) {
   ui.with_size((columns, rows) => {
-    slot_columns = bands.slot_columns(app.input.document.value, columns)
+    // The slots get what's left after the gutter and the last divider.
+    slot_columns = columns - bands.gutter(app.input.document) - 1
     explanation_rows = explanation_cells.ceil_div(max(columns, 1))
     band_height = (rows - fixed_rows - explanation_rows) / 3 - 1
     heading(app.input)
@@ -32,7 +34,7 @@ pub fn show(edit app: App) {
     } else {
       app.fit(slot_columns)
       three_bands(app, band_height)
-      explanation(app)
+      explanation(app.input)
       if pressed_move() is some(move) { app.apply(move) }
       if pressed_page() is some(direction) { app.turn_page(direction, band_height) }
     }
@@ -70,36 +72,48 @@ fn heading(input: Input) {
   })
 }
 
-fn scene(app: App) -> Scene {
-  Scene {
-    document: app.input.document.value,
-    stops: app.input.stops.value,
-    rows: app.rows.value,
-    cursor: app.input.cursor,
-  }
+fn scene(input: Input) -> Scene {
+  Scene { document: input.document.value, stops: input.stops.value, cursor: input.cursor }
 }
 
 fn three_bands(app: App, height: Size) {
+  document = app.input.document
   visible = app.visible_rows(height)
-  for band in Band.all { bands.show(scene(app), band, visible, height) }
+  for band in Band.all {
+    bands.show_title(document, app.input.cursor, band)
+    ui.column(height: :fixed(height), () => {
+      for index in visible.start..visible.end {
+        row = row_of(document, app.rows.span(index))
+        ui.row(() => bands.cells(scene(app.input), band, row, bands.gutter(document)))
+      }
+    })
+  }
 }
 
-fn explanation(app: App) {
-  focus = app.input.focus()
-  total = app.input.stops.code_points.size
-  title = if app.input.stops.has(focus) {
-    "Oddity {app.input.stops.count_before(focus) + 1} of {total}"
+fn row_of(document: Document, code_points: Span) -> bands.Row {
+  slots = List.filled_by(code_points.size(), at => bands.Slot {
+    width: layout.slot_width(document, code_points.start + at),
+  })
+
+  bands.Row { start: code_points.start, slots }
+}
+
+fn explanation(input: Input) {
+  focus = input.focus()
+  total = input.stops.code_points.size
+  title = if input.stops.has(focus) {
+    "Oddity {input.stops.count_before(focus) + 1} of {total}"
   } else if total == 0 {
     "No oddities found"
   } else {
     "{total.with_noun("oddity", "oddities")} elsewhere: press n"
   }
 
-  color = scene(app).tint(focus)
+  color = scene(input).tint(focus)
   ui.canvas(height: :fixed(1), (edit frame) => {
     frame.put(0, 0, "─".repeat(frame.columns), bands.muted)
     frame.put(1, 0, " {title} ", Style { color, bold: true })
   })
 
-  ui.text(explain.sentence(app.input.document, focus))
+  ui.text(explain.sentence(input.document, focus))
 }
