@@ -24,8 +24,7 @@ pub fn show(edit app: App) {
   ui.with_size((columns, rows) => {
     // The slots get what's left after the gutter and the last divider.
     slot_columns = columns - bands.gutter(app.input.document) - 1
-    explanation_rows = explanation_cells.ceil_div(max(columns, 1))
-    band_height = (rows - fixed_rows - explanation_rows) / 3 - 1
+    band_height = (rows - fixed_rows - explanation_rows(columns)) / 3 - 1
     heading(app.input)
     if app.input.is_empty() {
       ui.text("The file is empty.")
@@ -46,7 +45,9 @@ pub fn show(edit app: App) {
   if ui.is_pressed(:char('q')) { ui.quit() }
 }
 
-fn pressed_move() -> Move? {
+pub fn explanation_rows(columns: Size) -> Size { explanation_cells.ceil_div(max(columns, 1)) }
+
+pub fn pressed_move() -> Move? {
   if ui.is_pressed(:left) { return :step(:back) }
   if ui.is_pressed(:right) { return :step(:forward) }
   if ui.is_pressed(:up) { return :switch_band(:back) }
@@ -58,13 +59,13 @@ fn pressed_move() -> Move? {
   none
 }
 
-fn pressed_page() -> Direction? {
+pub fn pressed_page() -> Direction? {
   if ui.is_pressed(:page_up) { return :back }
   if ui.is_pressed(:page_down) { return :forward }
   none
 }
 
-fn heading(input: Input) {
+pub fn heading(input: Input) {
   counts = Band.all.map(band => input.document.count(band).with_noun(band.noun, "{band.noun}s"))
   ui.row(gap: 2, () => {
     ui.label(glyphs.safe_text(input.name), style: Style { bold: true }, width: :fill)
@@ -98,7 +99,7 @@ fn row_of(document: Document, code_points: Span) -> bands.Row {
   bands.Row { start: code_points.start, slots }
 }
 
-fn explanation(input: Input) {
+pub fn explanation(input: Input) {
   focus = input.focus()
   total = input.stops.code_points.size
   title = if input.stops.has(focus) {

@@ -1,0 +1,123 @@
+// What the screen shows of two inputs, and what each key does there.
+import extra/term_ui as ui
+import extra/tui { Style }
+import ./bands { Scene }
+import ./comparison { Comparison }
+import ./document { Band }
+import ./layout
+import ./partition { Span }
+import ./sides { Side }
+import ./view
+
+// The heading's three rows, and a difference's title and two sides.
+const fixed_rows = 6
+
+// A side's letter, and a space.
+const mark_width = 2
+
+const key_help = "q quit   d/D difference   Tab A/B   n/p oddity   ←→ step   ↑↓ band   PgUp PgDn"
+
+// This runs again after every key, so it moves the cursor only inside a handler.
+pub fn show(edit comparison: Comparison) {
+  ui.with_size((columns, rows) => {
+    slot_columns = columns - mark_width - gutter(comparison) - 1
+    band_height = ((rows - fixed_rows - sentence_rows(columns)) / 3 - 1) / 2
+    heading(comparison)
+    if comparison.is_empty() {
+      ui.text("Both inputs are empty.")
+    } else if slot_columns < layout.widest_slot or band_height < 1 {
+      ui.text("The terminal is too small.")
+    } else {
+      comparison.fit(slot_columns)
+      three_bands(comparison, band_height)
+      view.explanation(comparison.input())
+      handle_keys(edit comparison, band_height)
+    }
+
+    ui.spacer()
+    ui.label(key_help, style: bands.muted)
+  })
+
+  if ui.is_pressed(:char('q')) { ui.quit() }
+}
+
+// A short sentence leaves a row for the list of keys, however wide the screen is.
+fn sentence_rows(columns: Size) -> Size { max(view.explanation_rows(columns), 3) }
+
+fn handle_keys(edit comparison: Comparison, page_height: Size) {
+  if view.pressed_move() is some(move) { comparison.apply(move) }
+  if view.pressed_page() is some(direction) { comparison.turn_page(direction, page_height) }
+  if ui.is_pressed(:char('d')) { comparison.jump(:forward) }
+  if ui.is_pressed(:char('D')) { comparison.jump(:back) }
+  if ui.is_pressed(:tab) { comparison.switch_input() }
+}
+
+fn heading(comparison: Comparison) {
+  for side in Side.all {
+    ui.row(() => {
+      mark(comparison, side)
+      view.heading(comparison.inputs.of(side))
+    })
+  }
+
+  in_a = comparison.inputs.a.stops.code_points.size.with_noun("oddity", "oddities")
+  in_b = comparison.inputs.b.stops.code_points.size.with_commas()
+  ui.row(gap: 2, () => {
+    ui.label(verdict(comparison), style: Style { bold: true })
+    ui.label("{in_a} in A, {in_b} in B", align: :right, width: :fill)
+  })
+}
+
+fn verdict(comparison: Comparison) -> Text {
+  if comparison.is_identical() { return "Identical" }
+  count = comparison.lineup.differences.size.with_noun("difference", "differences")
+  if comparison.lineup.is_rough { "{count} (rough lineup)" } else { count }
+}
+
+fn mark(comparison: Comparison, side: Side) {
+  style = if side == comparison.side { bands.active } else { bands.muted }
+  ui.label(side.letter, style: style, width: :fixed(mark_width))
+}
+
+fn gutter(comparison: Comparison) -> Size {
+  max(bands.gutter(comparison.inputs.a.document), bands.gutter(comparison.inputs.b.document))
+}
+
+fn three_bands(comparison: Comparison, height: Size) {
+  input = comparison.input()
+  visible = comparison.visible_rows(height)
+  for band in Band.all {
+    bands.show_title(input.document, input.cursor, band, " in {comparison.side.letter}")
+    ui.column(height: :fixed(2 * height), () => {
+      for index in visible.start..visible.end {
+        for side in Side.all {
+          row = row_of(comparison, side, comparison.rows.span(index))
+          ui.row(() => {
+            mark(comparison, side)
+            bands.cells(scene(comparison, side), band, row, gutter(comparison))
+          })
+        }
+      }
+    })
+  }
+}
+
+fn scene(comparison: Comparison, side: Side) -> Scene {
+  input = comparison.inputs.of(side)
+  cursor = if side == comparison.side { input.cursor } else { none }
+  Scene { document: input.document.value, stops: input.stops.value, cursor }
+}
+
+fn row_of(comparison: Comparison, side: Side, slots: Span) -> bands.Row {
+  grid = comparison.grid
+  var row = bands.Row { start: grid.code_points(side, slots).start, slots: [] }
+  for at in slots.start..slots.end {
+    row.slots.push(bands.Slot {
+      width: grid.slots[at].width,
+      is_gap: grid.code_points(side, Span { start: at, end: at + 1 }).is_empty(),
+      is_different: grid.slots[at].is_different,
+    })
+  }
+
+  row
+}

@@ -1,0 +1,214 @@
+import codec
+import unicode
+import ./glyphs
+import ./input { Input }
+import ./samples { Change }
+
+const up = "\x1b[A"
+const right = "\x1b[C"
+const page_down = "\x1b[6~"
+
+fn compare(a: [u8], b: [u8]) -> Comparison {
+  Comparison.new(Input.new("old.txt", a), Input.new("new.txt", b))
+}
+
+fn render(edit session: ui.Session, edit comparison: Comparison) -> tui.Frame {
+  session.render((edit provider) => with ui.View = edit provider { show(edit comparison) })
+}
+
+fn frame_after(a: [u8], b: [u8], keys: Str = "", size: (Int, Int) = (80, 24)) -> tui.Frame {
+  var comparison = compare(a, b), session = ui.Session.new(size)
+  _ = render(edit session, edit comparison)
+  session.send_keys(keys)
+  render(edit session, edit comparison)
+}
+
+fn is_divider(char: Char) -> Bool { char is '│' | '┣' | '╋' | '┫' | '…' }
+
+// Returns the rows of cells in each band.
+fn band_rows(frame: tui.Frame) -> List<List<Text>> {
+  var found = List<List<Text>>()
+  for line in frame.text().lines()[3..] {
+    if line.starts_with("─") or line.starts_with("━") {
+      if found.size == 3 { break }
+      found.push([])
+    } else if not line.is_blank() {
+      found[found.size - 1].push(line)
+    }
+  }
+
+  found
+}
+
+fn columns_where(row: Str, is_wanted: fn(Char) -> Bool) -> List<Int> {
+  var columns = List<Int>()
+  for (at, char) in unicode.char_indices(row) {
+    if is_wanted(char) { columns.push(tui.display_width(row[..at])) }
+  }
+
+  columns
+}
+
+// Returns what the active band's title says of the cursor, such as "in A at 0".
+fn place(frame: tui.Frame) -> Text {
+  title =
+    frame.text().lines().first_where(line => line.starts_with("━")) else panic("one is active")
+  title.replace("━", "").words().list().last_items(4).join(" ")
+}
+
+test "the heading has each input's name, counts and oddities, and the verdict" {
+  lines = frame_after("ab", "a\u{200b}b").text().lines()
+  expect lines[..3].map(line => line.words().list().join(" ")) == [
+    "A old.txt 2 bytes, 2 code points, 2 characters",
+    "B new.txt 5 bytes, 3 code points, 3 characters",
+    "1 difference 0 oddities in A, 1 in B",
+  ]
+  expect frame_after("a\u{200b}", "a\u{200b}").text().contains("\nIdentical ")
+  expect frame_after("", "", "d\t").text().contains("\nIdentical ")
+  expect frame_after("a".repeat(2001), "b".repeat(2001)).text().contains("(rough lineup)")
+  expect not frame_after("a".repeat(2000), "b".repeat(2000)).text().contains("rough")
+}
+
+test "each row of A is above its row of B, with its own positions, and gaps" {
+  [bytes, _, characters] = band_rows(frame_after("Illinois office", "lllinois  office")) else {
+    panic("there are three bands")
+  }
+
+  expect bytes[2..] == [
+    "A   9 │  6F  │  66  │  66  │  69  │  63  │  65  │",
+    "B  10 │  6F  │  66  │  66  │  69  │  63  │  65  │",
+  ]
+  expect characters == [
+    "A   0 ┣  I   ┫  l   │  l   │  i   │  n   │  o   │  i   │  s   ┣░░░░░░┫      │",
+    "B   0 ┣  l   ┫  l   │  l   │  i   │  n   │  o   │  i   │  s   ┣      ┫      │",
+    "A   9 │  o   │  f   │  f   │  i   │  c   │  e   │",
+    "B  10 │  o   │  f   │  f   │  i   │  c   │  e   │",
+  ]
+}
+
+test "a gap fills its slot in every band, as no character does" {
+  expect band_rows(frame_after("\u{e9}░", "e\u{301}░")) == [
+    ["A  0 ┣C3 A9 ╋░░░░░░┫E2 96 91│", "B  0 ┣  65  ╋CC 81 ┫E2 96 91│"],
+    ["A  0 ┣U+00E9╋░░░░░░┫ U+2591 │", "B  0 ┣U+0065╋U+0301┫ U+2591 │"],
+    ["A  0 ┣  \u{e9}   ╋░░░░░░┫   ░    │", "B  0 ┣      e\u{301}      ┫   ░    │"],
+  ]
+  expect band_rows(frame_after("", "x"))[2] == ["A  0 ┣░░░░░░┫", "B  0 ┣  x   ┫"]
+}
+
+test "a difference is bold, and an oddity is yellow whether or not it's in one" {
+  runs = frame_after("1\tQ\0", "2\ty\0\u{200b}").runs().flat_map(row => row)
+  looks = ["<TAB>", "Q", "<ZWSP>"].map(text => {
+    run = runs.first_where(run => run.text.contains(text))
+    (run?.style.color, run?.style.bold)
+  })
+
+  expect looks == [(:yellow, false), (:magenta, true), (:yellow, true)]
+}
+
+// Returns the side and the text of each lit piece, with brackets around the selected one.
+fn lit(frame: tui.Frame) -> Text {
+  var pieces = List<Text>()
+  for row in frame.runs() {
+    for run in row {
+      if run.style.reverse { pieces.push("{row[0].text[..1]}:[{run.text.trim()}]") }
+      if run.style.underline { pieces.push("{row[0].text[..1]}:{run.text.trim()}") }
+    }
+  }
+
+  pieces.join(" ")
+}
+
+test "the keys and the lights work in the cursor's input, which the titles name" {
+  (a, b) = ("Illinois office", "lllinois  office")
+  (keys, expected_place, expected_lit) = each(
+    ("", "in A at 0", "A:49 A:U+0049 A:[I]"),
+    ("d", "in B at 8", "B:20 B:U+0020 B:[]"),
+    ("dd", "in B at 0", "B:6C B:U+006C B:[l]"),
+    ("\x1b[FD", "in B at 8", "B:20 B:U+0020 B:[]"),
+    ("\x1b[6~", "in A at 14", "A:65 A:U+0065 A:[e]"),
+    ("d\x1b[C\x1b[C", "in B at 10", "B:6F B:U+006F B:[o]"),
+    ("d\x1b[C\x1b[C\t", "in A at 9", "A:6F A:U+006F A:[o]"),
+    ("d\x1b[C\x1b[C\x1b[A\t\t", "in B at 10", "B:6F B:[U+006F] B:o"),
+  )
+  frame = frame_after(a, b, keys)
+  expect place(frame) == expected_place and lit(frame) == expected_lit
+}
+
+test "Tab keeps the byte of a matched character" {
+  expect lit(frame_after("漢", "x漢", right + up + up + right + right + "\t"))
+    == "A:[A2] A:U+6F22 A:漢"
+}
+
+test "every byte of each input is shown once, and the rows line up" (
+  changes: List<Change>,
+  extra: u8,
+) {
+  // The screen is tall enough for both files, and a divider in one would fool this test.
+  (a, b) = samples.join_both(changes.first_items(8))
+  both = concat([a, b])
+  if both.is_empty() or both.utf8_lossy().char_list().any(is_divider) { return }
+  [hex, code_points, characters] = band_rows(frame_after(a, b, "", (20 + extra % 80, 250))) else {
+    panic("there are three bands")
+  }
+
+  var digits: List<Text> = ["", ""]
+  for at, row in hex {
+    slots = columns_where(row, is_divider)
+    cells = columns_where(characters[at], is_divider)
+    expect row.starts_with(["A", "B"][at % 2]) and characters[at][0] == row[0]
+    expect slots == columns_where(hex[at - at % 2], is_divider)
+    expect slots == columns_where(code_points[at], is_divider)
+    expect cells.all(column => slots.has(column))
+    expect cells.first() == slots.first() and cells.last() == slots.last()
+    for char in row.char_list()[slots[0]..] {
+      if char.to_digit(16) is not none { digits[at % 2].push_char(char) }
+    }
+  }
+
+  expect codec.from_hex(digits[0]) == a and codec.from_hex(digits[1]) == b
+}
+
+test "a long difference controls nothing, and what follows it is in line at any width" {
+  var comparison = compare("a\x1b[2J\u{202e}\u{5d0}z", "a" + "漢".repeat(30) + "z")
+  var session = ui.Session.new((80, 24))
+  expect comparison.lineup.differences.size == 1
+  for keys in ["", right.repeat(4), right, "\t", page_down, "\x1b[F"] {
+    session.send_keys(keys)
+    text = render(edit session, edit comparison).text()
+    expect ["\x1b", "\u{202e}", "\u{5d0}", "?"].all(risky => not text.contains(risky))
+  }
+
+  for columns in [80, 47, 120] {
+    session.resize((columns, 24))
+    [.., in_a, in_b] = band_rows(render(edit session, edit comparison))[2] else panic("it has rows")
+    expect comparison.rows.count() > 2 and in_a.starts_with("A") and in_a.contains("z")
+    expect columns_where(in_a, char => char == 'z') == columns_where(in_b, char => char == 'z')
+  }
+}
+
+type Step = key(u8) | resize(u8, u8)
+
+test "after any keys and resizes, the selection is on screen" (
+  changes: List<Change>,
+  steps: List<Step>,
+) {
+  (a, b) = samples.join_both(changes)
+  var comparison = compare(a, b), size = (80, 24), session = ui.Session.new(size)
+  _ = render(edit session, edit comparison)
+  for step in steps.first_items(20) {
+    events = session.active_events()
+    match step {
+      :key(choice) => session.send_event(events[choice % events.size])
+      :resize(columns, rows) => {
+        size = (Int(columns) % 120, Int(rows) % 50)
+        session.resize(size)
+      }
+    }
+
+    frame = render(edit session, edit comparison)
+    if session.has_quit() { return }
+    if size.0 >= 40 and size.1 >= 21 {
+      expect lit(frame).contains("{comparison.side.letter}:[") == (a.size + b.size > 0)
+    }
+  }
+}
