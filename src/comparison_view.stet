@@ -1,9 +1,10 @@
 // What the screen shows of two inputs, and what each key does there.
 import extra/term_ui as ui
-import extra/tui { Style }
+import extra/tui { Run, Style }
 import ./bands { Scene }
 import ./comparison { Comparison }
 import ./document { Band }
+import ./explain
 import ./layout
 import ./partition { Span }
 import ./sides { Side }
@@ -30,12 +31,12 @@ pub fn show(edit comparison: Comparison) {
     } else {
       comparison.fit(slot_columns)
       three_bands(comparison, band_height)
-      view.explanation(comparison.input())
+      explanation(comparison)
       handle_keys(edit comparison, band_height)
     }
 
-    ui.spacer()
-    ui.label(key_help, style: bands.muted)
+    // The list of keys gives way if the explanation needs its row.
+    ui.canvas(height: :fill, (edit frame) => frame.put(0, frame.rows - 1, key_help, bands.muted))
   })
 
   if ui.is_pressed(:char('q')) { ui.quit() }
@@ -120,4 +121,28 @@ fn row_of(comparison: Comparison, side: Side, slots: Span) -> bands.Row {
   }
 
   row
+}
+
+fn explanation(comparison: Comparison) {
+  input = comparison.input()
+  index =
+    comparison.difference() else return view.explanation(input, " in {comparison.side.letter}")
+
+  account = comparison.accounts.value[index]
+  cause = if account.cause is some(found) { ": {explain.cause(found)}" } else { "" }
+  count = comparison.lineup.differences.size
+  view.explanation_title("Difference {index + 1} of {count}{cause}", bands.different)
+  for side in Side.all {
+    characters = comparison.lineup.differences[index].of(side)
+    listed = explain.side(comparison.inputs.of(side).document, characters)
+    ui.label("{side.letter}, line {account.lines.of(side)}: {listed}")
+  }
+
+  var runs = List<Run>()
+  if view.oddity_number(input) is some(number) {
+    runs.push(Run { text: "{number}: ", style: view.focus_style(input) })
+  }
+
+  runs.push(Run { text: explain.sentence(input.document, input.focus()) })
+  ui.styled_text(runs)
 }

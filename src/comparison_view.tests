@@ -1,6 +1,5 @@
 import codec
 import unicode
-import ./glyphs
 import ./input { Input }
 import ./samples { Change }
 
@@ -183,6 +182,93 @@ test "a long difference controls nothing, and what follows it is in line at any 
     [.., in_a, in_b] = band_rows(render(edit session, edit comparison))[2] else panic("it has rows")
     expect comparison.rows.count() > 2 and in_a.starts_with("A") and in_a.contains("z")
     expect columns_where(in_a, char => char == 'z') == columns_where(in_b, char => char == 'z')
+  }
+}
+
+// Returns the rows below the bands, without the title's line.
+fn explained(frame: tui.Frame) -> List<Text> {
+  lines = frame.text().lines()
+  start = lines.find_last_where(line => line.starts_with("─")) else panic("it has a title")
+  lines[start..].filter(line => not line.is_blank()).map(line => copy line.replace("─", "").trim())
+}
+
+test "a difference is explained by its number, its lines and its code points" {
+  expect explained(frame_after("Illinois office", "lllinois  office")) == [
+    "Difference 1 of 2",
+    "A, line 1: U+0049",
+    "B, line 1: U+006C",
+    "U+0049 is the ASCII character I",
+    key_help,
+  ]
+
+  (a, b) = ("one\ntwo\nsix\n", "one\nadd\ntwo\nsit\n")
+  expect explained(frame_after(a, b))[..3] == [
+    "Difference 1 of 2: only in B",
+    "A, line 2: nothing",
+    "B, line 2: U+0061 U+0064 U+0064 U+000A",
+  ]
+  expect explained(frame_after(a, b, right + "D"))[..3]
+    == ["Difference 2 of 2", "A, line 3: U+0078", "B, line 4: U+0074"]
+  expect explained(frame_after([0xc0, 0xaf, 0xff], "12345"))[1..3]
+    == ["A, line 1: [C0 AF] [FF]", "B, line 1: U+0031 U+0032 U+0033 U+0034 …"]
+}
+
+test "a difference's title names its cause, whichever input comes first" {
+  cases: List<(List<u8>, Text, Text)> = [
+    (copy "caf\u{e9}".bytes, "cafe\u{301}", ": equal after NFC"),
+    (copy "\u{fb01}le".bytes, "file", ": equal after NFKC"),
+    (copy "a\u{a0}b".bytes, "a b", ": equal after NFKC"),
+    (copy "a\r\n".bytes, "a\n", ": a line ending, CR LF against LF"),
+    ([0x63, 0x61, 0x66, 0xe9], "caf\u{e9}", ": an encoding, 1st read as Latin-1 spells 2nd"),
+    (
+      copy "it\u{2019}s".bytes,
+      "it\u{e2}\u{20ac}\u{2122}s",
+      ": an encoding, 1st read as Windows-1252 spells 2nd",
+    ),
+    ([0xc0, 0xaf], "/", ""),
+    ([0xff], "\u{fffd}", ""),
+  ]
+  for (first, second, cause) in cases {
+    title = "Difference 1 of 1{cause}"
+    expect explained(frame_after(first, second))[0] == title.replace("1st", "A").replace("2nd", "B")
+    expect explained(frame_after(second, first))[0] == title.replace("1st", "B").replace("2nd", "A")
+  }
+
+  expect explained(frame_after([0xff], [0xfe]))[0] == "Difference 1 of 1"
+  expect explained(frame_after([0xfe], [0xff]))[0] == "Difference 1 of 1"
+}
+
+test "an oddity gets its number and its sentence, in a difference or out of one" {
+  sentence = "U+200B (zero-width space) can't be seen, but still makes two strings differ."
+  inside = explained(frame_after("ab", "a\u{200b}b"))
+  expect inside[0] == "Difference 1 of 1: only in B"
+  expect inside[3..].join(" ") == "Oddity 1 of 1: {sentence} {key_help}"
+  expect explained(frame_after("ab", "a\u{200b}b", "\tn"))[0] == "No oddities found in A"
+  expect explained(frame_after("a\u{200b}", "a\u{200b}", "d"))[0]
+    == "1 oddity elsewhere in A: press n"
+  expect explained(frame_after("a\u{200b}", "a\u{200b}", "n"))[..2] == ["Oddity 1 of 1", sentence]
+}
+
+test "the list of keys gives way to a long sentence, and the bands keep their rows" {
+  // NFC leaves this as five code points.
+  odd = "\u{1d160}\u{1d16f}\u{1d170}"
+  frame = frame_after(odd + "x".repeat(30), "x".repeat(30))
+  sentence = explain.sentence(document.Document.new(odd.bytes), 0)
+  expect explained(frame).size == 6 and explained(frame)[3..].join(" ").ends_with(sentence)
+  expect band_rows(frame).all(rows => rows.size == 4)
+}
+
+test "the longest sentence fits its rows, after the longest number of an oddity" {
+  var longest = ""
+  for code in 0..0x2_0000 {
+    char = Char.of(u32(code)) else continue
+    said = explain.sentence(document.Document.new("{char}".bytes), 0)
+    if said.size > longest.size { longest = said }
+  }
+
+  text = "Oddity 67108864 of 67108864: {longest}"
+  for columns in 40..=250 {
+    expect tui.wrap([Run { text }], columns).size <= sentence_rows(columns)
   }
 }
 

@@ -1,10 +1,13 @@
-// Says in a sentence or two what a code point is, and what's odd about it.
+// Says in a sentence or two what a code point is, and what's odd about it, and words the parts of a
+// difference.
 import unicode
+import ./causes { Cause }
 import ./document { Document }
 import ./glyphs
 import ./look_alikes
 import ./notation { code }
 import ./oddities { Oddity }
+import ./partition { Span }
 import ./troublemakers
 import ./utf8 { Fault }
 
@@ -174,4 +177,31 @@ fn codes(text: Str) -> Text {
   var listed = chars.first_items(max_codes).map(char => code(Int(char))).join(" ")
   if chars.size > max_codes { listed.add(" and more") }
   if chars.all(char => char is ' '..='~') { "\"{text}\" ({listed})" } else { listed }
+}
+
+// Lists the first few code points of one side of a difference, with a bad sequence as its bytes.
+pub fn side(document: Document, characters: Span) -> Text {
+  require characters.start <= characters.end <= document.characters.count()
+
+  if characters.is_empty() { return "nothing" }
+  start = document.characters.edges[characters.start]
+  count = document.characters.edges[characters.end] - start
+  listed = List.filled_by(min(count, max_codes), at => {
+    if document.char(start + at) is some(char) { return code(Int(char)) }
+    bytes = document.code_points.span(start + at)
+    "[{notation.hex(document.bytes[bytes.start..bytes.end])}]"
+  })
+
+  listed.join(" ") + if count > max_codes { " …" } else { "" }
+}
+
+pub fn cause(found: Cause) -> Text {
+  match found {
+    :only_in(own) => "only in {own.letter}"
+    :line_ending => "a line ending, CR LF against LF"
+    :nfc => "equal after NFC"
+    :nfkc => "equal after NFKC"
+    :encoding(own, encoding) =>
+      "an encoding, {own.letter} read as {encoding.title} spells {own.other().letter}"
+  }
 }

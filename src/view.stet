@@ -99,22 +99,33 @@ fn row_of(document: Document, code_points: Span) -> bands.Row {
   bands.Row { start: code_points.start, slots }
 }
 
-pub fn explanation(input: Input) {
-  focus = input.focus()
+// `place` says which input this is, if there are two.
+pub fn explanation(input: Input, place: Str = "") {
   total = input.stops.code_points.size
-  title = if input.stops.has(focus) {
-    "Oddity {input.stops.count_before(focus) + 1} of {total}"
-  } else if total == 0 {
-    "No oddities found"
+  summary = if total == 0 {
+    "No oddities found{place}"
   } else {
-    "{total.with_noun("oddity", "oddities")} elsewhere: press n"
+    "{total.with_noun("oddity", "oddities")} elsewhere{place}: press n"
   }
 
-  color = scene(input).tint(focus)
+  explanation_title(oddity_number(input) else summary, focus_style(input))
+  ui.text(explain.sentence(input.document, input.focus()))
+}
+
+// Returns none unless the cursor is on an oddity.
+pub fn oddity_number(input: Input) -> Text? {
+  focus = input.focus()
+  if not input.stops.has(focus) { return none }
+  "Oddity {input.stops.count_before(focus) + 1} of {input.stops.code_points.size}"
+}
+
+pub fn focus_style(input: Input) -> Style {
+  Style { color: scene(input).tint(input.focus()), bold: true }
+}
+
+pub fn explanation_title(title: Str, style: Style) {
   ui.canvas(height: :fixed(1), (edit frame) => {
     frame.put(0, 0, "─".repeat(frame.columns), bands.muted)
-    frame.put(1, 0, " {title} ", Style { color, bold: true })
+    frame.put(1, 0, " {title} ", style)
   })
-
-  ui.text(explain.sentence(input.document, focus))
 }
