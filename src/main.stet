@@ -1,12 +1,16 @@
-// inspect FILE
+// inspect FILE [OTHER]
 //
-// Shows a file, or standard input, as bytes, code points and characters until the user quits.
+// Shows a file, or standard input, as bytes, code points and characters until the user quits. Given
+// two, it shows where they differ.
 import cli
 import io
 import screen_io { ScreenIo }
 import terminal
 import extra/term_ui as ui
 import ./app { App }
+import ./comparison { Comparison }
+import ./comparison_view
+import ./input { Input }
 import ./view
 
 // No read goes on past 64 MiB, and nothing smaller is refused for its size.
@@ -15,17 +19,20 @@ claim before io.read_stdin(limit) { limit == 67_108_864 }
 claim never uses files except [io.read]
 
 // What's shown is all that one read gave, and a read fails if there's more.
-claim before App.new(_, shown) {
+claim before Input.new(_, shown) {
   shown.size <= 67_108_864
     and (any io.read(_, _) returned whole { shown == whole }
       or any io.read_stdin(_) returned whole { shown == whole })
 }
 
-// Shows FILE as bytes, code points and characters, and explains what's odd in it. If FILE is -, it
-// reads standard input.
-data Options { file: cli.FileOrDash }
+// Shows FILE as bytes, code points and characters, and explains what's odd in it. Given OTHER, it
+// compares the two, as A and B. The name - reads standard input.
+data Options { file: cli.FileOrDash, other: cli.FileOrDash? }
 
-Options is cli.Cli { file as "FILE" }
+Options is cli.Cli { file as "FILE", other as "OTHER" }
+
+type State = inspecting(App) | comparing(Comparison)
+type Unreadable { message: LogLine }
 
 // The input is read whole, and takes many times its size in memory.
 const max_mebibytes = 64
@@ -37,12 +44,15 @@ const stdin_paths: List<Text> = ["/dev/stdin", "/dev/fd/0", "/proc/self/fd/0"]
 const time_to_stop = 5s
 
 // Takes over the terminal, runs the view until it ends, and then puts the terminal back.
-fn run_on_screen(edit app: App) -> ui.Ending {
+fn run_on_screen(edit state: State) -> ui.Ending {
   // The mouse is left to the terminal, so that a code point can be selected and copied.
   options = ui.Options { uses_mouse: false }
   (ending, received) = terminal.full_screen(time_to_stop, screen => with ScreenIo = screen.io() {
-    ui.run(edit app, options, (edit draft, edit provider) => with ui.View = edit provider {
-      view.show(edit draft)
+    ui.run(edit state, options, (edit draft, edit provider) => with ui.View = edit provider {
+      match edit draft {
+        :inspecting(app) => view.show(edit app)
+        :comparing(comparison) => comparison_view.show(edit comparison)
+      }
     })
   })
 
@@ -51,28 +61,39 @@ fn run_on_screen(edit app: App) -> ui.Ending {
   ending
 }
 
+fn is_stdin(file: cli.FileOrDash) -> Bool { file.path() is none or stdin_paths.has(file.text()) }
+
 // Standard input is read as that, and not by its path, because the terminal takes its place as the
 // source of keys only once it has been read to its end.
 fn read_input(file: cli.FileOrDash) -> List<u8> {
-  if file.path() is some(path) and not stdin_paths.has(file.text()) {
-    return io.read(path, max_bytes)
+  {
+    if file.path() is some(path) and not is_stdin(file) { return io.read(path, max_bytes) }
+    io.read_stdin(max_bytes)
+  } catch e {
+    if e.reason is not :too_large { fail Unreadable { message: "{e}" } }
+    fail Unreadable {
+      message: "{file.text()}: over the limit of {max_mebibytes} MiB ({max_bytes} bytes)",
+    }
   }
+}
 
-  io.read_stdin(max_bytes)
+// Both inputs are read before either is opened, so that a refusal comes quickly.
+fn open(options: Options) -> State {
+  bytes = read_input(options.file)
+  other = options.other else return :inspecting(App.new(options.file.text(), bytes))
+  other_bytes = read_input(other)
+  a = Input.new(options.file.text(), bytes)
+  :comparing(Comparison.new(a, Input.new(other.text(), other_bytes)))
 }
 
 fn main() -> u8 {
   options = cli.read<Options>("inspect") catch e { return cli.report(e) }
-  bytes = read_input(options.file) catch e {
-    if e.reason is not :too_large { return io.report(1, "inspect: {e}") }
-    return io.report(
-      1,
-      "inspect: {options.file.text()}: over the limit of {max_mebibytes} MiB ({max_bytes} bytes)",
-    )
+  if options.other is some(other) and is_stdin(other) and is_stdin(options.file) {
+    return cli.report(cli.invalid("inspect", "standard input can be only one of the two"))
   }
 
-  var app = App.new(options.file.text(), bytes)
-  ending = run_on_screen(edit app) catch e {
+  var state = open(options) catch e { return io.report(1, "inspect: {e.message}") }
+  ending = run_on_screen(edit state) catch e {
     return io.report(1, "inspect: can't use the terminal: {e}")
   }
 

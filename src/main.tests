@@ -100,3 +100,55 @@ test "it needs a file" {
   Env.arguments = []
   expect main() == 2
 }
+
+test "given two names, it compares them, and q exits with 0 whether or not they differ" {
+  run_as_written()
+  (other, verdict) = each(("paypal", "1 difference"), ("pay\u{200b}pal", "Identical"))
+  Env.arguments = ["suspect.txt", "other.txt"]
+  Fs.files["other.txt"] = copy other.bytes
+  Stdin.after(1s, "\t")
+  Stdin.after(2s, "q")
+  expect main() == 0 and Terminal.mode is :normal
+  screen = last_screen(Stdout.out, 80)
+  expect screen.starts_with("A suspect.txt") and screen.contains("\nB other.txt")
+  expect screen.contains(verdict) and screen.contains(" in B at ")
+}
+
+test "commands in either input never reach the terminal" {
+  run_as_written()
+  commands = ["\x1b]0;", "\x1b[9J", "\x1bc", "\u{9b}", "\x07", "\x0e", "\x08", "\u{202e}"]
+  Fs.files["\x1bc"] = copy commands.join("").bytes
+  Env.arguments = if each(true, false) {
+    ["\x1bc", "suspect.txt"]
+  } else {
+    ["suspect.txt", "\x1bc"]
+  }
+
+  for second in 1..=24 {
+    Stdin.after(1s * second, if second == 12 { "\t" } else { "n" })
+  }
+
+  Stdin.after(30s, "q")
+  expect main() == 0 and Stdout.out.contains("<ESC>") and Stdout.out.contains("<RLO>")
+  for command in commands { expect not Stdout.out.contains(command) }
+}
+
+test "if either input is missing or too large, one line names it, and the screen never opens" {
+  run_as_written()
+  bad = each("missing.txt", "huge.txt")
+  Env.arguments = if each(true, false) { ["suspect.txt", bad] } else { [bad, "suspect.txt"] }
+  Fs.files["huge.txt"] = List.filled(67_108_865, u8('a'))
+  expect main() == 1 and Stdout.out.is_empty() and not Terminal.has_set_mode
+  expect Log.lines.size == 1 and Log.lines[0].contains(bad) and not Log.lines[0].contains("suspect")
+}
+
+test "naming standard input twice is a wrong command line" {
+  names = ["-", "/dev/stdin", "/dev/fd/0", "/proc/self/fd/0"]
+  Env.arguments = [names[each(0..4)], names[each(0..4)]]
+  expect main() == 2 and not Terminal.has_set_mode
+}
+
+test "so are three names" {
+  Env.arguments = ["suspect.txt", "suspect.txt", "suspect.txt"]
+  expect main() == 2
+}

@@ -1,81 +1,12 @@
-// Types into the built program, PROGRAM, on a terminal of its own, and checks what it draws.
-import exec
+// Opens one input at a time in the built program.
 import io
-import net
 import random
-import tasks
-import extra/tui
+import ./typist { expect_screens, expect_too_large }
 
-// Plays the program's output on `screen`, which is a terminal emulator, until that shows `text`.
-fn wait_for(terminal: net.Conn, edit screen: tui.Pane, text: Str) {
-  while not screen.frame(0).text().contains(text) {
-    output = tasks.limit_waits(60s, () => terminal.next()) catch _ { none }
-    _ = screen.push(output else panic("it didn't show {text}, but {screen.frame(0).text()}"))
-  }
-}
-
-// Runs a line of shell on a new terminal. The exit code is 99 if the terminal's modes
-// aren't left as they were.
-fn start(line: Literal) -> exec.Child {
-  options = exec.Start {
-    input: :terminal,
-    output: :terminal,
-    error: :terminal,
-    rows: 24,
-    columns: 80,
-    input_permit: exec.any_input(),
-  }
-
-  script: Text = """
-    inspect() \{ "$PROGRAM" "$@"; }
-    modes=$(stty -g)
-    {line}
-    code=$?
-    [ "$modes" = "$(stty -g)" ] && exit $code || exit 99
-    """
-  :started(child) = exec.start(exec.any_shell("sh", script), options) else panic("it didn't start")
-  child
-}
-
-// Opens a file that holds `contents`. Each step is some keys, and the text to wait for after them.
+// Opens a file that holds `contents`.
 fn inspect(contents: [u8], steps: [(Str, Str)]) {
   io.save("suspect.txt", contents, durable: false)
   expect_screens("inspect suspect.txt", steps)
-}
-
-fn expect_screens(line: Literal, steps: [(Str, Str)]) {
-  child = start(line)
-  terminal = Exec.stream(child, :input) else panic("it has no terminal")
-  var screen = tui.Pane.new(80, 24, 0)
-  wait_for(terminal, edit screen, "q quit")
-  for (keys, text) in steps {
-    terminal.add(keys.bytes)
-    wait_for(terminal, edit screen, text)
-  }
-
-  terminal.add("q".bytes)
-
-  // Read to the end, since it can't end while the terminal's buffer is full.
-  while tasks.limit_waits(10s, () => terminal.next()) is not none {}
-  if not exec.wait_for_end(child) is :exited(0) { panic("{line} didn't end cleanly") }
-}
-
-// Nothing may reach the terminal but one line, which names the input and the limit.
-fn expect_too_large(line: Literal, name: Str) {
-  child = start(line)
-  terminal = Exec.stream(child, :input) else panic("it has no terminal")
-  var output = List<u8>()
-  while tasks.limit_waits(60s, () => terminal.next()) is some(more) {
-    output.extend(more)
-    if output.has(0x1b) { panic("{line} opened the screen") }
-  }
-
-  said = output.utf8_lossy()
-  if said.lines().size != 1 or not said.contains(name) or not said.contains("64 MiB") {
-    panic("{line} said {said}")
-  }
-
-  if not exec.wait_for_end(child) is :exited(1) { panic("{line} didn't exit with 1") }
 }
 
 fn main() {
