@@ -9,47 +9,159 @@ import ./sides { Both, Side }
 // just before the character at which it starts.
 pub type Difference = Both<Span>
 
-// A rough lineup may have more edits than it needs.
-pub data Lineup { differences: List<Difference>, is_rough: Bool }
+pub type Lineup {
+  pub readonly differences: List<Difference>,
+  pub readonly is_rough: Bool,  // if so, it may have more edits than it needs
+}
+  claim are_in_order(@differences)
+
+// Whether each difference has something in it, and there's a match between any two.
+spec fn are_in_order(differences: [Difference]) -> Bool {
+  (every it in differences { it.a.start <= it.a.end and it.b.start <= it.b.end })
+    and (every it in differences { it.a.start < it.a.end or it.b.start < it.b.end })
+    and every later in 0..differences.size {
+      every earlier in 0..later {
+        differences[earlier].a.end < differences[later].a.start
+          and differences[earlier].b.end < differences[later].b.start
+      }
+    }
+}
+
+// Whether, outside the differences, both inputs have the same characters in the same order.
+pub spec fn lines_up(a: Document, b: Document, differences: [Difference]) -> Bool {
+  lines_up_to(a, b, differences, a.characters.count(), b.characters.count())
+}
+
+spec fn lines_up_to(
+  a: Document,
+  b: Document,
+  differences: [Difference],
+  end_a: Int,
+  end_b: Int,
+) -> Bool {
+  (every index in 0..differences.size {
+    matches_after(a, b, differences, index, differences[index].a.start, differences[index].b.start)
+  }) and matches_after(a, b, differences, differences.size, end_a, end_b)
+}
+
+// Whether everything matches from the end of the first `count` differences up to these ends.
+spec fn matches_after(
+  a: Document,
+  b: Document,
+  differences: [Difference],
+  count: Int,
+  end_a: Int,
+  end_b: Int,
+) -> Bool {
+  if not 0 < count <= differences.size { return matches(a, b, 0, end_a, 0, end_b) }
+  matches(a, b, differences[count - 1].a.end, end_a, differences[count - 1].b.end, end_b)
+}
+
+spec fn matches(
+  a: Document,
+  b: Document,
+  start_a: Int,
+  end_a: Int,
+  start_b: Int,
+  end_b: Int,
+) -> Bool {
+  0 <= start_a <= end_a <= a.characters.count()
+    and 0 <= start_b <= end_b <= b.characters.count()
+    and end_a - start_a == end_b - start_b
+    and every in_a in start_a..end_a { is_match(a, b, in_a, in_a - start_a + start_b) }
+}
+
+// Whether there are such characters, and they have the same bytes.
+pub spec fn is_match(a: Document, b: Document, in_a: Int, in_b: Int) -> Bool {
+  0 <= in_a < a.characters.count()
+    and 0 <= in_b < b.characters.count()
+    and a.character(in_a) == b.character(in_b)
+}
 
 pub fn Lineup.new(a: Document, b: Document, max_edits: Size = search.exact_edits) -> Lineup {
+  claim lines_up(a, b, result.differences)
+
+  // The common beginning is matched.
+  claim if result.differences.first() is some(first) {
+    not is_match(a, b, first.a.start, first.b.start)
+  }
+
   var rest = Both {
     a: Span { start: 0, end: a.characters.count() },
     b: Span { start: 0, end: b.characters.count() },
   }
 
   trim_start(a, b, edit rest)
+  spec beginning = rest.a.start
   trim_end(a, b, edit rest)
   route = search.find(a, b, rest, max_edits)
 
   var differences = List<Difference>()
   for change in route.edits {
-    add_edits(edit differences, Both {
-      a: Span { start: rest.a.start, end: rest.a.start + change.a },
-      b: Span { start: rest.b.start, end: rest.b.start + change.b },
-    })
+    invariant is_inside(a, b, rest) and are_in_order(differences)
+    invariant matches(a, b, rest.a.end, a.characters.count(), rest.b.end, b.characters.count())
+    invariant lines_up_to(a, b, differences, rest.a.start, rest.b.start)
+    invariant beginning == if differences.size > 0 { differences[0].a.start } else { rest.a.start }
 
-    rest.a.start += change.a
-    rest.b.start += change.b
+    add_edits(a, b, edit differences, edit rest, change.a, change.b)
     trim_start(a, b, edit rest)
   }
 
-  if not (rest.a.is_empty() and rest.b.is_empty()) { add_edits(edit differences, rest) }
+  if not (rest.a.is_empty() and rest.b.is_empty()) {
+    add_edits(a, b, edit differences, edit rest, rest.a.size(), rest.b.size())
+  }
+
   Lineup { differences, is_rough: route.is_rough }
 }
 
-// Edits that follow a difference with no match between them are part of it.
-fn add_edits(edit differences: List<Difference>, edited: Difference) {
+spec fn is_inside(a: Document, b: Document, rest: Both<Span>) -> Bool {
+  rest.a.start <= rest.a.end <= a.characters.count()
+    and rest.b.start <= rest.b.end <= b.characters.count()
+}
+
+// Takes edited characters off the start of `rest`. If they follow a difference with no match
+// between them, they're part of it.
+fn add_edits(
+  a: Document,
+  b: Document,
+  edit differences: List<Difference>,
+  edit rest: Both<Span>,
+  from_a: Size,
+  from_b: Size,
+) {
+  require from_a <= rest.a.size() and from_b <= rest.b.size() and from_a + from_b > 0
+  proved require is_inside(a, b, rest) and are_in_order(differences)
+  proved require lines_up_to(a, b, differences, rest.a.start, rest.b.start)
+  claim are_in_order(differences) and lines_up_to(a, b, differences, rest.a.start, rest.b.start)
+  claim rest.a.start == old rest.a.start + from_a and rest.a.end == old rest.a.end
+  claim rest.b.start == old rest.b.start + from_b and rest.b.end == old rest.b.end
+  claim differences.size > 0
+    and differences[0].a.start
+      == if (old differences).size > 0 { (old differences)[0].a.start } else { old rest.a.start }
+
+  edited = Both {
+    a: Span { start: rest.a.start, end: rest.a.start + from_a },
+    b: Span { start: rest.b.start, end: rest.b.start + from_b },
+  }
+
   if edit differences.last() is some(last) and last.a.end == edited.a.start {
     last.a.end = edited.a.end
     last.b.end = edited.b.end
   } else {
     differences.push(edited)
   }
+
+  rest.a.start = edited.a.end
+  rest.b.start = edited.b.end
 }
 
 // Takes off the characters that match at the start.
 fn trim_start(a: Document, b: Document, edit rest: Both<Span>) {
+  proved require is_inside(a, b, rest)
+  claim is_inside(a, b, rest) and rest.a.end == old rest.a.end and rest.b.end == old rest.b.end
+  claim matches(a, b, old rest.a.start, rest.a.start, old rest.b.start, rest.b.start)
+  claim rest.a.is_empty() or rest.b.is_empty() or not is_match(a, b, rest.a.start, rest.b.start)
+
   while not rest.a.is_empty()
       and not rest.b.is_empty()
       and a.character(rest.a.start) == b.character(rest.b.start) {
@@ -60,6 +172,11 @@ fn trim_start(a: Document, b: Document, edit rest: Both<Span>) {
 
 // Takes off the characters that match at the end.
 fn trim_end(a: Document, b: Document, edit rest: Both<Span>) {
+  proved require is_inside(a, b, rest)
+  claim is_inside(a, b, rest)
+  claim rest.a.start == old rest.a.start and rest.b.start == old rest.b.start
+  claim matches(a, b, rest.a.end, old rest.a.end, rest.b.end, old rest.b.end)
+
   while not rest.a.is_empty()
       and not rest.b.is_empty()
       and a.character(rest.a.end - 1) == b.character(rest.b.end - 1) {
@@ -70,19 +187,48 @@ fn trim_end(a: Document, b: Document, edit rest: Both<Span>) {
 
 // Returns how many differences lie wholly before a character of that side.
 fn Lineup.count_before(self, side: Side, character: Size) -> Size {
+  claim result <= @differences.size
+  claim every index in 0..@differences.size {
+    (index < result) == (@differences[index].of(side).end <= character)
+  }
+
   @differences.partition_point(difference => difference.of(side).end <= character)
 }
 
 // Returns the difference that a character is in, or none if the character is matched.
 pub fn Lineup.difference_at(self, side: Side, character: Size) -> Size? {
+  claim if result is some(found) { found < @differences.size }
+  claim every index in 0..@differences.size {
+    (result == index) == @differences[index].of(side).has(character)
+  }
+
   index = @count_before(side, character)
   if (try @differences.get(index)).of(side).has(character) { index } else { none }
+}
+
+// Whether all of one side of a difference lies that way from a character.
+pub spec fn lies_beyond(own: Span, character: Int, direction: Direction) -> Bool {
+  if direction is :forward { own.start > character } else { own.end <= character }
 }
 
 // Returns the nearest difference that way from a character, passing over the one that it's in. Past
 // the last one, it starts again from the other end.
 pub fn Lineup.nearest(self, side: Side, character: Size, direction: Direction) -> Size {
   require @differences.size > 0
+  claim result < @differences.size
+
+  // It goes the right way, and skips none.
+  claim every index in 0..@differences.size {
+    if lies_beyond(@differences[index].of(side), character, direction) {
+      lies_beyond(@differences[result].of(side), character, direction)
+        and if direction is :forward { result <= index } else { result >= index }
+    }
+  }
+
+  // With none left that way, it's the first from the other end.
+  claim if every it in @differences { not lies_beyond(it.of(side), character, direction) } {
+    result == if direction is :forward { 0 } else { @differences.size - 1 }
+  }
 
   before = @count_before(side, character)
   if direction is :back {
