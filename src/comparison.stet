@@ -17,7 +17,7 @@ pub type Comparison {
   pub readonly inputs: Both<Input>,
 
   // The input whose cursor is the user's.
-  pub readonly side: Side = :a,
+  pub readonly side: Side,
   pub readonly lineup: Frozen<Lineup>,
 
   // There's one for each difference. They're worked out once, since a difference can be as long as
@@ -29,15 +29,30 @@ pub type Comparison {
   pub readonly rows: Frozen<Partition>,
   columns: Size,
 }
+  claim lineup.lines_up(@inputs.a.document, @inputs.b.document, @lineup.differences)
+  claim (@lineup.differences.size == 0) == (@inputs.a.document.bytes == @inputs.b.document.bytes)
+
+  // The cursor is in an input that has something in it, if either does.
+  claim @inputs.of(@side).document.bytes.size > 0 or @lineup.differences.size == 0
+  claim @columns >= layout.widest_slot and @rows.value == @grid.wrap(@columns)
+  claim @rows.total() == @grid.slots.size and grid.rows_fit(@grid.slots, @rows.edges, @columns)
 
 pub fn Comparison.new(take a: Input, take b: Input) -> Comparison {
-  lineup = Lineup.new(a.document, b.document)
-  accounts = account_for(a.document, b.document, lineup.differences)
-  grid = Grid.new(a.document, b.document, lineup.differences)
+  claim result.inputs.a.document == old a.document and result.inputs.b.document == old b.document
+
+  found = Lineup.new(a.document, b.document)
+  proof if found.differences.size == 0 {
+    lineup.same_so_far(a.document, b.document, a.document.characters.count())
+  }
+
+  accounts = account_for(a.document, b.document, found.differences)
+  grid = Grid.new(a.document, b.document, found.differences)
   rows = grid.wrap(layout.first_columns)
+  side: Side = if a.is_empty() and not b.is_empty() { :b } else { :a }
   var comparison = Comparison {
     inputs: Both { a, b },
-    lineup: Frozen.of(lineup),
+    side,
+    lineup: Frozen.of(found),
     accounts: Frozen.of(accounts),
     grid: Frozen.of(grid),
     rows: Frozen.of(rows),
@@ -63,19 +78,32 @@ fn account_for(a: Document, b: Document, differences: [Difference]) -> List<Acco
   accounts
 }
 
-pub fn Comparison.is_identical(self) -> Bool { @lineup.differences.is_empty() }
+pub fn Comparison.is_identical(self) -> Bool {
+  claim result == (@inputs.a.document.bytes == @inputs.b.document.bytes)
+
+  @lineup.differences.is_empty()
+}
 
 // Returns the input that the cursor is in.
 pub fn Comparison.input(self) -> read Input { @inputs.of(@side) }
 
-// Whether both inputs are empty, since otherwise the cursor is in one that isn't.
-pub fn Comparison.is_empty(self) -> Bool { @input().is_empty() }
+pub fn Comparison.is_empty(self) -> Bool {
+  claim result == (@inputs.a.is_empty() and @inputs.b.is_empty())
+
+  @input().is_empty()
+}
 
 // Returns the character that the cursor is in.
 fn Comparison.character(self) -> Size {
   require not @is_empty()
 
   @input().document.piece_at(:characters, @input().cursor.offset)
+}
+
+fn Comparison.byte_in_character(self) -> Size {
+  require not @is_empty()
+
+  @input().cursor.offset - @input().document.offset_of(@character())
 }
 
 // Returns the difference that the cursor is in.
@@ -94,6 +122,16 @@ pub fn Comparison.apply(edit self, move: Move) {
 // Moves to the next or the previous difference, if there are any.
 pub fn Comparison.jump(edit self, direction: Direction) {
   require not @is_empty()
+  claim @input().cursor.band == (old self).input().cursor.band
+
+  // It lands in the nearest difference that way.
+  claim if @lineup.differences.size > 0 {
+    @difference() == @lineup.nearest(old @side, (old self).character(), direction)
+  }
+
+  claim if @lineup.differences.size == 0 {
+    @side == old @side and @input().cursor == (old self).input().cursor
+  }
 
   if @is_identical() { return }
   @go_to_difference(@lineup.nearest(@side, @character(), direction))
@@ -101,6 +139,12 @@ pub fn Comparison.jump(edit self, direction: Direction) {
 
 fn Comparison.go_to_difference(edit self, index: Size) {
   require index < @lineup.differences.size
+  claim @input().cursor.band == (old self).input().cursor.band
+
+  // It lands on the first character, and changes input only if this side is empty.
+  claim (@side == old @side) == not @lineup.differences[index].of(old @side).is_empty()
+  claim not @is_empty() and @character() == @lineup.differences[index].of(@side).start
+  claim @difference() == index
 
   difference = @lineup.differences[index]
   side = if difference.of(@side).is_empty() { @side.other() } else { @side }
@@ -110,6 +154,15 @@ fn Comparison.go_to_difference(edit self, index: Size) {
 // Moves to the place in the other input that's lined up with the cursor.
 pub fn Comparison.switch_input(edit self) {
   require not @is_empty()
+  claim @input().cursor.band == (old self).input().cursor.band
+  claim (@side == old @side) == @inputs.of((old @side).other()).is_empty()
+
+  // From a matched character, it goes to the same byte of a character that has the same bytes.
+  claim if (old self).difference() is none {
+    @input().document.character(@character())
+        == (old self).input().document.character((old self).character())
+      and @byte_in_character() == (old self).byte_in_character()
+  }
 
   other = @inputs.of(@side.other()).document
   if other.bytes.is_empty() { return }
@@ -118,8 +171,12 @@ pub fn Comparison.switch_input(edit self) {
     start = @lineup.differences[index].of(@side.other()).start
     other.offset_of(min(start, other.characters.count() - 1))
   } else {
-    inside = @input().cursor.offset - @input().document.offset_of(@character())
-    other.offset_of(@lineup.match_of(@side, @character())) + inside
+    proof lineup.finds_match(@inputs.a.document, @inputs.b.document, @lineup, @side, @character())
+    twin = @lineup.match_of(@side, @character())
+    prove other.character(twin) == @input().document.character(@character())
+    prove other.span(:characters, twin).has(other.offset_of(twin) + @byte_in_character())
+    prove other.piece_at(:characters, other.offset_of(twin) + @byte_in_character()) == twin
+    other.offset_of(twin) + @byte_in_character()
   }
 
   @go_to(@side.other(), offset)
@@ -137,6 +194,10 @@ fn Comparison.go_to(edit self, side: Side, offset: Size) {
 // Wraps the rows to `columns`, unless they already are.
 pub fn Comparison.fit(edit self, columns: Size) {
   require columns >= layout.widest_slot
+
+  // Whatever widths came before, the rows are those for this one, and the cursor stays.
+  claim @rows.value == @grid.wrap(columns) and grid.rows_fit(@grid.slots, @rows.edges, columns)
+  claim @side == old @side and @input().cursor == (old self).input().cursor
 
   if columns == @columns { return }
   @rows = Frozen.of(@grid.wrap(columns))

@@ -166,6 +166,9 @@ pub fn Document.bytes_of(self, characters: Span) -> [u8] {
 pub fn Document.character(self, character: Size) -> [u8] {
   require character < @characters.count()
 
+  spec own = @span(:characters, character)
+  claim result == @bytes[own.start..own.end]
+
   @bytes_of(Span { start: character, end: character + 1 })
 }
 

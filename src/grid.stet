@@ -91,10 +91,22 @@ pub fn Grid.slot_of(self, side: Side, code_point: Size) -> Size {
   @slots.partition_point(slot => slot.before.of(side) <= code_point) - 1
 }
 
+// The columns that the slots from `start` up to `end` take.
+spec fn slots_width(slots: [Slot], start: Int, end: Int) -> Int {
+  if start < 0 or end <= start or end > slots.size { return 0 }
+  slots_width(slots, start, end - 1) + slots[end - 1].width
+}
+
+// Whether no row is wider than `columns`.
+pub spec fn rows_fit(slots: [Slot], edges: [Size], columns: Int) -> Bool {
+  every row in 0..edges.size - 1 { slots_width(slots, edges[row], edges[row + 1]) <= columns }
+}
+
 // Cuts the slots into rows of at most `columns`. A line feed in either input ends a row, and a pair
 // is split only if it's wider than a whole row.
 pub fn Grid.wrap(self, columns: Size) -> Partition {
   require columns >= layout.widest_slot
+  claim result.total() == @slots.size and rows_fit(@slots, result.edges, columns)
 
   var rows = Partition.new()
   while rows.total() < @slots.size { rows.cut_at(@row_end(rows.total(), columns)) }
@@ -104,9 +116,13 @@ pub fn Grid.wrap(self, columns: Size) -> Partition {
 // Returns the slot after the row that begins with the slot `start`.
 fn Grid.row_end(self, start: Size, columns: Size) -> Size {
   require start < @slots.size and columns >= layout.widest_slot
+  claim result <= @slots.size and slots_width(@slots, start, result) <= columns
 
   var used = 0, pair_start = start, has_line_feed = false
   for next in start..@slots.size {
+    invariant used == slots_width(@slots, start, next) and start <= pair_start <= next
+    invariant every end in start..=next { slots_width(@slots, start, end) <= columns }
+
     slot = @slots[next]
     if slot.starts_pair and has_line_feed { return next }
     if slot.starts_pair { pair_start = next }

@@ -12,6 +12,9 @@ pub type Input {
 }
   // No key takes the cursor out of the file.
   claim @document.bytes.size == 0 or @cursor.offset < @document.bytes.size
+
+  // The pieces and the oddities depend on this input's bytes alone.
+  claim @document.value == Document.new(@document.bytes)
   claim oddities.lists_oddities(@stops.code_points, @document, @document.code_points.count())
 
 // The ways to move the cursor that are the same however the input is laid out.

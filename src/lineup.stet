@@ -81,6 +81,8 @@ pub spec fn is_match(a: Document, b: Document, in_a: Int, in_b: Int) -> Bool {
 pub fn Lineup.new(a: Document, b: Document, max_edits: Size = search.exact_edits) -> Lineup {
   claim lines_up(a, b, result.differences)
 
+  claim if a == b { result.differences.size == 0 }
+
   // The common beginning is matched.
   claim if result.differences.first() is some(first) {
     not is_match(a, b, first.a.start, first.b.start)
@@ -112,6 +114,21 @@ pub fn Lineup.new(a: Document, b: Document, max_edits: Size = search.exact_edits
   }
 
   Lineup { differences, is_rough: route.is_rough }
+}
+
+// If no difference is left, the inputs have the same bytes as far as any character.
+pub proof fn same_so_far(a: Document, b: Document, count: Size) {
+  require lines_up(a, b, []) and count <= a.characters.count()
+  claim a.bytes[..a.offset_of(count)] == b.bytes[..b.offset_of(count)]
+
+  if count > 0 {
+    same_so_far(a, b, count - 1)
+    prove is_match(a, b, count - 1, count - 1)
+    prove a.bytes[..a.offset_of(count)]
+      == a.bytes[..a.offset_of(count - 1)] + a.character(count - 1)
+    prove b.bytes[..b.offset_of(count)]
+      == b.bytes[..b.offset_of(count - 1)] + b.character(count - 1)
+  }
 }
 
 spec fn is_inside(a: Document, b: Document, rest: Both<Span>) -> Bool {
@@ -245,4 +262,13 @@ pub fn Lineup.match_of(self, side: Side, character: Size) -> Size {
 
   previous = @differences.get(@count_before(side, character) - 1) else return character
   previous.of(side.other()).end + character - previous.of(side).end
+}
+
+// A character that's in no difference has the same bytes as the one that it's lined up with.
+pub proof fn finds_match(a: Document, b: Document, lineup: Lineup, side: Side, character: Size) {
+  require lines_up(a, b, lineup.differences) and lineup.difference_at(side, character) is none
+  require character < if side is :a { a.characters.count() } else { b.characters.count() }
+
+  spec twin = lineup.match_of(side, character)
+  claim if side is :a { is_match(a, b, character, twin) } else { is_match(a, b, twin, character) }
 }
