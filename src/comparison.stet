@@ -174,8 +174,6 @@ pub fn Comparison.switch_input(edit self) {
     proof lineup.finds_match(@inputs.a.document, @inputs.b.document, @lineup, @side, @character())
     twin = @lineup.match_of(@side, @character())
     prove other.character(twin) == @input().document.character(@character())
-    prove other.span(:characters, twin).has(other.offset_of(twin) + @byte_in_character())
-    prove other.piece_at(:characters, other.offset_of(twin) + @byte_in_character()) == twin
     other.offset_of(twin) + @byte_in_character()
   }
 

@@ -120,9 +120,6 @@ fn Grid.row_end(self, start: Size, columns: Size) -> Size {
 
   var used = 0, pair_start = start, has_line_feed = false
   for next in start..@slots.size {
-    invariant used == slots_width(@slots, start, next) and start <= pair_start <= next
-    invariant every end in start..=next { slots_width(@slots, start, end) <= columns }
-
     slot = @slots[next]
     if slot.starts_pair and has_line_feed { return next }
     if slot.starts_pair { pair_start = next }

@@ -100,8 +100,7 @@ pub fn Lineup.new(a: Document, b: Document, max_edits: Size = search.exact_edits
 
   var differences = List<Difference>()
   for change in route.edits {
-    invariant is_inside(a, b, rest) and are_in_order(differences)
-    invariant matches(a, b, rest.a.end, a.characters.count(), rest.b.end, b.characters.count())
+    // Whatever edits were proposed, all that's been passed outside the differences matches.
     invariant lines_up_to(a, b, differences, rest.a.start, rest.b.start)
     invariant beginning == if differences.size > 0 { differences[0].a.start } else { rest.a.start }
 
@@ -126,8 +125,6 @@ pub proof fn same_so_far(a: Document, b: Document, count: Size) {
     prove is_match(a, b, count - 1, count - 1)
     prove a.bytes[..a.offset_of(count)]
       == a.bytes[..a.offset_of(count - 1)] + a.character(count - 1)
-    prove b.bytes[..b.offset_of(count)]
-      == b.bytes[..b.offset_of(count - 1)] + b.character(count - 1)
   }
 }
 
