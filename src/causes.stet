@@ -1,6 +1,7 @@
 // Says why the two sides of a difference differ.
+import parallel
 import unicode
-import ./sides { Both, Side }
+import ./sides { Side }
 
 pub type Cause =
   | only_in(Side)
@@ -20,12 +21,10 @@ pub fn find(a: [u8], b: [u8]) -> Cause? {
   if a.is_empty() { return :only_in(:b) }
   if a.replace("\r\n", "\n") == b.replace("\r\n", "\n") { return :line_ending }
 
+  // A pile of marks as large as a file takes seconds to sort, so the sides are done at once.
   if a.utf8() is some(text_a) and b.utf8() is some(text_b) {
-    normal = Both { a: unicode.nfc(text_a), b: unicode.nfc(text_b) }
-    if normal.a == normal.b { return :nfc }
-
-    // Going on from NFC gives the same answer, and doesn't sort a long pile of marks again.
-    if unicode.nfkc(normal.a) == unicode.nfkc(normal.b) { return :nfkc }
+    if are_equal(parallel.map([text_a, text_b], text => unicode.nfc(text))) { return :nfc }
+    if are_equal(parallel.map([text_a, text_b], text => unicode.nfkc(text))) { return :nfkc }
   }
 
   for encoding in Encoding.all {
@@ -35,6 +34,8 @@ pub fn find(a: [u8], b: [u8]) -> Cause? {
 
   none
 }
+
+fn are_equal(sides: [Text]) -> Bool { sides[0] == sides[1] }
 
 // Whether `bytes`, read in the encoding, are the text whose UTF-8 is `spelled`.
 fn spells(bytes: [u8], encoding: Encoding, spelled: [u8]) -> Bool {
