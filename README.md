@@ -1,7 +1,8 @@
 # Troublesome String Inspector
 
 Two strings look the same and won't compare equal. Save them to a file and open it here, to see its
-bytes, its code points and its characters in three linked bands.
+bytes, its code points and its characters in three linked bands. Or save each to a file of its own,
+and [compare them](#comparing-two-inputs).
 
     stet build
     printf 'caf\303\251\ncafe\314\201\342\200\213\300\257\n' > suspect.txt
@@ -41,13 +42,52 @@ In a word that mixes Latin, Greek, Cyrillic, Armenian or Cherokee letters, it st
 doesn't belong. A word that's wholly in one alphabet is caught only by the table of look-alikes,
 which is short and has no Armenian or Cherokee letters.
 
+## Comparing two inputs
+Given two names, A and B, it shows where they differ, and why. Either one can be `-`.
+
+    printf 'caf\303\251 1' > old.txt
+    printf 'cafe\314\201 l' > new.txt
+    tmp/main old.txt new.txt
+
+The screen has these rows, among others:
+
+    A old.txt                                   7 bytes, 6 code points, 6 characters
+    B new.txt                                   8 bytes, 7 code points, 6 characters
+    2 differences                                            0 oddities in A, 1 in B
+    ─ Code points ────────────────────────────────────────────────────── in A at 3 ─
+    A  0 │U+0063│U+0061│U+0066┣U+00E9╋░░░░░░┫U+0020┣U+0031┫
+    B  0 │U+0063│U+0061│U+0066┣U+0065╋U+0301┫U+0020┣U+006C┫
+    ─ Difference 1 of 2: equal after NFC ───────────────────────────────────────────
+    A, line 1: U+00E9
+    B, line 1: U+0065 U+0301
+
+| Key | What it does |
+|-|-|
+| d, D | Jump to the next or the previous difference |
+| Tab | Go to the same place in the other input |
+
+The other keys work within the input that the cursor is in, which each band's title names. A
+difference is bold and lies between `┣` and `┫`, and `░` fills the gap on its shorter side. Its title
+names the cause if it's only in one input, a line ending, equal after NFC or NFKC, or read in the
+wrong encoding (Latin-1 or Windows-1252). 80 by 24 is enough.
+
+The lineup has the fewest edits, up to 2,000 edits and 1 MiB in each input. Past that limit it may
+have more than it needs, and then the heading says "rough lineup". The common beginning and end
+don't count toward the size, and a larger part between them is exact for fewer edits, down to 31 at
+64 MiB. A rough lineup gives up after about 100,000 edits, or sooner in a large file, and calls all
+that's left before the common end one difference.
+
+Comparing adds about ten seconds at most, which two piles of marks of 64 MiB each took. Other inputs
+of that size added 2 to 4 seconds. Two of them took 3.2 GB of memory for English text, and 4.5 GB
+when one was nothing but line feeds.
+
 ## What's proved
 Each proof is about calls that return. None says that the program can't panic: what a function
 requires of its caller, and any index that isn't proved safe, is checked at run time.
 
 **Reading**
-- The input is read with a limit of exactly 64 MiB, and what's opened is all that a successful read
-  gave. The message for a larger input is only tested.
+- Each input is read with a limit of exactly 64 MiB, and what's opened is all that a successful read
+  gave. The message for a larger input is only tested, and so is which input is A and which is B.
 - A sequence is called valid exactly when it's a character's UTF-8 as RFC 3629 defines it, and it's
   read as that character. So no overlong form or surrogate passes.
 - A bad sequence is given the right fault, size and value. An unfinished one is truncated exactly
@@ -78,8 +118,8 @@ requires of its caller, and any index that isn't proved safe, is checked at run 
 **Moving**
 - A step moves by one piece until the band ends, and the cursor never leaves the file. Switching
   bands keeps the place, and going to an end selects the band's first or last piece.
-- Turning a page moves by the height that it's given, until the file ends, and passes over no row.
-  That it's given the bands' real height is only tested.
+- With one input, turning a page moves by the height that it's given, until the file ends, and
+  passes over no row. That it's given the bands' real height is only tested.
 - A piece is marked to be lit exactly when it shares a byte with the selection.
 
 **Drawing**
@@ -87,8 +127,22 @@ requires of its caller, and any index that isn't proved safe, is checked at run 
   mark or a code point that Unicode keeps for right-to-left scripts. No printable ASCII is assigned
   a stand-in. The text has at least as many code points as it stands for.
 - Whenever the rows are fitted to a width, they're the same as if they had been wrapped afresh, and
-  no row's slots add up to more. A slot has room for its bytes in hex. That the rows are fitted to
-  the screen's width is only tested.
+  no row's slots add up to more. With one input, a slot has room for its bytes in hex. That the
+  rows are fitted to the screen's width is only tested.
+
+**Comparing**
+- Two inputs are found identical exactly when they have the same bytes. The heading's words are only
+  tested.
+- Outside the differences, both inputs have the same characters in the same order, even in a rough
+  lineup. Their common beginning is matched, no difference is empty, and there's a match between any
+  two. That the differences are as small as they can be is only tested.
+- A jump lands in the nearest difference that way, and skips none, even when it goes around the end.
+  It lands on the first character, and changes input only if the cursor's side is empty.
+- Tab changes input unless the other is empty. From a matched character, it goes to the same byte of
+  a character with the same bytes. Where it goes from a difference is only tested.
+- Jumping to a difference and Tab keep the band.
+- Each input's pieces and oddities depend on its own bytes alone, so they're the same as when it's
+  opened by itself.
 
 ## What's only tested
 - The other oddities: look-alikes, misplaced marks, and what NFC or NFKC would change. Every
@@ -100,6 +154,10 @@ requires of its caller, and any index that isn't proved safe, is checked at run 
   the program admits what it doesn't know.
 - The keys, resizing, and all that reaches the screen: stand-ins, labels, colors, and each byte
   shown once. The lights and the titles are compared with a plain model.
+- That a lineup has the fewest edits unless it's called rough, which is compared with the textbook
+  table, and that it isn't called rough within the limit.
+- A difference's cause, lines and code points, the gaps, that matched characters share their
+  columns, and turning a page in a comparison.
 - That piped text opens as a file of the same bytes does, and that the keys work afterwards.
 - That the bands stay in line, even if the terminal disagrees about a width. Every code point is
   checked, by itself, to be drawn as printable text that fits its cell.

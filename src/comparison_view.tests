@@ -272,6 +272,21 @@ test "the longest sentence fits its rows, after the longest number of an oddity"
   }
 }
 
+test "the screen is as README.md shows it" {
+  lines = frame_after("caf\u{e9} 1", "cafe\u{301} l").text().lines()
+  expect lines[..3] + lines[8..11] + lines[18..21] == [
+    "A old.txt                                   7 bytes, 6 code points, 6 characters",
+    "B new.txt                                   8 bytes, 7 code points, 6 characters",
+    "2 differences                                            0 oddities in A, 1 in B",
+    "─ Code points ────────────────────────────────────────────────────── in A at 3 ─",
+    "A  0 │U+0063│U+0061│U+0066┣U+00E9╋░░░░░░┫U+0020┣U+0031┫",
+    "B  0 │U+0063│U+0061│U+0066┣U+0065╋U+0301┫U+0020┣U+006C┫",
+    "─ Difference 1 of 2: equal after NFC ───────────────────────────────────────────",
+    "A, line 1: U+00E9",
+    "B, line 1: U+0065 U+0301",
+  ]
+}
+
 type Step = key(u8) | resize(u8, u8)
 
 test "after any keys and resizes, the selection is on screen" (
