@@ -67,9 +67,9 @@ The screen has these rows, among others:
 | Tab | Go to the same place in the other input |
 
 The other keys work within the input that the cursor is in, which each band's title names. A
-difference is bold and lies between `┣` and `┫`, and `░` fills the gap on its shorter side. Its title
-names the cause if it's only in one input, a line ending, equal after NFC or NFKC, or read in the
-wrong encoding (Latin-1 or Windows-1252). 80 by 24 is enough.
+difference is bold and lies between `┣` and `┫`, and `░` fills the gap on its shorter side. Its
+title names the cause if it's only in one input, a line ending, equal after NFC or NFKC, or read in
+the wrong encoding (Latin-1 or Windows-1252). 80 by 24 is enough.
 
 The lineup has the fewest edits, up to 2,000 edits and 1 MiB in each input. Past that limit it may
 have more than it needs, and then the heading says "rough lineup". The common beginning and end

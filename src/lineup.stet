@@ -80,7 +80,6 @@ pub spec fn is_match(a: Document, b: Document, in_a: Int, in_b: Int) -> Bool {
 
 pub fn Lineup.new(a: Document, b: Document, max_edits: Size = search.exact_edits) -> Lineup {
   claim lines_up(a, b, result.differences)
-
   claim if a == b { result.differences.size == 0 }
 
   // The common beginning is matched.
