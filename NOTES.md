@@ -1,7 +1,10 @@
 # Notes
 
 ## Open questions
-None.
+- Enter should print a line's text so that it can be searched for, but rule 4 says that nothing in
+  the file controls the terminal. Where they clash, rule 4 wins, so a line with a control, a
+  direction mark or a bad sequence is printed with stand-ins, and a search for all of it won't find
+  it. A tab is printed as it is, since it only leaves a gap. Is that the right place for the limit?
 
 ## Rules that must always hold
 1. Bytes are called valid exactly when they're valid UTF-8. An overlong form, an encoded surrogate
@@ -22,6 +25,9 @@ None.
 13. Outside the differences, both inputs have the same characters in the same order, even in a rough
     lineup, and `d` and `D` never skip a difference.
 14. Each input of a comparison has the same pieces and oddities as when it's opened alone.
+15. The line and the column that Enter prints are those of the character that the cursor was in.
+16. What Enter prints is the same at any size of terminal, and is still there after the program has
+    ended.
 
 ## Other rules
 - A bad sequence is a lead byte and the continuation bytes that it calls for, so `C0 AF` is one
@@ -71,8 +77,22 @@ None.
   standard input twice is a wrong command line.
 - An input over 64 MiB (67,108,864 bytes) is refused before the screen opens, even from a pipe or a
   device, with exit code 1 and one line on standard error that names the input and the limit.
-- The exit code is 0 after `q`, 1 if an input or the terminal can't be used, 2 for a wrong command
-  line and 130 after Ctrl-C.
+- The exit code is 0 after `q` or Enter, 1 if an input or the terminal can't be used, 2 for a wrong
+  command line and 130 after Ctrl-C. Standard output has to be the terminal.
+
+## Other rules for Enter
+- Enter quits, even while the terminal is too small, and then prints two lines about the input that
+  the cursor is in. If there's nothing but empty input, it prints nothing, as `q` and Ctrl-C do.
+- The first is `NAME:LINE:COLUMN: SENTENCE`. The name is as it was given, and the sentence is the
+  whole of the one that explains the cursor's place, with no oddity's number.
+- Lines count from 1, and only LF ends one. The column counts characters from 1, in any band. A line
+  ending belongs to the line that it ends.
+- The second is the line's text, without its LF or CR LF. It keeps the cursor's character and at
+  most 60 on each side, each of them whole, with `…` at each end where some text was left out.
+- In both, the name included, these get their stand-ins: controls other than tab, the line and
+  paragraph separators, direction marks and bad sequences. All else is printed as it is, even what's
+  invisible or runs right to left.
+- At 80 columns, the list of keys mentions Enter, with one input or two.
 
 ## Other rules for comparing
 - Given two names, A and B, each is read with its own limit. The heading gives each one's name,
