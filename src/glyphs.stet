@@ -51,6 +51,32 @@ pub fn safe_text(text: Str) -> Text {
   draw(text.char_list().map(char => Value.valid(char)))
 }
 
+// Returns the bytes as text to print outside the bands. It has stand-ins only for what could
+// control a terminal, so that the rest can be searched for. A bad sequence could, as 9B does on
+// some.
+pub fn printable(bytes: [u8]) -> Text {
+  var text = "", at: Size = 0
+  while at < bytes.size {
+    sequence = utf8.decode(bytes, at)
+    match sequence.value {
+      :valid(char) if not is_command(char) => text.push_char(char)
+      else => text.add(draw([sequence.value]))
+    }
+
+    at += sequence.size
+  }
+
+  text
+}
+
+// Whether a terminal might obey the character. A tab only leaves a gap, as spaces do.
+fn is_command(char: Char) -> Bool {
+  troublemakers.find(char)?.effect is some(
+    :line_end | :carriage_return | :separator | :null | :escape | :control | :high_control
+      | :direction | :override
+  )
+}
+
 // Returns the label of the character's stand-in, or none if the character itself may be drawn.
 fn label(char: Char) -> Text? {
   claim if is_risky(Int(char)) { result is not none }

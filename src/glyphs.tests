@@ -64,3 +64,30 @@ test "every flag letter and skin tone gets a stand-in" {
   [first, last] = ranges else panic("it's one range")
   for code in first..=last { expect safe_text("{Char(u32(code))}").is_ascii() }
 }
+
+test "printed text has stand-ins for commands, direction marks and bad sequences" {
+  expect printable("\x1b]0;a\x07\u{9b}\r\n\u{2028}\u{202e}")
+    == "<ESC>]0;a<BEL><CSI><CR><LF><LSEP><RLO>"
+  expect printable(concat([[0x9b], "2J", [0xc0, 0x9b, 0xe2, 0x82], "é"])) == "<BAD>2J<BAD><BAD>é"
+}
+
+test "printed text keeps what only the bands have to replace" {
+  text = "\u{301}\ta\u{200b}\u{a0}\u{5d0}\u{1f1fa}\u{1f1f8}e\u{301}\u{302}\u{303}\u{e000}"
+  expect printable(text) == text
+}
+
+// This goes by Unicode's properties, where the code goes by the table of troublemakers.
+test "every code point is printed as it is, unless it's a control other than tab" {
+  directions = unicode.property_ranges("Bidi_Control") else panic("Unicode has this property")
+  for code in 0..=0x10_ffff {
+    char = Char.of(u32(code)) else continue
+    is_control = unicode.category(char) is :control | :line_separator | :paragraph_separator
+      or directions.chunks(2).any(range => range[0] <= code <= range[1])
+    printed = printable("{char}")
+    if is_control and char != '\t' {
+      expect printed.starts_with("<") and printed.bytes.all(byte => ' ' <= byte <= '~')
+    } else {
+      expect printed == "{char}"
+    }
+  }
+}
