@@ -16,7 +16,7 @@ const fixed_rows = 6
 // A side's letter, and a space.
 const mark_width = 2
 
-const key_help = "q quit   d/D difference   Tab A/B   n/p oddity   ←→ step   ↑↓ band   PgUp PgDn"
+const key_help = "q quit  Enter print  d/D diff  Tab A/B  n/p oddity  ←→ step  ↑↓ band  PgUp PgDn"
 
 // This runs again after every key, so it moves the cursor only inside a handler.
 pub fn show(edit comparison: Comparison) {

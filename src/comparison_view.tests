@@ -249,6 +249,11 @@ test "an oddity gets its number and its sentence, in a difference or out of one"
   expect explained(frame_after("a\u{200b}", "a\u{200b}", "n"))[..2] == ["Oddity 1 of 1", sentence]
 }
 
+test "at 80 columns, the list of keys is whole, and mentions Enter" {
+  keys = frame_after("a", "b").text().lines()[23]
+  expect keys == key_help and keys.contains("Enter")
+}
+
 test "the list of keys gives way to a long sentence, and the bands keep their rows" {
   // NFC leaves this as five code points.
   odd = "\u{1d160}\u{1d16f}\u{1d170}"

@@ -1,7 +1,7 @@
 // inspect FILE [OTHER]
 //
 // Shows a file, or standard input, as bytes, code points and characters until the user quits. Given
-// two, it shows where they differ.
+// two, it shows where they differ. After Enter, it prints where the cursor was.
 import cli
 import io
 import screen_io { ScreenIo }
@@ -11,6 +11,7 @@ import ./app { App }
 import ./comparison { Comparison }
 import ./comparison_view
 import ./input { Input }
+import ./spot
 import ./view
 
 // No read goes on past 64 MiB, and nothing smaller is refused for its size.
@@ -31,7 +32,8 @@ data Options { file: cli.FileOrDash, other: cli.FileOrDash? }
 
 Options is cli.Cli { file as "FILE", other as "OTHER" }
 
-type State = inspecting(App) | comparing(Comparison)
+type Mode = inspecting(App) | comparing(Comparison)
+type State { mode: Mode, leaves_spot: Bool = false }
 type Unreadable { message: LogLine }
 
 // The input is read whole, and takes many times its size in memory.
@@ -43,16 +45,34 @@ const stdin_paths: List<Text> = ["/dev/stdin", "/dev/fd/0", "/proc/self/fd/0"]
 // How long the program has to finish after a signal such as SIGTERM.
 const time_to_stop = 5s
 
+// Enter does the same in either mode, even on a screen that's too small for the bands.
+fn show(edit state: State) {
+  match edit state.mode {
+    :inspecting(app) => view.show(edit app)
+    :comparing(comparison) => comparison_view.show(edit comparison)
+  }
+
+  if ui.is_pressed(:enter) {
+    state.leaves_spot = true
+    ui.quit()
+  }
+}
+
+// Returns the input that the cursor is in.
+fn Mode.input(self) -> read Input {
+  match self {
+    :inspecting(app) => app.input
+    :comparing(comparison) => comparison.input()
+  }
+}
+
 // Takes over the terminal, runs the view until it ends, and then puts the terminal back.
 fn run_on_screen(edit state: State) -> ui.Ending {
   // The mouse is left to the terminal, so that a code point can be selected and copied.
   options = ui.Options { uses_mouse: false }
   (ending, received) = terminal.full_screen(time_to_stop, screen => with ScreenIo = screen.io() {
     ui.run(edit state, options, (edit draft, edit provider) => with ui.View = edit provider {
-      match edit draft {
-        :inspecting(app) => view.show(edit app)
-        :comparing(comparison) => comparison_view.show(edit comparison)
-      }
+      show(edit draft)
     })
   })
 
@@ -78,12 +98,21 @@ fn read_input(file: cli.FileOrDash) -> List<u8> {
 }
 
 // Both inputs are read before either is opened, so that a refusal comes quickly.
-fn open(options: Options) -> State {
+fn open(options: Options) -> Mode {
   bytes = read_input(options.file)
   other = options.other else return :inspecting(App.new(options.file.text(), bytes))
   other_bytes = read_input(other)
   a = Input.new(options.file.text(), bytes)
   :comparing(Comparison.new(a, Input.new(other.text(), other_bytes)))
+}
+
+// Call this once the terminal has been put back, or the lines would go away with the screen.
+fn leave_spot(input: Input) -> u8 {
+  io.write_stdout(spot.report(input)) catch e {
+    return io.report(1, "inspect: can't use the terminal: {e}")
+  }
+
+  0
 }
 
 fn main() -> u8 {
@@ -92,13 +121,14 @@ fn main() -> u8 {
     return cli.report(cli.invalid("inspect", "standard input can be only one of the two"))
   }
 
-  var state = open(options) catch e { return io.report(1, "inspect: {e.message}") }
+  mode = open(options) catch e { return io.report(1, "inspect: {e.message}") }
+  var state = State { mode }
   ending = run_on_screen(edit state) catch e {
     return io.report(1, "inspect: can't use the terminal: {e}")
   }
 
   match ending {
-    :quit => 0
+    :quit => if state.leaves_spot { leave_spot(state.mode.input()) } else { 0 }
     :interrupted => 130  // as a shell reports Ctrl-C
   }
 }

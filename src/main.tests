@@ -152,3 +152,111 @@ test "so are three names" {
   Env.arguments = ["suspect.txt", "suspect.txt", "suspect.txt"]
   expect main() == 2
 }
+
+const up = "\x1b[A"
+const right = "\x1b[C"
+const end = "\x1b[F"
+const enter = "\r"
+
+// Returns what was printed after the terminal was put back.
+fn left_behind() -> Text {
+  after = Stdout.out.cut_bytes("\x1b[?1049l").1 else panic("the screen was left")
+  after.utf8() else panic("it's text")
+}
+
+// Opens the files and types the keys, which have to end the program with 0.
+fn printed_after(files: [(Str, Str)], keys: Str) -> Text {
+  run_as_written()
+  Env.arguments = files.map(((name, _)) => copy name)
+  for (name, contents) in files { Fs.files[name] = copy contents.bytes }
+  Stdin.after(2s, keys)
+  expect main() == 0 and Terminal.mode is :normal and Log.lines.is_empty()
+  left_behind()
+}
+
+fn resize_to(columns: Int, rows: Int) {
+  Terminal.after(1s, columns, rows)
+  Signals.after(1s, :winch)
+}
+
+test "Enter leaves the spot behind, and it's the same at any size" {
+  (columns, rows) = each((80, 24), (40, 16), (200, 60))
+  resize_to(columns, rows)
+  expect printed_after([("f.txt", "one\np\u{430}ypal.com\nsix\n")], "n" + enter)
+    == "f.txt:2:2: U+0430 is a letter in the Cyrillic script that looks like the ASCII a (U+0061), "
+      + "but doesn't equal it.\np\u{430}ypal.com\n"
+}
+
+test "Enter works while the terminal is too small" {
+  Stdin.after(500ms, right)
+  resize_to(10, 3)
+  files = if each(true, false) { [("f.txt", "ab")][..] } else { [("f.txt", "ab"), ("g", "ab")][..] }
+  expect printed_after(files, enter) == "f.txt:1:2: U+0062 is the ASCII character b\nab\n"
+}
+
+test "q prints nothing, even with Enter right behind it" {
+  expect printed_after([("f.txt", "one\np\u{430}ypal.com\nsix\n")], each("nq", "nq\r")) == ""
+}
+
+test "Ctrl-C prints nothing" {
+  run_as_written()
+  Stdin.after(1s, each("n\x03", "n\x03\r"))
+  expect main() == 130 and left_behind() == ""
+}
+
+test "keys that are typed after Enter don't move the spot" {
+  expect printed_after([("f.txt", "ab")], enter + right + each("q", enter))
+    == "f.txt:1:1: U+0061 is the ASCII character a\nab\n"
+}
+
+test "the column counts characters, and the sentence is about the cursor's code point" {
+  text = "漢e\u{301}x"
+  (keys, start) = each(
+    (end, "f.txt:1:3: U+0078 is the ASCII character x\n"),
+    (right + up + up + right, "f.txt:1:2: With U+0301, this character"),
+    (right, "f.txt:1:2: With U+0301, this character"),
+    (right + up, "f.txt:1:2: U+0065 is the ASCII character e\n"),
+  )
+  printed = printed_after([("f.txt", text)], keys + enter)
+  expect printed.starts_with(start) and printed.cut('\n').1 == "{text}\n"
+}
+
+test "a line is printed without its ending" {
+  (text, keys, printed) = each(
+    ("ab\r\ncd\r\n", "n" + right, "f.txt:2:1: U+0063 is the ASCII character c\ncd\n"),
+    ("a\n\nb", right + "", "f.txt:1:2: U+000A (line feed) ends the line.\na\n"),
+    ("a\n\nb", right + right, "f.txt:2:1: U+000A (line feed) ends the line.\n\n"),
+  )
+  expect printed_after([("f.txt", text)], keys + enter) == printed
+}
+
+test "a long line is cut to 60 characters on each side" {
+  (count, ending, cut) = each((100, "", "…"), (60, "\n", ""))
+  text = "a".repeat(count) + "\u{430}" + "b".repeat(count) + ending
+  printed = printed_after([("f.txt", text)], "n" + enter)
+  expect printed.starts_with("f.txt:1:{count + 1}: U+0430 ")
+  expect printed.cut('\n').1 == "{cut}{"a".repeat(60)}\u{430}{"b".repeat(60)}{cut}\n"
+}
+
+test "in a comparison, the spot is in the cursor's input" {
+  files = [("old.txt", "one\ntwo\nsix\n"), ("new.txt", "one\nadd\ntwo\nsit\n")]
+  (keys, printed) = each(
+    ("d", "new.txt:4:3: U+0074 is the ASCII character t\nsit\n"),
+    ("d\t", "old.txt:3:3: U+0078 is the ASCII character x\nsix\n"),
+  )
+  expect printed_after(files, keys + enter) == printed
+}
+
+test "with nothing but empty input, Enter quits and prints nothing" {
+  expect printed_after([("f.txt", ""), ("g.txt", "")][..each(1, 2)], enter) == ""
+}
+
+test "if only one input is empty, the spot is in the other" {
+  files = each([("f.txt", "x"), ("g.txt", "")], [("g.txt", ""), ("f.txt", "x")])
+  expect printed_after(files, "\t" + enter) == "f.txt:1:1: U+0078 is the ASCII character x\nx\n"
+}
+
+test "commands in the line or the name are printed as stand-ins" {
+  expect printed_after([("\x1bc\n", "a\x1b[2J\r\u{9b}\u{202e}\u{200b}\tz")], enter)
+    == "<ESC>c<LF>:1:1: U+0061 is the ASCII character a\na<ESC>[2J<CR><CSI><RLO>\u{200b}\tz\n"
+}

@@ -17,7 +17,7 @@ const fixed_rows = 3
 // The longest explanation fits in this many cells, with what's lost at the ends of its rows.
 const explanation_cells = 240
 
-const key_help = "q quit   n/p next/previous oddity   ←→ step   ↑↓ band   PgUp PgDn Home End"
+const key_help = "q quit   Enter print spot   n/p oddity   ←→ step   ↑↓ band   PgUp PgDn Home End"
 
 // This runs again after every key, so it moves the cursor only inside a handler.
 pub fn show(edit app: App) {

@@ -331,7 +331,7 @@ test "the screen is as README.md shows it" {
     "─ Oddity 1 of 3 ────────────────────────────────────────────────────────────────",
     "With U+0301, this character isn't in its usual form (NFC), which is U+00E9. The",
     "two look the same, but are equal only after normalizing.",
-    "q quit   n/p next/previous oddity   ←→ step   ↑↓ band   PgUp PgDn Home End",
+    "q quit   Enter print spot   n/p oddity   ←→ step   ↑↓ band   PgUp PgDn Home End",
   ]
 }
 
