@@ -1,7 +1,7 @@
 // Compares two inputs in the built program.
 import io
 import random
-import ./typist { expect_screens, expect_too_large }
+import ./typist { expect_screens, expect_spot, expect_too_large }
 
 fn compare(a: [u8], b: [u8], steps: [(Str, Str)]) {
   io.save("a.txt", a, durable: false)
@@ -14,6 +14,11 @@ fn main() {
   compare("ab", "a\u{200b}b", [("", "only in B"), ("\t", " in A at 1 ━")])
   expect_screens("cat a.txt | inspect - b.txt", [("", "only in B"), ("\t", " in A at 1 ━")])
   expect_screens("cat a.txt | inspect b.txt -", [("", "only in A"), ("\t", " in B at 1 ━")])
+  expect_spot(
+    "cat a.txt | inspect b.txt -",
+    [("\t", " in B at 1 ━")],
+    ["-:1:2: U+0062 is the ASCII character b", "ab"],
+  )
 
   var unix = "", mixed = ""
   for number in 1..=150_000 {

@@ -1,7 +1,7 @@
 // Opens one input at a time in the built program.
 import io
 import random
-import ./typist { expect_screens, expect_too_large }
+import ./typist { expect_screens, expect_spot, expect_too_large }
 
 // Opens a file that holds `contents`.
 fn inspect(contents: [u8], steps: [(Str, Str)]) {
@@ -20,6 +20,20 @@ fn main() {
   expect_screens("inspect /dev/stdin < piped.txt", steps)
   expect_screens("inspect - < piped.txt", steps)
   expect_screens("true | inspect -", [("", "The file is empty.")])
+
+  // The spot is still on the terminal afterwards, below what was there before.
+  io.save("lines.txt", "x\n".repeat(999_999) + "\u{fb01}", durable: false)
+  expect_spot(
+    "echo before; cat lines.txt | inspect - 2>log && echo after",
+    [("n", "Oddity 1 of 1")],
+    [
+      "before",
+      "-:1000000:1: U+FB01 is a variant of \"fi\" (U+0066 U+0069), and equals it only aft",
+      "er normalizing to NFKC.",
+      "\u{fb01}",
+      "after",
+    ],
+  )
 
   // Ten megabytes of noise, which ends in the middle of a character.
   var rng = random.new(1)
@@ -45,7 +59,16 @@ fn main() {
   // The largest file opens, down to its last byte, and one byte more is refused. A private-use
   // code point is the quickest to judge.
   largest = "\u{f0000}".repeat(16_777_216)
-  inspect(largest, [("", "67,108,864 bytes"), ("\x1b[F", " at 67108860 to 67108863 ")])
+  io.save("f", largest, durable: false)
+  expect_spot(
+    "inspect f 2>log",
+    [("", "67,108,864 bytes"), ("\x1b[F", " at 67108860 to 67108863 ")],
+    [
+      "f:1:16777216: U+F0000 is beyond what this program knows: it's for private use, s",
+      "o its look depends on the font.",
+      "…" + "\u{f0000}".repeat(61),
+    ],
+  )
   io.save("huge.txt", largest + "a", durable: false)
   expect_too_large("inspect huge.txt", "huge.txt")
   expect_too_large("inspect /dev/zero", "/dev/zero")

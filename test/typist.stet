@@ -35,8 +35,9 @@ fn start(line: Literal) -> exec.Child {
   child
 }
 
-// Each step is some keys, and the text to wait for after them.
-pub fn expect_screens(line: Literal, steps: [(Str, Str)]) {
+// Each step is some keys, and the text to wait for after them. Returns what's on the terminal once
+// `last_key` has ended the program.
+fn play(line: Literal, steps: [(Str, Str)], last_key: Str) -> Text {
   child = start(line)
   terminal = Exec.stream(child, :input) else panic("it has no terminal")
   var screen = tui.Pane.new(80, 24, 0)
@@ -46,11 +47,21 @@ pub fn expect_screens(line: Literal, steps: [(Str, Str)]) {
     wait_for(terminal, edit screen, text)
   }
 
-  terminal.add("q".bytes)
+  terminal.add(last_key.bytes)
 
   // Read to the end, since it can't end while the terminal's buffer is full.
-  while tasks.limit_waits(10s, () => terminal.next()) is not none {}
+  while tasks.limit_waits(10s, () => terminal.next()) is some(output) { _ = screen.push(output) }
   if not exec.wait_for_end(child) is :exited(0) { panic("{line} didn't end cleanly") }
+  screen.frame(0).text().trim_end()
+}
+
+pub fn expect_screens(line: Literal, steps: [(Str, Str)]) { _ = play(line, steps, "q") }
+
+// Ends with Enter, which has to leave these rows on the terminal, and no others. With a large
+// input, send standard error elsewhere, since a development build reports slow frames there.
+pub fn expect_spot(line: Literal, steps: [(Str, Str)], rows: [Str]) {
+  left = play(line, steps, "\r")
+  if left != rows.join("\n") { panic("{line} left {left}") }
 }
 
 // Nothing may reach the terminal but one line, which names the input and the limit.
