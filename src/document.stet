@@ -23,6 +23,7 @@ pub type Document {
   claim @code_points.total() == @bytes.size and @characters.total() == @code_points.count()
   claim follows_decoder(@bytes, @code_points.edges)
   claim keeps_faults_apart(@bytes, @code_points.edges, @characters.edges)
+  claim breaks_after_line_feeds(@bytes, @code_points.edges, @characters.edges)
   claim @hosts.size == @code_points.count()
   claim words.catches_mixing(parts_of(@bytes, @code_points.edges), @hosts)
   claim words.accuses_fairly(parts_of(@bytes, @code_points.edges), @hosts)
@@ -47,6 +48,19 @@ spec fn is_single_or_valid(bytes: [u8], edges: [Size], start: Int, end: Int) -> 
     0 <= piece < edges.size
       and edges[piece] < bytes.size
       and utf8.decode(bytes, edges[piece]).value is :valid(_)
+  }
+}
+
+// Whether each LF is the last code point of its character.
+spec fn breaks_after_line_feeds(bytes: [u8], edges: [Size], groups: [Size]) -> Bool {
+  every group in 0..groups.size - 1 {
+    has_no_line_feed(bytes, edges, groups[group], groups[group + 1] - 1)
+  }
+}
+
+spec fn has_no_line_feed(bytes: [u8], edges: [Size], start: Int, end: Int) -> Bool {
+  every piece in start..end {
+    0 <= piece < edges.size and edges[piece] < bytes.size and bytes[edges[piece]] != '\n'
   }
 }
 
@@ -96,6 +110,7 @@ fn cut_characters(bytes: [u8], code_points: Partition) -> Partition {
   require code_points.total() == bytes.size
   claim result.total() == code_points.count()
   claim keeps_faults_apart(bytes, code_points.edges, result.edges)
+  claim breaks_after_line_feeds(bytes, code_points.edges, result.edges)
 
   var pieces = Partition.new()
   while pieces.total() < code_points.count() {
@@ -110,10 +125,14 @@ fn character_end(bytes: [u8], code_points: Partition, start: Size) -> Size {
   require code_points.total() == bytes.size and start < code_points.count()
   claim start < result <= code_points.count()
   claim is_single_or_valid(bytes, code_points.edges, start, result)
+  claim has_no_line_feed(bytes, code_points.edges, start, result - 1)
 
   :valid(first) = utf8.decode(bytes, code_points.edges[start]).value else return start + 1
   var opening = grouping.opening(grouping.role(first))
   for next in start + 1..code_points.count() {
+    invariant has_no_line_feed(bytes, code_points.edges, start, next - 1)
+    invariant if bytes[code_points.edges[next - 1]] == '\n' { opening is :nothing }
+
     :valid(char) = utf8.decode(bytes, code_points.edges[next]).value else return next
     opening = grouping.join(opening, grouping.role(char)) else return next
   }
@@ -218,4 +237,12 @@ pub proof fn nothing_good_is_swallowed(document: Document, at: Size, code: Int) 
   require utf8.is_scalar(code) and utf8.spells(document.bytes, at, code)
   claim document.code_points.span(document.code_points.piece_of(at)).start == at
   claim document.value(document.code_points.piece_of(at)) is :valid(char) and Int(char) == code
+}
+
+// No character runs on past the end of a line.
+pub proof fn line_feed_ends_character(document: Document, at: Size) {
+  require at < document.bytes.size and document.bytes[at] == '\n'
+  claim document.span(:characters, document.piece_at(:characters, at)).end == at + 1
+
+  nothing_good_is_swallowed(document, at, 0x0a)
 }

@@ -55,12 +55,23 @@ pub fn safe_text(text: Str) -> Text {
 // control a terminal, so that the rest can be searched for. A bad sequence could, as 9B does on
 // some.
 pub fn printable(bytes: [u8]) -> Text {
+  claim commands_nothing(result)
+
   var text = "", at: Size = 0
   while at < bytes.size {
+    invariant commands_nothing(text)
+
     sequence = utf8.decode(bytes, at)
     match sequence.value {
-      :valid(char) if not is_command(char) => text.push_char(char)
-      else => text.add(draw([sequence.value]))
+      :valid(char) if not is_command(char) => {
+        proof utf8_push(text, Int(char))  // This adds just that code point.
+        text.push_char(char)
+      }
+      else => {
+        stand_in = draw([sequence.value])
+        proof utf8_chars_join(text, stand_in)  // Joining two texts makes no new code point.
+        text.add(stand_in)
+      }
     }
 
     at += sequence.size
@@ -71,6 +82,8 @@ pub fn printable(bytes: [u8]) -> Text {
 
 // Whether a terminal might obey the character. A tab only leaves a gap, as spaces do.
 fn is_command(char: Char) -> Bool {
+  claim result == could_command(Int(char))
+
   troublemakers.find(char)?.effect is some(
     :line_end | :carriage_return | :separator | :null | :escape | :control | :high_control
       | :direction | :override
@@ -118,6 +131,14 @@ pub fn is_right_to_left(char: Char) -> Bool {
 // Whether the text can neither command a terminal nor make it reorder a row.
 spec fn is_harmless(text: [u8]) -> Bool {
   every code in utf8_chars(text) { not is_risky(code) }
+}
+
+pub spec fn commands_nothing(text: [u8]) -> Bool {
+  every code in utf8_chars(text) { not could_command(code) }
+}
+
+spec fn could_command(code: Int) -> Bool {
+  (is_terminal_control(code) and code != 0x09) or is_direction_control(code)
 }
 
 proof fn ascii_is_harmless(text: [u8]) {

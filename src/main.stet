@@ -26,6 +26,11 @@ claim before Input.new(_, shown) {
       or any io.read_stdin(_) returned whole { shown == whole })
 }
 
+// The spot is printed only once the screen has been left, and never after Ctrl-C or a signal.
+claim before spot.report(_) {
+  any run_on_screen(_) returned ending { ending is :quit }
+}
+
 // Shows FILE as bytes, code points and characters, and explains what's odd in it. Given OTHER, it
 // compares the two, as A and B. The name - reads standard input.
 data Options { file: cli.FileOrDash, other: cli.FileOrDash? }
