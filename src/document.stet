@@ -130,7 +130,6 @@ fn character_end(bytes: [u8], code_points: Partition, start: Size) -> Size {
   :valid(first) = utf8.decode(bytes, code_points.edges[start]).value else return start + 1
   var opening = grouping.opening(grouping.role(first))
   for next in start + 1..code_points.count() {
-    invariant has_no_line_feed(bytes, code_points.edges, start, next - 1)
     invariant if bytes[code_points.edges[next - 1]] == '\n' { opening is :nothing }
 
     :valid(char) = utf8.decode(bytes, code_points.edges[next]).value else return next

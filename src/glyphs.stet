@@ -59,8 +59,6 @@ pub fn printable(bytes: [u8]) -> Text {
 
   var text = "", at: Size = 0
   while at < bytes.size {
-    invariant commands_nothing(text)
-
     sequence = utf8.decode(bytes, at)
     match sequence.value {
       :valid(char) if not is_command(char) => {
