@@ -29,6 +29,7 @@ After `n`, the screen has these rows:
 | ↑ ↓ | Switch bands |
 | n, p | Jump to the next or the previous oddity |
 | PgUp, PgDn, Home, End | Move through a long file |
+| Enter | Quit, and [leave the spot behind](#leaving-the-spot-behind) |
 | q | Quit |
 
 To pipe the text in, give `-` or /dev/stdin as the name, as in `pbpaste | tmp/main -`.
@@ -41,6 +42,22 @@ whole file first, and refuses one that's over 64 MiB. At that size it took up to
 In a word that mixes Latin, Greek, Cyrillic, Armenian or Cherokee letters, it stops at each one that
 doesn't belong. A word that's wholly in one alphabet is caught only by the table of look-alikes,
 which is short and has no Armenian or Cherokee letters.
+
+## Leaving the spot behind
+Enter quits as `q` does, and then prints two lines, as a compiler would:
+
+    hosts.txt:2:5: U+0078 is the ASCII character x
+    linux.org
+
+The first has the input's name, the cursor's line and column, and the sentence that explains it.
+Lines and columns count from 1, only LF ends a line, and a column is a character. The second is that
+line's text without its LF or CR LF, to search for or to paste into a report. A long line keeps 60
+characters on each side of the cursor's, with `…` where it was cut. In a comparison, both lines are
+about the input that the cursor is in. With nothing but empty input, nothing is printed.
+
+Invisible characters and tabs are printed as they are, so that a search finds them. But nothing may
+control your terminal, so other controls, direction marks and bad sequences get their stand-ins,
+such as `<ESC>`, `<RLO>` and `<BAD>`, in the name too. Standard output has to be the terminal.
 
 ## Comparing two inputs
 Given two names, A and B, it shows where they differ, and why. Either one can be `-`.
@@ -123,12 +140,19 @@ requires of its caller, and any index that isn't proved safe, is checked at run 
 - A piece is marked to be lit exactly when it shares a byte with the selection.
 
 **Drawing**
-- The text that's made for a character's cell or the file's name never has a control, a direction
-  mark or a code point that Unicode keeps for right-to-left scripts. No printable ASCII is assigned
-  a stand-in. The text has at least as many code points as it stands for.
+- The text that's made for a character's cell or the name in the heading never has a control, a
+  direction mark or a code point that Unicode keeps for right-to-left scripts. No printable ASCII is
+  assigned a stand-in. The text has at least as many code points as it stands for.
 - Whenever the rows are fitted to a width, they're the same as if they had been wrapped afresh, and
   no row's slots add up to more. With one input, a slot has room for its bytes in hex. That the
   rows are fitted to the screen's width is only tested.
+
+**Leaving the spot**
+- The line that's worked out for a character is one more than the LFs before any of its bytes, and
+  its column counts the characters from the start of that line. That it's the cursor's character,
+  and that those numbers are what's printed, is only tested.
+- The text that's made of the name and the line has no direction mark, and no control but tab. That
+  it keeps all else as it is, and that the sentence has none either, is only tested.
 
 **Comparing**
 - Two inputs are found identical exactly when they have the same bytes. The heading's words are only
@@ -158,6 +182,8 @@ requires of its caller, and any index that isn't proved safe, is checked at run 
   table, and that it isn't called rough within the limit.
 - A difference's cause, lines and code points, the gaps, that matched characters share their
   columns, and turning a page in a comparison.
+- What Enter prints. The line, the column and the part of the line that's kept are compared with a
+  plain model. It's tried at several sizes of terminal, and on a real one to see that it stays.
 - That piped text opens as a file of the same bytes does, and that the keys work afterwards.
 - That the bands stay in line, even if the terminal disagrees about a width. Every code point is
   checked, by itself, to be drawn as printable text that fits its cell.

@@ -26,7 +26,7 @@ claim before Input.new(_, shown) {
       or any io.read_stdin(_) returned whole { shown == whole })
 }
 
-// The spot is printed only once the screen has been left, and never after Ctrl-C or a signal.
+// The spot is reported only once the view has quit and the screen has been left.
 claim before spot.report(_) {
   any run_on_screen(_) returned ending { ending is :quit }
 }
