@@ -131,7 +131,7 @@ spec fn is_harmless(text: [u8]) -> Bool {
   every code in utf8_chars(text) { not is_risky(code) }
 }
 
-pub spec fn commands_nothing(text: [u8]) -> Bool {
+spec fn commands_nothing(text: [u8]) -> Bool {
   every code in utf8_chars(text) { not could_command(code) }
 }
 
