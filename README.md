@@ -99,8 +99,8 @@ of that size added 2 to 4 seconds. Two of them took 3.2 GB of memory for English
 when one was nothing but line feeds.
 
 ## What's proved
-Each proof is about calls that return. None says that the program can't panic: what a function
-requires of its caller, and any index that isn't proved safe, is checked at run time.
+The proofs cover what the program works out. That each key asks for the right thing, and that the
+answer is what's drawn or printed, is only tested. No proof says that the program can't crash.
 
 **Reading**
 - Each input is read with a limit of exactly 64 MiB, and what's opened is all that a successful read
@@ -114,45 +114,44 @@ requires of its caller, and any index that isn't proved safe, is checked at run 
 - Every byte is in exactly one piece of each band.
 
 **Oddities**
-- Every bad sequence is an oddity. So is every control but LF, and each direction mark, unusual
-  space, blank and other invisible character that `is_always_odd` lists in src/oddities.stet,
-  whatever is around it, and so are U+FFFC and U+FFFD.
+- These are oddities, whatever is around them: bad sequences, controls other than LF, U+FFFC and
+  U+FFFD, and a fixed list of direction marks, unusual spaces, blanks and invisible characters. The
+  list is `is_always_odd` in src/oddities.stet.
 - So is any other character that the program finds to be invisible, unassigned or private. Finding
   that in Unicode's tables is only tested.
 - A word that mixes alphabets has an oddity, however long it is: of any two of its letters that are
   in different alphabets, at least one is an oddity. A letter is out of place only if its word has a
   letter of the other alphabet that's named. Which code points are letters of which alphabet, and
   which end a word, is only tested.
-- The alphabet that's chosen for a word has the most letters, and a tie goes to Latin, or else to
-  the first. That the choice is made over the whole word, and spares its own letters, is only
-  tested.
-- Printable ASCII and LF are never oddities, except for a letter that's out of place, and a space
-  before LF, CR or the end of the file, which always are. In a file of nothing but ASCII, the
-  oddities are exactly those spaces and the controls other than LF.
+- A word's own alphabet is the one with the most letters. A tie goes to Latin if Latin is in it, or
+  else to the one that comes first. That the whole word is counted, and that letters of its own
+  alphabet are never out of place, is only tested.
+- A space before LF, CR or the end of the file is an oddity, and so is a letter that's out of place.
+  No other printable ASCII is, and nor is LF. In a file of nothing but ASCII, the oddities are
+  exactly those spaces and the controls other than LF.
 - A jump lands on an oddity if there is one, and skips none, even when it goes around the end of the
-  file. If a lit code point is an oddity, then an oddity is the one that's chosen to be explained.
+  file. If the selection has an oddity in it, the explanation is about an oddity.
 
 **Moving**
 - A step moves by one piece until the band ends, and the cursor never leaves the file. Switching
   bands keeps the place, and going to an end selects the band's first or last piece.
 - With one input, turning a page moves by the height that it's given, until the file ends, and
   passes over no row. That it's given the bands' real height is only tested.
-- A piece is marked to be lit exactly when it shares a byte with the selection.
+- A piece is lit exactly when it shares a byte with the selection.
 
 **Drawing**
-- The text that's made for a character's cell or the name in the heading never has a control, a
-  direction mark or a code point that Unicode keeps for right-to-left scripts. No printable ASCII is
-  assigned a stand-in. The text has at least as many code points as it stands for.
-- Whenever the rows are fitted to a width, they're the same as if they had been wrapped afresh, and
-  no row's slots add up to more. With one input, a slot has room for its bytes in hex. That the
-  rows are fitted to the screen's width is only tested.
+- Text that's been made safe to draw has no control, no direction mark and nothing from Unicode's
+  right-to-left blocks. That every character's cell and the name in the heading are made safe is
+  only tested. So is that each code point appears, as itself or as the right stand-in.
+- No row is wider than the width that it's wrapped to, and earlier widths make no difference. With
+  one input, each code point has room for its bytes in hex. That the rows are wrapped to the
+  screen's width is only tested.
 
 **Leaving the spot**
-- The line that's worked out for a character is one more than the LFs before any of its bytes, and
-  its column counts the characters from the start of that line. That it's the cursor's character,
-  and that those numbers are what's printed, is only tested.
-- The text that's made of the name and the line has no direction mark, and no control but tab. That
-  it keeps all else as it is, and that the sentence has none either, is only tested.
+- A character's line is one more than the number of LFs before it, and its column counts characters
+  from the start of that line. That Enter reports the cursor's character is only tested.
+- Text that's been made safe to print has no direction mark, and no control but tab. That Enter's
+  two lines are safe throughout, and that the rest of the text is kept as it is, is only tested.
 
 **Comparing**
 - Two inputs are found identical exactly when they have the same bytes. The heading's words are only
@@ -163,7 +162,8 @@ requires of its caller, and any index that isn't proved safe, is checked at run 
 - A jump lands in the nearest difference that way, and skips none, even when it goes around the end.
   It lands on the first character, and changes input only if the cursor's side is empty.
 - Tab changes input unless the other is empty. From a matched character, it goes to the same byte of
-  a character with the same bytes. Where it goes from a difference is only tested.
+  an equal character. That this is the one lined up with the cursor is only tested, and so is where
+  it goes from a difference.
 - Jumping to a difference and Tab keep the band.
 - Each input's pieces and oddities depend on its own bytes alone, so they're the same as when it's
   opened by itself.
