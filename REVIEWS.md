@@ -37,3 +37,47 @@ README.md or NOTES.md allows each of these, or leaves it open, but a user could 
    31 s, and letters with 30 random marks each 90 s.
 7. **A common wrong encoding isn't named.** `£5` against `Â£5` is called "only in B", since the `£`
    matches. The same goes for any character from U+00A0 to U+00BF, such as `°` or a no-break space.
+
+## 2027-01-06, at de08dda: no bug found
+The review above looked mostly at Enter and at the inputs, so this one read what the built program
+draws. The seven items above weren't tried again.
+
+- **The bands:** 600 runs of 40 keys and resizes, on one input or two. Each screen was checked for
+  its bytes, labels, glyphs, row positions, columns and lights.
+- **A real terminal:** 45,584 characters and marks, many too new for tmux 3.3a, stayed in line there.
+- **Sentences:** every assigned code point past ASCII got a whole sentence at 40 by 16. Han
+  ideographs and Korean syllables were only sampled.
+- **Spellings:** ICU's NFC or NFKC changes 25,577 of 60,000 generated strings of related letters and
+  marks. Each of those had an oddity.
+- **Comparing:** 307 generated pairs had the fewest edits, and the right lines. `d` and `D` visited
+  every difference in order, Tab found the lined-up character, and paging reached both ends.
+  Repetitive text, random bytes and 100,000 differences each added about a second at most.
+- **Surroundings:** `--` and names like options, other values of TERM, NO_COLOR, other terminals'
+  keys, a paste, a hang-up, `bg` and `fg`, and a socket or a non-blocking pipe as standard input.
+
+### For the owner to decide
+README.md or NOTES.md allows each of these, or leaves it open, but a user could be hurt by it.
+
+1. **A forged word can get "No oddities found", and even be vouched for.** `РАУРАӀ.COM` begins with
+   six Cyrillic letters (U+0420 U+0410 U+0423 U+0420 U+0410 U+04C0). Two of them aren't in the
+   table, so they clear the other four: "It looks like the ASCII P, but belongs in this word."
+   These have no oddity either: `gⲟⲟgle` (Coptic U+2C9F), `ꓮpple` (Lisu U+A4EE), `pɑypal` (U+0251)
+   and `ᎪᏢᏢᏞᎬ.com` (Cherokee).
+2. **Text that's pasted into `inspect -` can be cut or changed with no warning.** With the terminal
+   as standard input, I typed 5,000 `a`, U+200B, LF and Ctrl-D. It showed 4,096 bytes and "No
+   oddities found". A CR arrives as LF, too. The terminal does both, as it would to `cat`, but rule
+   10 says that a part is never shown as the whole.
+3. **A later difference can take away an earlier one's cause.** `Wait…. ok` (with U+2026) against
+   `Wait.... ok` is one difference, "equal after NFKC". Against `Wait.... OK`, the ellipsis becomes
+   two differences, one with no cause and one "only in B". Both lineups have the fewest edits.
+   Likewise `a` LF CR LF LF `b` against `a` CR LF LF CR LF `b` begins with "only in B", though only
+   the line endings differ.
+4. **Two spellings that NFC leaves apart have no oddity.** Thai U+0E17 U+0E35 U+0E48 and U+0E17
+   U+0E48 U+0E35 differ only in the order of their marks. Hindi U+0906 can be typed as U+0905
+   U+093E. All four get "No oddities found".
+5. **Some format characters take marks, though NOTES.md says that they don't.** A joiner or a tag
+   that begins a character does. In U+200D U+0301 `x`, Enter puts the `x` in column 2, and with
+   U+200B in place of U+200D, in column 3. Unicode groups the first as the program does, so it may
+   be the note that should change.
+6. **In a huge pile of marks, each key takes seconds.** With `e` and then U+0301 U+0323 repeated to
+   64 MiB, Up, Down and `n` took 6 s each. At 1 MiB they took 0.08 s.
