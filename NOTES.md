@@ -1,11 +1,5 @@
 # Notes
 
-## Open questions
-- Enter should print a line's text so that it can be searched for, but rule 4 says that nothing in
-  the file controls the terminal. Where they clash, rule 4 wins, so a line with a control, a
-  direction mark or a bad sequence is printed with stand-ins, and a search for all of it won't find
-  it. A tab is printed as it is, since it only leaves a gap. Is that the right place for the limit?
-
 ## Rules that must always hold
 1. Bytes are called valid exactly when they're valid UTF-8. An overlong form, an encoded surrogate
    or a value past U+10FFFF never passes.
@@ -90,8 +84,9 @@
 - The second is the line's text, without its LF or CR LF. It keeps the cursor's character and at
   most 60 on each side, each of them whole, with `…` at each end where some text was left out.
 - In both, the name included, these get their stand-ins: controls other than tab, the line and
-  paragraph separators, direction marks and bad sequences. All else is printed as it is, even what's
-  invisible or runs right to left.
+  paragraph separators, direction marks and bad sequences. Rule 4 wins here, though a search for
+  such a line won't find it. All else is printed as it is, even what's invisible or runs right to
+  left.
 - At 80 columns, the list of keys mentions Enter, with one input or two.
 
 ## Other rules for comparing
