@@ -36,3 +36,24 @@ test "whatever is piped in opens as a file of the same bytes does, and the keys 
       == screens(start_command("saved", has_terminal: true), "saved", keys)
   })
 }
+
+test "standard input is refused at once if it's the terminal" with scenarios {
+  run_as_written()
+  arguments = each("-", "/dev/stdin", "f.txt -")
+  scenarios.run(main.main, autostart: false, () => {
+    write_file("f.txt", "a")
+    inspector = start_command(arguments, has_terminal: true)
+    expect inspector.wait_for_exit(1s) == 1
+    said = inspector.terminal_output()
+    expect said.lines().size == 1 and said.contains("pipe") and not said.contains("\x1b")
+  })
+}
+
+test "a line that a terminal would cut is whole when it's piped in" with scenarios {
+  run_as_written()
+  line = "a".repeat(5000) + "\u{200b}\n"
+  scenarios.run(main.main, autostart: false, () => {
+    screen = screens(start_command("-", piped_input: line.bytes, has_terminal: true), "-", ["n"])[1]
+    expect screen.contains("5,004 bytes") and screen.contains("Oddity 1 of 1 ")
+  })
+}
