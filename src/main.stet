@@ -19,6 +19,9 @@ claim before io.read(_, limit) { limit == 67_108_864 }
 claim before io.read_stdin(limit) { limit == 67_108_864 }
 claim never uses files except [io.read]
 
+// A terminal cuts and changes what's typed or pasted, so it's never read as standard input.
+claim before io.read_stdin(_) { Terminal.is_terminal(:input) returned false }
+
 // What's shown is all that one read gave, and a read fails if there's more.
 claim before Input.new(_, shown) {
   shown.size <= 67_108_864
