@@ -22,6 +22,7 @@
 15. The line and the column that Enter prints are those of the character that the cursor was in.
 16. What Enter prints is the same at any size of terminal, and is still there after the program has
     ended.
+17. Standard input is shown whole and unchanged, or it's refused.
 
 ## Other rules
 - A bad sequence is a lead byte and the continuation bytes that it calls for, so `C0 AF` is one
@@ -69,6 +70,8 @@
   end and opens as a file of the same bytes would, and the keys then come from the terminal. With
   any other name, standard input has to be the terminal. Giving no name, giving three, or naming
   standard input twice is a wrong command line.
+- An input that's a terminal is refused before either input is read, with exit code 1 and one line
+  on standard error that says to pipe the text in or save it to a file.
 - An input over 64 MiB (67,108,864 bytes) is refused before the screen opens, even from a pipe or a
   device, with exit code 1 and one line on standard error that names the input and the limit.
 - The exit code is 0 after `q` or Enter, 1 if an input or the terminal can't be used, 2 for a wrong

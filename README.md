@@ -32,7 +32,10 @@ After `n`, the screen has these rows:
 | Enter | Quit, and [leave the spot behind](#leaving-the-spot-behind) |
 | q | Quit |
 
-To pipe the text in, give `-` or /dev/stdin as the name, as in `pbpaste | tmp/main -`.
+To pipe the text in, give `-` or /dev/stdin as the name, as in `pbpaste | tmp/main -`. You can't
+type or paste it there, since a terminal cuts long lines and turns CR into LF, and the program can't
+tell that it has. So if standard input is a terminal, it's refused. Pipe the text in, or save it to
+a file.
 
 Oddities are yellow, bad sequences are red, and a label such as `<ZWSP>` stands in for a risky
 character. Positions count from 0. It needs a UTF-8 terminal, and 40 by 16 is enough. It reads the
@@ -105,6 +108,8 @@ answer is what's drawn or printed, is only tested. No proof says that the progra
 **Reading**
 - Each input is read with a limit of exactly 64 MiB, and what's opened is all that a successful read
   gave. The message for a larger input is only tested, and so is which input is A and which is B.
+- Standard input is read only after the system has said that it isn't a terminal. The refusal is
+  only tested.
 - A sequence is called valid exactly when it's a character's UTF-8 as RFC 3629 defines it, and it's
   read as that character. So no overlong form or surrogate passes.
 - A bad sequence is given the right fault, size and value. An unfinished one is truncated exactly

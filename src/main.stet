@@ -91,27 +91,36 @@ fn run_on_screen(edit state: State) -> ui.Ending {
 
 fn is_stdin(file: cli.FileOrDash) -> Bool { file.path() is none or stdin_paths.has(file.text()) }
 
-// Standard input is read as that, and not by its path, because the terminal takes its place as the
-// source of keys only once it has been read to its end.
-fn read_input(file: cli.FileOrDash) -> List<u8> {
-  {
-    if file.path() is some(path) and not is_stdin(file) { return io.read(path, max_bytes) }
-    io.read_stdin(max_bytes)
-  } catch e {
-    if e.reason is not :too_large { fail Unreadable { message: "{e}" } }
-    fail Unreadable {
-      message: "{file.text()}: over the limit of {max_mebibytes} MiB ({max_bytes} bytes)",
-    }
+// Returns the path to read, or none for standard input. That isn't read by its path, because the
+// terminal takes its place as the source of keys only once it has been read to its end.
+fn locate(file: cli.FileOrDash) -> Path? {
+  if not is_stdin(file) { return file.path() }
+  if not Terminal.is_terminal(:input) { return none }
+  fail Unreadable {
+    message: "{file.text()}: a terminal may change text, so pipe it in or save it to a file",
   }
 }
 
-// Both inputs are read before either is opened, so that a refusal comes quickly.
+fn read_input(name: Str, source: Path?) -> List<u8> {
+  {
+    if source is some(path) { return io.read(path, max_bytes) }
+    io.read_stdin(max_bytes)
+  } catch e {
+    if e.reason is not :too_large { fail Unreadable { message: "{e}" } }
+    fail Unreadable { message: "{name}: over the limit of {max_mebibytes} MiB ({max_bytes} bytes)" }
+  }
+}
+
+// Both inputs are located before either is read, and read before either is opened, so that a
+// refusal comes quickly.
 fn open(options: Options) -> Mode {
-  bytes = read_input(options.file)
-  other = options.other else return :inspecting(App.new(options.file.text(), bytes))
-  other_bytes = read_input(other)
-  a = Input.new(options.file.text(), bytes)
-  :comparing(Comparison.new(a, Input.new(other.text(), other_bytes)))
+  name = options.file.text()
+  source = locate(options.file)
+  other = options.other else return :inspecting(App.new(name, read_input(name, source)))
+  other_source = locate(other)
+  bytes = read_input(name, source)
+  other_bytes = read_input(other.text(), other_source)
+  :comparing(Comparison.new(Input.new(name, bytes), Input.new(other.text(), other_bytes)))
 }
 
 // Call this once the terminal has been put back, or the lines would go away with the screen.

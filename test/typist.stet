@@ -64,8 +64,10 @@ pub fn expect_spot(line: Literal, steps: [(Str, Str)], rows: [Str]) {
   if left != rows.join("\n") { panic("{line} left {left}") }
 }
 
-// Nothing may reach the terminal but one line, which names the input and the limit.
-pub fn expect_too_large(line: Literal, name: Str) {
+pub fn expect_too_large(line: Literal, name: Str) { expect_refusal(line, name, "64 MiB") }
+
+// Nothing may reach the terminal but one line, which names the input and has `words`.
+pub fn expect_refusal(line: Literal, name: Str, words: Str) {
   child = start(line)
   terminal = Exec.stream(child, :input) else panic("it has no terminal")
   var output = List<u8>()
@@ -75,7 +77,7 @@ pub fn expect_too_large(line: Literal, name: Str) {
   }
 
   said = output.utf8_lossy()
-  if said.lines().size != 1 or not said.contains(name) or not said.contains("64 MiB") {
+  if said.lines().size != 1 or not said.contains(name) or not said.contains(words) {
     panic("{line} said {said}")
   }
 
