@@ -64,10 +64,8 @@ pub fn expect_spot(line: Literal, steps: [(Str, Str)], rows: [Str]) {
   if left != rows.join("\n") { panic("{line} left {left}") }
 }
 
-pub fn expect_too_large(line: Literal, name: Str) { expect_refusal(line, name, "64 MiB") }
-
-// Nothing may reach the terminal but one line, which names the input and has `words`.
-pub fn expect_refusal(line: Literal, name: Str, words: Str) {
+// Returns all that reaches the terminal. No key is typed, and the screen mustn't open.
+fn complaint(line: Literal, exit_code: Int) -> Text {
   child = start(line)
   terminal = Exec.stream(child, :input) else panic("it has no terminal")
   var output = List<u8>()
@@ -76,10 +74,24 @@ pub fn expect_refusal(line: Literal, name: Str, words: Str) {
     if output.has(0x1b) { panic("{line} opened the screen") }
   }
 
-  said = output.utf8_lossy()
+  if not (exec.wait_for_end(child) is :exited(code) and code == exit_code) {
+    panic("{line} didn't exit with {exit_code}")
+  }
+
+  output.utf8_lossy()
+}
+
+// Nothing may reach the terminal but one line, which names the input and has `words`.
+pub fn expect_refusal(line: Literal, name: Str, words: Str) {
+  said = complaint(line, 1)
   if said.lines().size != 1 or not said.contains(name) or not said.contains(words) {
     panic("{line} said {said}")
   }
+}
 
-  if not exec.wait_for_end(child) is :exited(1) { panic("{line} didn't exit with 1") }
+pub fn expect_too_large(line: Literal, name: Str) { expect_refusal(line, name, "64 MiB") }
+
+pub fn expect_named_twice(line: Literal) {
+  said = complaint(line, 2)
+  if not said.contains("only one of the two") { panic("{line} said {said}") }
 }
