@@ -66,12 +66,14 @@
 - A line feed ends a row, so two lines can be compared one above the other. A character that's wider
   than a row is split, with `…` at the break.
 - While the terminal is too small for the bands, it says so, and the cursor doesn't move.
-- The names `-`, /dev/stdin, /dev/fd/0 and /proc/self/fd/0 all mean standard input. It's read to its
-  end and opens as a file of the same bytes would, and the keys then come from the terminal. With
-  any other name, standard input has to be the terminal. Giving no name, giving three, or naming
-  standard input twice is a wrong command line.
+- The names `-`, /dev/stdin, /dev/fd/0 and /proc/self/fd/0 all mean standard input. So does any name
+  that leads to the pipe, the socket or the terminal that's there, but not to a file that's there.
+  It's read to its end and opens as a file of the same bytes would, and the keys then come from the
+  terminal. With any other name, standard input has to be the terminal. Giving no name, giving
+  three, or naming standard input twice is a wrong command line.
 - An input that's a terminal is refused before either input is read, with exit code 1 and one line
-  on standard error that says to pipe the text in or save it to a file.
+  on standard error that says to pipe the text in or save it to a file. On Linux, that goes for
+  /dev/tty and a pseudo-terminal even if they aren't standard input.
 - An input over 64 MiB (67,108,864 bytes) is refused before the screen opens, even from a pipe or a
   device, with exit code 1 and one line on standard error that names the input and the limit.
 - The exit code is 0 after `q` or Enter, 1 if an input or the terminal can't be used, 2 for a wrong

@@ -32,10 +32,12 @@ After `n`, the screen has these rows:
 | Enter | Quit, and [leave the spot behind](#leaving-the-spot-behind) |
 | q | Quit |
 
-To pipe the text in, give `-` or /dev/stdin as the name, as in `pbpaste | tmp/main -`. You can't
-type or paste it there, since a terminal cuts long lines and turns CR into LF, and the program can't
-tell that it has. So if standard input is a terminal, it's refused. Pipe the text in, or save it to
-a file.
+To pipe the text in, give `-` as the name, as in `pbpaste | tmp/main -`. /dev/stdin does the same,
+and so does any other name that leads to that pipe.
+
+You can't type or paste the text in, since a terminal cuts long lines and turns CR into LF, and the
+program can't tell that it has. So standard input is refused if it's a terminal. Pipe the text in,
+or save it to a file.
 
 Oddities are yellow, bad sequences are red, and a label such as `<ZWSP>` stands in for a risky
 character. Positions count from 0. It needs a UTF-8 terminal, and 40 by 16 is enough. It reads the
@@ -190,6 +192,7 @@ answer is what's drawn or printed, is only tested. No proof says that the progra
 - What Enter prints. The line, the column and the part of the line that's kept are compared with a
   plain model. It's tried at several sizes of terminal, and on a real one to see that it stays.
 - That piped text opens as a file of the same bytes does, and that the keys work afterwards.
+  Which names lead to standard input or to a terminal is tried with real links, pipes and terminals.
 - That the bands stay in line, even if the terminal disagrees about a width. Every code point is
   checked, by itself, to be drawn as printable text that fits its cell.
 

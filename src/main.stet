@@ -3,9 +3,11 @@
 // Shows a file, or standard input, as bytes, code points and characters until the user quits. Given
 // two, it shows where they differ. After Enter, it prints where the cursor was.
 import cli
+import file_details
 import io
 import screen_io { ScreenIo }
 import terminal
+import unix
 import extra/term_ui as ui
 import ./app { App }
 import ./comparison { Comparison }
@@ -17,7 +19,7 @@ import ./view
 // No read goes on past 64 MiB, and nothing smaller is refused for its size.
 claim before io.read(_, limit) { limit == 67_108_864 }
 claim before io.read_stdin(limit) { limit == 67_108_864 }
-claim never uses files except [io.read]
+claim never uses files except [io.read, file_details.metadata]
 
 // A terminal cuts and changes what's typed or pasted, so it's never read as standard input.
 claim before io.read_stdin(_) { Terminal.is_terminal(:input) returned false }
@@ -89,13 +91,34 @@ fn run_on_screen(edit state: State) -> ui.Ending {
   ending
 }
 
-fn is_stdin(file: cli.FileOrDash) -> Bool { file.path() is none or stdin_paths.has(file.text()) }
+// Returns what a name leads to. If that can't be found out, reading it will say why.
+fn look_up(path: Path) -> unix.Metadata? {
+  file_details.metadata(path, follow: true) catch _ { none }
+}
+
+// A stream can be read only once, so any name for the one on standard input means standard input.
+// A file's own name doesn't. Some shells make their pipes of sockets.
+fn is_stdin(file: cli.FileOrDash) -> Bool {
+  path = file.path() else return true
+  if stdin_paths.has(file.text()) { return true }
+  named = look_up(path) else return false
+  stdin = look_up("/dev/stdin") else return false
+  (named.device, named.inode) == (stdin.device, stdin.inode)
+    and (stdin.kind is :pipe | :socket or Terminal.is_terminal(:input))
+}
+
+// These are Linux's numbers for /dev/tty and for the pseudo-terminals.
+fn is_terminal(path: Path) -> Bool {
+  named = look_up(path) else return false
+  named.kind is :char_device and (named.major, named.minor) is (5, 0) | (136..=143, _)
+}
 
 // Returns the path to read, or none for standard input. That isn't read by its path, because the
 // terminal takes its place as the source of keys only once it has been read to its end.
 fn locate(file: cli.FileOrDash) -> Path? {
-  if not is_stdin(file) { return file.path() }
-  if not Terminal.is_terminal(:input) { return none }
+  source = if is_stdin(file) { none } else { file.path() }
+  is_typed = if source is some(path) { is_terminal(path) } else { Terminal.is_terminal(:input) }
+  if not is_typed { return source }
   fail Unreadable {
     message: "{file.text()}: a terminal may change text, so pipe it in or save it to a file",
   }

@@ -11,7 +11,7 @@ fn disk_with_suspect() -> FakeDisk {
 }
 
 with Env = FakeEnv { vars: Map(), arguments: ["suspect.txt"] },
-  Fs, Disk = disk_with_suspect(),
+  Fs, Disk, FileInfo = disk_with_suspect(),
   Log = FakeLog.new(),
   Signals = FakeSignals.new(),
   Stdin = FakeStdin { input: [], stays_open: true },
