@@ -318,3 +318,48 @@ test "after any keys and resizes, the selection is on screen" (
     }
   }
 }
+
+fn numbered_lines(start: Size, end: Size) -> Text {
+  var text = ""
+  for number in start..end {
+    text.add("{number}: {(number * 2_654_435_761 % 4_294_967_296).hex(1)}\n")
+  }
+
+  text
+}
+
+test "a long block that's added or dropped doesn't bury a later difference" {
+  whole = numbered_lines(0, 5000)
+  expect whole.size == 73_551 and whole.ends_with("4999: 8d494f57\n")
+  added = "#".repeat(2500) + "\n" + numbered_lines(0, 4999) + "4999: 8d494f58\n"
+  dropped = numbered_lines(0, 1000) + numbered_lines(3000, 4999) + "4999: 8d494f58\n"
+
+  expect_two_differences(
+    whole,
+    added,
+    ["only in B", "A, line 1: ", "B, line 1: "],
+    ["A, line 5000: U+0037", "B, line 5001: U+0038"],
+  )
+  expect_two_differences(
+    added,
+    whole,
+    ["only in A", "A, line 1: ", "B, line 1: "],
+    ["A, line 5001: U+0038", "B, line 5000: U+0037"],
+  )
+  expect_two_differences(
+    whole,
+    dropped,
+    ["only in A"],
+    ["A, line 5000: U+0037", "B, line 3000: U+0038"],
+  )
+}
+
+fn expect_two_differences(a: Str, b: Str, first: [Str], second: [Str]) {
+  var comparison = compare(a, b), session = ui.Session.new((80, 24))
+  for phrases in [first, second] {
+    screen = render(edit session, edit comparison).text()
+    expect screen.lines()[2].starts_with("2 differences ")
+    for phrase in phrases { expect screen.contains(phrase) }
+    session.send_keys("d")
+  }
+}
