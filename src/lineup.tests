@@ -109,3 +109,91 @@ test "a rough lineup still finds small differences, until it gives up on the res
   expect_sound(hasty, characters(a), characters(b))
   expect hasty.is_rough and hasty.differences.last()?.a == Span { start: 1003, end: 6000 }
 }
+
+// Returns the pairs of positions in the common beginning and end of a stretch, and what they leave.
+fn common_ends(
+  a: [List<u8>],
+  b: [List<u8>],
+  stretch: Both<Span>,
+) -> (List<(Int, Int)>, Both<Span>) {
+  (in_a, in_b) = (stretch.a, stretch.b)
+  (own_a, own_b) = (a[in_a.start..in_a.end], b[in_b.start..in_b.end])
+  front = own_a.common_prefix(own_b).size
+  back = own_a[front..].reversed().common_prefix(own_b[front..].reversed()).size
+  var pairs = List<(Int, Int)>()
+  for at in 0..front { pairs.push((in_a.start + at, in_b.start + at)) }
+  for at in 1..=back { pairs.push((in_a.end - at, in_b.end - at)) }
+  (
+    pairs,
+    Both {
+      a: Span { start: in_a.start + front, end: in_a.end - back },
+      b: Span { start: in_b.start + front, end: in_b.end - back },
+    },
+  )
+}
+
+fn lines_found_once(text: [List<u8>], within: Span) -> List<Span> {
+  var lines = List<Span>(), start = 0
+  for at, character in text {
+    if not character.ends_with("\n") { continue }
+    if within.has(start) and within.has(at) { lines.push(Span { start, end: at + 1 }) }
+    start = at + 1
+  }
+
+  lines.filter(line => lines.count(it => text[it.start..it.end] == text[line.start..line.end]) == 1)
+}
+
+// Works out from the rule's words which characters a rough lineup has to match with which.
+fn owed_matches(a: [List<u8>], b: [List<u8>]) -> List<(Int, Int)> {
+  whole = Both { a: Span { start: 0, end: a.size }, b: Span { start: 0, end: b.size } }
+  (ends, middle) = common_ends(a, b, whole)
+  lines_b = lines_found_once(b, middle.b)
+  var owed = ends, rest = copy middle
+  for in_a in lines_found_once(a, middle.a) {
+    in_b = lines_b.first_where(it => b[it.start..it.end] == a[in_a.start..in_a.end]) else continue
+    if in_b.start < rest.b.start { return ends }
+    stretch = Both { a: Span { ..rest.a, end: in_a.start }, b: Span { ..rest.b, end: in_b.start } }
+    owed += common_ends(a, b, stretch).0
+    for at in 0..in_a.size() { owed.push((in_a.start + at, in_b.start + at)) }
+    rest.a.start = in_a.end
+    rest.b.start = in_b.end
+  }
+
+  owed + common_ends(a, b, rest).0
+}
+
+fn expect_owed_matches(a: [u8], b: [u8], max_edits: Size) {
+  expect_like_model(a, b, max_edits)
+  (in_a, in_b) = (Document.new(a), Document.new(b))
+  lineup = Lineup.new(in_a, in_b, max_edits)
+  if not lineup.is_rough { return }
+  for (own, twin) in owed_matches(characters(in_a), characters(in_b)) {
+    expect lineup.difference_at(:a, own) is none and lineup.match_of(:a, own) == twin
+  }
+}
+
+test "a rough lineup matches the lines that each input has once, and the ends of each stretch" (
+  lines: List<(u8, u8, u8)>,
+) {
+  // Many lines begin or end alike, and some are repeated, moved or left unfinished.
+  endings = ["\n", "\n", "\n", "\r\n", "e\u{301}\n", "\n\n", ""]
+  var a = "", b = ""
+  for (word, ending, fate) in lines.first_items(24) {
+    line = Int(word % 32).to_radix(2, 1) + endings[ending % endings.size]
+    if fate % 4 != 1 { a.add(line) }
+    if fate % 4 != 2 { b.add(line) }
+  }
+
+  expect_owed_matches(a, b, each(0, 1, 3, 10))
+}
+
+test "it does so for every two short texts of letters and line feeds" {
+  var texts: List<Text> = [""]
+  for _ in 0..4 {
+    texts = [""] + texts.flat_map(text => ["x", "y", "\n"].map(last => "{text}{last}"))
+  }
+
+  for a in texts {
+    for b in texts { expect_owed_matches(a, b, max_edits: 1) }
+  }
+}
