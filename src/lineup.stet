@@ -1,6 +1,7 @@
 // Lines up the characters of two inputs, and lists where they differ.
 import ./cursor { Direction }
 import ./document { Document }
+import ./matching { is_inside, is_match, matches, trim_end, trim_start }
 import ./partition { Span }
 import ./search
 import ./sides { Both, Side }
@@ -57,27 +58,6 @@ spec fn matches_after(
   matches(a, b, differences[count - 1].a.end, end_a, differences[count - 1].b.end, end_b)
 }
 
-spec fn matches(
-  a: Document,
-  b: Document,
-  start_a: Int,
-  end_a: Int,
-  start_b: Int,
-  end_b: Int,
-) -> Bool {
-  0 <= start_a <= end_a <= a.characters.count()
-    and 0 <= start_b <= end_b <= b.characters.count()
-    and end_a - start_a == end_b - start_b
-    and every in_a in start_a..end_a { is_match(a, b, in_a, in_a - start_a + start_b) }
-}
-
-// Whether there are such characters, and they have the same bytes.
-pub spec fn is_match(a: Document, b: Document, in_a: Int, in_b: Int) -> Bool {
-  0 <= in_a < a.characters.count()
-    and 0 <= in_b < b.characters.count()
-    and a.character(in_a) == b.character(in_b)
-}
-
 pub fn Lineup.new(a: Document, b: Document, max_edits: Size = search.exact_edits) -> Lineup {
   claim lines_up(a, b, result.differences)
   claim if a == b { result.differences.size == 0 }
@@ -127,11 +107,6 @@ pub proof fn same_so_far(a: Document, b: Document, count: Size) {
   }
 }
 
-spec fn is_inside(a: Document, b: Document, rest: Both<Span>) -> Bool {
-  rest.a.start <= rest.a.end <= a.characters.count()
-    and rest.b.start <= rest.b.end <= b.characters.count()
-}
-
 // Takes edited characters off the start of `rest`. If they follow a difference with no match
 // between them, they're part of it.
 fn add_edits(
@@ -166,36 +141,6 @@ fn add_edits(
 
   rest.a.start = edited.a.end
   rest.b.start = edited.b.end
-}
-
-// Takes off the characters that match at the start.
-fn trim_start(a: Document, b: Document, edit rest: Both<Span>) {
-  proved require is_inside(a, b, rest)
-  claim is_inside(a, b, rest) and rest.a.end == old rest.a.end and rest.b.end == old rest.b.end
-  claim matches(a, b, old rest.a.start, rest.a.start, old rest.b.start, rest.b.start)
-  claim rest.a.is_empty() or rest.b.is_empty() or not is_match(a, b, rest.a.start, rest.b.start)
-
-  while not rest.a.is_empty()
-      and not rest.b.is_empty()
-      and a.character(rest.a.start) == b.character(rest.b.start) {
-    rest.a.start += 1
-    rest.b.start += 1
-  }
-}
-
-// Takes off the characters that match at the end.
-fn trim_end(a: Document, b: Document, edit rest: Both<Span>) {
-  proved require is_inside(a, b, rest)
-  claim is_inside(a, b, rest)
-  claim rest.a.start == old rest.a.start and rest.b.start == old rest.b.start
-  claim matches(a, b, rest.a.end, old rest.a.end, rest.b.end, old rest.b.end)
-
-  while not rest.a.is_empty()
-      and not rest.b.is_empty()
-      and a.character(rest.a.end - 1) == b.character(rest.b.end - 1) {
-    rest.a.end -= 1
-    rest.b.end -= 1
-  }
 }
 
 // Returns how many differences lie wholly before a character of that side.
