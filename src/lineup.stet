@@ -1,7 +1,7 @@
 // Lines up the characters of two inputs, and lists where they differ.
 import ./cursor { Direction }
 import ./document { Document }
-import ./matching { is_inside, is_match, matches, trim_end, trim_start }
+import ./matching { is_inside, is_match, matches, trim_end, trim_start, trim_up_to }
 import ./partition { Span }
 import ./search
 import ./sides { Both, Side }
@@ -83,10 +83,11 @@ pub fn Lineup.new(a: Document, b: Document, max_edits: Size = search.exact_edits
     invariant lines_up_to(a, b, differences, rest.a.start, rest.b.start)
     invariant beginning == if differences.size > 0 { differences[0].a.start } else { rest.a.start }
 
-    add_edits(a, b, edit differences, edit rest, change.a, change.b)
-    trim_start(a, b, edit rest)
+    trim_up_to(a, b, edit rest, change)
+    add_edits(a, b, edit differences, edit rest, change.a.size(), change.b.size())
   }
 
+  trim_start(a, b, edit rest)
   if not (rest.a.is_empty() and rest.b.is_empty()) {
     add_edits(a, b, edit differences, edit rest, rest.a.size(), rest.b.size())
   }

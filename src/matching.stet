@@ -44,6 +44,24 @@ pub fn trim_start(a: Document, b: Document, edit rest: Both<Span>) {
   }
 }
 
+// Does the same, but stops where `next` begins.
+pub fn trim_up_to(a: Document, b: Document, edit rest: Both<Span>, next: Both<Span>) {
+  require rest.a.start <= next.a.start <= rest.a.end and rest.b.start <= next.b.start <= rest.b.end
+  proved require is_inside(a, b, rest)
+  claim is_inside(a, b, rest) and rest.a.end == old rest.a.end and rest.b.end == old rest.b.end
+  claim matches(a, b, old rest.a.start, rest.a.start, old rest.b.start, rest.b.start)
+
+  var stretch = up_to(rest, next)
+  trim_start(a, b, edit stretch)
+  rest.a.start = stretch.a.start
+  rest.b.start = stretch.b.start
+}
+
+// Returns the part of `rest` that comes before `next`.
+pub fn up_to(rest: Both<Span>, next: Both<Span>) -> Both<Span> {
+  Both { a: Span { ..rest.a, end: next.a.start }, b: Span { ..rest.b, end: next.b.start } }
+}
+
 // Takes off the characters that match at the end.
 pub fn trim_end(a: Document, b: Document, edit rest: Both<Span>) {
   proved require is_inside(a, b, rest)

@@ -5,15 +5,15 @@ import ./partition { Span }
 import ./sides { Both }
 
 // An edit adds one of B's characters, drops one of A's, or replaces one of A's by one of B's.
-pub table Edit | a: Size | b: Size {
+table Edit | a: Size | b: Size {
   replace      | 1       | 1
   drop         | 1       | 0
   add          | 0       | 1
 }
 
-// Before each edit comes every match that there is. The edits may stop short of the end, and then
-// all that's left counts as edited.
-pub data Route { edits: List<Edit>, is_rough: Bool }
+// `edits` has the characters that each edit takes, in order, and those between them match. The edits
+// may stop short of the end, and then all that's left after the next matches counts as edited.
+pub data Route { edits: List<Both<Span>>, is_rough: Bool }
 
 // The search is exact up to this many edits, in up to this many bytes.
 pub const exact_edits = 2000
@@ -29,7 +29,7 @@ pub fn find(a: Document, b: Document, part: Both<Span>, max_edits: Size) -> Rout
   size = max(a.bytes_of(part.a).size, b.bytes_of(part.b).size)
   limit = max_edits * exact_bytes / max(size, exact_bytes)
 
-  var rest = part, edits = List<Edit>()
+  var rest = part, edits = List<Both<Span>>()
   if rest.a.is_empty() or rest.b.is_empty() { return Route { edits, is_rough: false } }
   edits = advance(a, b, edit rest, limit)
   is_rough = not (rest.a.is_empty() and rest.b.is_empty())
@@ -63,7 +63,7 @@ fn Front.best_edit(self, diagonal: Int, rest: Both<Span>) -> (Edit, Size)? {
 
 // Returns the fewest edits that reach the end of `rest`, or else `limit` edits that get furthest,
 // and takes what they pass off `rest`.
-fn advance(a: Document, b: Document, edit rest: Both<Span>, limit: Size) -> List<Edit> {
+fn advance(a: Document, b: Document, edit rest: Both<Span>, limit: Size) -> List<Both<Span>> {
   last_diagonal = rest.b.size() - rest.a.size()
   var fronts: List<Front> = [Front { passed: [0] }]
   for edits in 1..=limit {
@@ -97,11 +97,15 @@ fn Front.furthest(self) -> (Int, Size) {
 }
 
 // Returns the edits that lead to a diagonal of the last front.
-fn trace_back(fronts: [Front], last_diagonal: Int, rest: Both<Span>) -> List<Edit> {
-  var edits = List<Edit>(), diagonal = last_diagonal
+fn trace_back(fronts: [Front], last_diagonal: Int, rest: Both<Span>) -> List<Both<Span>> {
+  var edits = List<Both<Span>>(), diagonal = last_diagonal
   for _, front in reverse fronts[..fronts.size - 1] {
-    (change, _) = front.best_edit(diagonal, rest) else panic("an edit led to this diagonal")
-    edits.push(change)
+    (change, passed) = front.best_edit(diagonal, rest) else panic("an edit led to this diagonal")
+    next = after(rest, passed, diagonal)
+    edits.push(Both {
+      a: Span { start: next.a.start - change.a, end: next.a.start },
+      b: Span { start: next.b.start - change.b, end: next.b.start },
+    })
     diagonal += change.a - change.b
   }
 
