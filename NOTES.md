@@ -23,6 +23,8 @@
 16. What Enter prints is the same at any size of terminal, and is still there after the program has
     ended.
 17. Standard input is shown whole and unchanged, or it's refused.
+18. Up to 1 MiB, a rough lineup keeps unchanged lines together after an added or dropped block of
+    any size, if none is repeated or moved.
 
 ## Other rules
 - A bad sequence is a lead byte and the continuation bytes that it calls for, so `C0 AF` is one
@@ -102,6 +104,10 @@
   so is the common end of what's left. A difference is a run of edits with no match between them.
 - Beyond 2,000 edits, or 1 MiB in either input, the lineup may have more edits than it needs, and
   then the heading calls it rough. Comparing never adds more than about ten seconds.
+- A rough lineup of up to 1 MiB in each input takes the whole lines, each with its LF, that each
+  input has exactly once between the common beginning and end. If they come in the same order in
+  both, they're all matched, and so are the common beginning and end of each stretch that they
+  leave.
 - In each band, each row of A is directly above its row of B, with its own positions, and matched
   characters are in the same columns. A line feed in either input ends the row of both.
 - In a difference, the two sides' characters are paired from the left, and so are the code points of

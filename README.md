@@ -96,8 +96,20 @@ the wrong encoding (Latin-1 or Windows-1252). 80 by 24 is enough.
 The lineup has the fewest edits, up to 2,000 edits and 1 MiB in each input. Past that limit it may
 have more than it needs, and then the heading says "rough lineup". The common beginning and end
 don't count toward the size, and a larger part between them is exact for fewer edits, down to 31 at
-64 MiB. A rough lineup gives up after about 100,000 edits, or sooner in a large file, and calls all
-that's left before the common end one difference.
+64 MiB.
+
+A rough lineup goes by lines, so that an added or dropped block of any size doesn't bury what
+follows it. Between the common beginning and end, it takes the whole lines, each with its LF, that
+each input has there exactly once. It matches them all, and the common beginning and end of each
+stretch that they leave. The rule stops in these places:
+- It isn't used at all if any of those lines come in a different order, as after one was moved, or
+  if either input has over 1 MiB between the common beginning and end. A long block can then still
+  make unchanged lines look different.
+- It doesn't go by a line that's repeated, has no LF, or is partly in the common beginning or end.
+  If such a line has a change on each side of it in its stretch, it may be shown as different.
+
+After about 100,000 edits, or sooner in a large file, a rough lineup stops searching. What's left of
+each stretch, between its common beginning and end, is then one difference.
 
 Comparing adds about ten seconds at most, which two piles of marks of 64 MiB each took. Other inputs
 of that size added 2 to 4 seconds. Two of them took 3.2 GB of memory for English text, and 4.5 GB
@@ -186,7 +198,8 @@ answer is what's drawn or printed, is only tested. No proof says that the progra
 - The keys, resizing, and all that reaches the screen: stand-ins, labels, colors, and each byte
   shown once. The lights and the titles are compared with a plain model.
 - That a lineup has the fewest edits unless it's called rough, which is compared with the textbook
-  table, and that it isn't called rough within the limit.
+  table, and that it isn't called rough within the limit. The lines and the ends of stretches that a
+  rough lineup has to match are compared with a plain model.
 - A difference's cause, lines and code points, the gaps, that matched characters share their
   columns, and turning a page in a comparison.
 - What Enter prints. The line, the column and the part of the line that's kept are compared with a

@@ -24,7 +24,7 @@ pub spec fn is_match(a: Document, b: Document, in_a: Int, in_b: Int) -> Bool {
     and a.character(in_a) == b.character(in_b)
 }
 
-pub spec fn is_inside(a: Document, b: Document, rest: Both<Span>) -> Bool {
+pub fn is_inside(a: Document, b: Document, rest: Both<Span>) -> Bool {
   rest.a.start <= rest.a.end <= a.characters.count()
     and rest.b.start <= rest.b.end <= b.characters.count()
 }

@@ -1,25 +1,28 @@
 // Looks for the fewest edits that turn one run of characters into another, by Ukkonen's method. It
 // only proposes them: src/lineup.stet decides which characters match.
+import ./anchors
 import ./document { Document }
+import ./matching
 import ./partition { Span }
 import ./sides { Both }
 
 // An edit adds one of B's characters, drops one of A's, or replaces one of A's by one of B's.
 table Edit | a: Size | b: Size {
-  replace      | 1       | 1
-  drop         | 1       | 0
-  add          | 0       | 1
+  replace  | 1       | 1
+  drop     | 1       | 0
+  add      | 0       | 1
 }
 
-// `edits` has the characters that each edit takes, in order, and those between them match. The edits
-// may stop short of the end, and then all that's left after the next matches counts as edited.
+// `edits` has the characters that each edit takes, in order, and those between them match. The
+// edits may stop short of the end, and then all that's left after the next matches counts as
+// edited.
 pub data Route { edits: List<Both<Span>>, is_rough: Bool }
 
 // The search is exact up to this many edits, in up to this many bytes.
 pub const exact_edits = 2000
 const exact_bytes = 1024 * 1024
 
-// Past that, it goes on from the furthest place that it reached, in a number of shorter legs.
+// Past that, it goes on in a number of shorter legs, each from the furthest place that was reached.
 const leg_edits = 200
 const max_legs = 500
 
@@ -32,13 +35,45 @@ pub fn find(a: Document, b: Document, part: Both<Span>, max_edits: Size) -> Rout
   var rest = part, edits = List<Both<Span>>()
   if rest.a.is_empty() or rest.b.is_empty() { return Route { edits, is_rough: false } }
   edits = advance(a, b, edit rest, limit)
-  is_rough = not (rest.a.is_empty() and rest.b.is_empty())
-  for _ in 0..max_legs {
-    if rest.a.is_empty() or rest.b.is_empty() { break }
-    edits.append(advance(a, b, edit rest, min(limit, leg_edits)))
+  if rest.a.is_empty() and rest.b.is_empty() { return Route { edits, is_rough: false } }
+
+  // It may have lost its way in a long block, so it starts again if there are lines to go by.
+  lines = if size <= exact_bytes { anchors.find(a, b, part) } else { [] }
+  if not lines.is_empty() {
+    rest = part
+    edits.clear()
   }
 
-  Route { edits, is_rough }
+  for line in lines {
+    add_rough_edits(a, b, edit edits, matching.up_to(rest, line), limit)
+    rest.a.start = line.a.end
+    rest.b.start = line.b.end
+  }
+
+  add_rough_edits(a, b, edit edits, rest, limit)
+  Route { edits, is_rough: true }
+}
+
+// Adds the edits between a stretch's common beginning and end. All stretches share one allowance,
+// of `limit` edits and then the legs, so that many of them take no longer than one.
+fn add_rough_edits(
+  a: Document,
+  b: Document,
+  edit edits: List<Both<Span>>,
+  stretch: Both<Span>,
+  limit: Size,
+) {
+  require matching.is_inside(a, b, stretch)
+
+  var rest = stretch
+  matching.trim_start(a, b, edit rest)
+  matching.trim_end(a, b, edit rest)
+  leg = min(limit, leg_edits)
+  while not rest.a.is_empty() and not rest.b.is_empty() and edits.size < limit + max_legs * leg {
+    edits.append(advance(a, b, edit rest, max(limit - edits.size, leg)))
+  }
+
+  if not (rest.a.is_empty() and rest.b.is_empty()) { edits.push(rest) }
 }
 
 // How far some number of edits can get. A diagonal is how many more of B's characters have been
@@ -106,6 +141,7 @@ fn trace_back(fronts: [Front], last_diagonal: Int, rest: Both<Span>) -> List<Bot
       a: Span { start: next.a.start - change.a, end: next.a.start },
       b: Span { start: next.b.start - change.b, end: next.b.start },
     })
+
     diagonal += change.a - change.b
   }
 
