@@ -94,6 +94,23 @@ test "a look-alike isn't said to belong in a long word that's mostly in another 
   expect about("\u{430}" + "ж".repeat(16) + "z".repeat(17)).contains("its word is in the Latin")
 }
 
+test "a forged word in capitals isn't vouched for" {
+  forged = "\u{420}\u{410}\u{423}\u{420}\u{410}\u{4c0}.COM"
+  expect oddities.Stops.of(Document.new(forged.bytes)).code_points == [0, 1, 2, 3, 4, 5]
+  expect about(forged, 2)
+    == "U+0423 is a letter in the Cyrillic script that looks like the ASCII Y (U+0059), but doesn't equal it."
+  expect about(forged, 5).contains("looks like the ASCII I (U+0049)")
+}
+
+test "a look-alike that's let off is given the reason" {
+  rome = "\u{420}\u{438}\u{43c}"
+  expect oddities.Stops.of(Document.new(rome.bytes)).code_points == []
+  expect about(rome)
+    == "U+0420 is a letter in the Cyrillic script. It looks like the ASCII P, but the letters around it are Cyrillic too."
+  expect about("λ\u{3bf}", 1)
+    == "U+03BF is a letter in the Greek script. It looks like the ASCII o, but the letters around it are Greek too."
+}
+
 test "it admits what it doesn't know" {
   expect about(each("\u{e000}", "\u{378}", "\u{ffff}", "\u{206a}", "漢", "\u{915}", "\u{5d0}"))
     .contains("beyond what this program knows")
