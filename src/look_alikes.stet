@@ -171,6 +171,19 @@ test "nothing else is called a look-alike" {
   }
 }
 
+test "a forged word can't get past by being put in capitals" {
+  var missed = ""
+  for code in 0..=0x10_ffff {
+    small = Char.of(u32(code)) else continue
+    if twin(small) is none or unicode.script(small) is not :greek | :cyrillic { continue }
+    capital = unicode.upper_char(small)
+    if twins("{capital}{capital}").contains(".") { missed.push_char(capital) }
+  }
+
+  // These two look nothing like H and D, or any other capital.
+  expect missed == "\u{4ba}\u{500}"
+}
+
 test "a word is judged by the 16 letters on each side" {
   expect twins("\u{430}" + "ж".repeat(15) + "z").starts_with("a")
   expect twins("\u{430}" + "ж".repeat(16) + "z").starts_with(".")
