@@ -50,6 +50,7 @@
 - A Greek or Cyrillic look-alike isn't called one among letters that are plainly in that script.
   Within 16 letters on each side, there must be no other script, and a letter that's no look-alike.
   Marks and letters of no script are passed over here too, but a letter of any other script counts.
+  Its sentence gives that reason, and doesn't say that it belongs.
 - A character takes the marks, joiners, skin tones and tags that follow it, unless it's a control or
   a format character. Joined emoji, a flag, a Korean syllable's parts and CR LF are one each. A
   syllable takes one vowel and one final consonant, and a spare one is a mark that's alone. Indic

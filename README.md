@@ -46,7 +46,8 @@ whole file first, and refuses one that's over 64 MiB. At that size it took up to
 
 In a word that mixes Latin, Greek, Cyrillic, Armenian or Cherokee letters, it stops at each one that
 doesn't belong. A word that's wholly in one alphabet is caught only by the table of look-alikes,
-which is short and has no Armenian or Cherokee letters.
+which is short and has no Armenian or Cherokee letters. Look-alikes from other scripts, such as
+Coptic and Lisu, aren't caught, even in a Latin word.
 
 ## Leaving the spot behind
 Enter quits as `q` does, and then prints two lines, as a compiler would:

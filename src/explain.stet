@@ -135,7 +135,8 @@ fn ordinary_char(char: Char) -> Text {
   if char is '!'..='~' { return "{subject} is the ASCII character {char}" }
   if troublemakers.find(char) is some(entry) { return from_table(char, entry) }
   if look_alikes.twin(char) is some(twin) {
-    return "{subject} is {kind(char)}. It looks like the ASCII {twin}, but belongs in this word."
+    return "{subject} is {kind(char)}. It looks like the ASCII {twin}, but the letters around it "
+      + "are {script_title(unicode.script(char))} too."
   }
 
   caveat = if glyphs.is_right_to_left(char) {
@@ -165,8 +166,11 @@ fn kind(char: Char) -> Text {
 
   script = unicode.script(char)
   if script is :common | :inherited { return noun }
-  words = script.name.split('_').map(word => word[..1].upper_ascii() + word[1..])
-  "{noun} in the {words.join(" ")} script"
+  "{noun} in the {script_title(script)} script"
+}
+
+fn script_title(script: unicode.Script) -> Text {
+  script.name.split('_').map(word => word[..1].upper_ascii() + word[1..]).join(" ")
 }
 
 const max_codes = 4

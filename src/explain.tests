@@ -165,6 +165,7 @@ test "each other oddity has its own sentence" {
 test "an ordinary character isn't accused" {
   expect about(" a") == "U+0020 is an ordinary space."
   expect about("\n") == "U+000A (line feed) ends the line."
-  expect about("ж\u{430}", 1).ends_with("It looks like the ASCII a, but belongs in this word.")
+  expect about("ж\u{430}", 1)
+    .ends_with("It looks like the ASCII a, but the letters around it are Cyrillic too.")
   expect about("\u{5d0}").ends_with("It runs right to left, so it gets a stand-in.")
 }

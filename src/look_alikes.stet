@@ -44,49 +44,51 @@ fn letter_of(document: Document, character: Int) -> Char? {
 
 // The codes from 391 to 3c1 are Greek, and those from 405 to 51d are Cyrillic.
 pub table twin(char: Char) -> Char? {
-  '\u{430}'                => 'a'
-  '\u{441}'                => 'c'
-  '\u{501}'                => 'd'
-  '\u{435}'                => 'e'
-  '\u{261}'                => 'g'
-  '\u{4bb}'                => 'h'
-  '\u{456}' or '\u{131}'   => 'i'
-  '\u{458}'                => 'j'
-  '\u{4cf}'                => 'l'
-  '\u{43e}' or '\u{3bf}'   => 'o'
-  '\u{440}' or '\u{3c1}'   => 'p'
-  '\u{51b}'                => 'q'
-  '\u{455}'                => 's'
-  '\u{3bd}'                => 'v'
-  '\u{51d}'                => 'w'
-  '\u{445}'                => 'x'
-  '\u{443}'                => 'y'
-  '\u{410}' or '\u{391}'   => 'A'
-  '\u{412}' or '\u{392}'   => 'B'
-  '\u{421}'                => 'C'
-  '\u{415}' or '\u{395}'   => 'E'
-  '\u{41d}' or '\u{397}'   => 'H'
-  '\u{406}' or '\u{399}'   => 'I'
-  '\u{408}'                => 'J'
-  '\u{41a}' or '\u{39a}'   => 'K'
-  '\u{41c}' or '\u{39c}'   => 'M'
-  '\u{39d}'                => 'N'
-  '\u{41e}' or '\u{39f}'   => 'O'
-  '\u{420}' or '\u{3a1}'   => 'P'
-  '\u{405}'                => 'S'
-  '\u{422}' or '\u{3a4}'   => 'T'
-  '\u{425}' or '\u{3a7}'   => 'X'
-  '\u{3a5}'                => 'Y'
-  '\u{396}'                => 'Z'
+  '\u{430}'                           => 'a'
+  '\u{441}'                           => 'c'
+  '\u{501}'                           => 'd'
+  '\u{435}'                           => 'e'
+  '\u{261}'                           => 'g'
+  '\u{4bb}'                           => 'h'
+  '\u{456}' or '\u{131}'              => 'i'
+  '\u{458}'                           => 'j'
+  '\u{4cf}'                           => 'l'
+  '\u{43e}' or '\u{3bf}'              => 'o'
+  '\u{440}' or '\u{3c1}'              => 'p'
+  '\u{51b}'                           => 'q'
+  '\u{455}'                           => 's'
+  '\u{3bd}'                           => 'v'
+  '\u{51d}'                           => 'w'
+  '\u{445}'                           => 'x'
+  '\u{443}'                           => 'y'
+  '\u{410}' or '\u{391}'              => 'A'
+  '\u{412}' or '\u{392}'              => 'B'
+  '\u{421}'                           => 'C'
+  '\u{415}' or '\u{395}'              => 'E'
+  '\u{41d}' or '\u{397}'              => 'H'
+  '\u{406}' or '\u{4c0}' or '\u{399}' => 'I'
+  '\u{408}'                           => 'J'
+  '\u{41a}' or '\u{39a}'              => 'K'
+  '\u{41c}' or '\u{39c}'              => 'M'
+  '\u{39d}'                           => 'N'
+  '\u{41e}' or '\u{39f}'              => 'O'
+  '\u{420}' or '\u{3a1}'              => 'P'
+  '\u{51a}'                           => 'Q'
+  '\u{405}'                           => 'S'
+  '\u{422}' or '\u{3a4}'              => 'T'
+  '\u{51c}'                           => 'W'
+  '\u{425}' or '\u{3a7}'              => 'X'
+  '\u{423}' or '\u{3a5}'              => 'Y'
+  '\u{396}'                           => 'Z'
   '\u{2010}' or '\u{2011}' or '\u{2012}' or '\u{2013}' or '\u{2014}' or '\u{2212}' => '-'
   '\u{2018}' or '\u{2019}' or '\u{2bc}' or '\u{2032}' or '\u{b4}' => '\''
-  '\u{201c}' or '\u{201d}' => '"'
-  '\u{2044}' or '\u{2215}' => '/'
-  '\u{2217}'               => '*'
-  '\u{2236}'               => ':'
-  '\u{1c3}'                => '!'
-  '\u{1c0}'                => '|'
-  else                     => none
+  '\u{201c}' or '\u{201d}'            => '"'
+  '\u{2044}' or '\u{2215}'            => '/'
+  '\u{2217}'                          => '*'
+  '\u{2236}'                          => ':'
+  '\u{1c3}'                           => '!'
+  '\u{1c0}'                           => '|'
+  else                                => none
 }
 
 fn twins(text: Str) -> Text {
@@ -150,7 +152,8 @@ const impostors: List<(Text, Text)> = [
   ("\u{39c}\u{39d}\u{39f}\u{3a1}\u{3a4}\u{3a5}\u{3a7}", "MNOPTYX"),
   ("\u{3bd}\u{3bf}\u{3c1}", "vop"),
   ("\u{405}\u{406}\u{408}\u{410}\u{412}\u{415}\u{41a}", "SIJABEK"),  // Cyrillic
-  ("\u{41c}\u{41d}\u{41e}\u{420}\u{421}\u{422}\u{425}", "MHOPCTX"),
+  ("\u{41c}\u{41d}\u{41e}\u{420}\u{421}\u{422}\u{423}\u{425}", "MHOPCTYX"),
+  ("\u{4c0}\u{51a}\u{51c}", "IQW"),
   ("\u{430}\u{435}\u{43e}\u{440}\u{441}\u{443}\u{445}", "aeopcyx"),
   ("\u{455}\u{456}\u{458}\u{4bb}\u{4cf}\u{501}\u{51b}\u{51d}", "sijhldqw"),
   ("\u{131}\u{1c0}\u{1c3}\u{261}", "i|!g"),                        // Latin
