@@ -162,6 +162,33 @@ test "each other oddity has its own sentence" {
   expect about("\u{fffd}").contains("damaged earlier")
 }
 
+// Returns each oddity's code point and sentence.
+fn reports(text: Str) -> List<(Int, Text)> {
+  document = Document.new(text.bytes)
+  oddities.Stops.of(document).code_points.map(stop => (stop, sentence(document, stop)))
+}
+
+fn count_characters(text: Str) -> Int { Document.new(text.bytes).characters.count() }
+
+test "a skin tone with no emoji to color is reported" {
+  stray = "U+1F3FD is a skin tone with no emoji to color."
+  expect reports(each("a\u{1f3fd}", "1\u{1f3fd}")) == [(1, stray)]
+  expect count_characters("a\u{1f3fd}") == 1
+  expect reports("\u{1f3fd}") == [(0, stray)]
+  expect reports(each("\u{1f44d}\u{1f3fd}", "\u{261d}\u{1f3fd}")) == []
+  expect reports("\u{1f44d}\u{1f3fd}\u{1f3fd}") == [(2, stray)]
+}
+
+test "a spare part of a Korean syllable is called that" {
+  spare = "is part of a Korean syllable, but has no syllable to join."
+  expect reports("\u{d55c}\u{11ab}") == [(1, "U+11AB {spare}")]
+  expect count_characters("\u{d55c}\u{11ab}") == 2
+  expect reports("\u{1161}") == [(0, "U+1161 {spare}")]
+  expect about("\u{d558}\u{11ab}", 1).contains("isn't in its usual form (NFC)")
+  expect count_characters("\u{d558}\u{11ab}") == 1
+  expect about("\u{301}") == "U+0301 is a combining mark with no character to sit on."
+}
+
 test "an ordinary character isn't accused" {
   expect about(" a") == "U+0020 is an ordinary space."
   expect about("\n") == "U+000A (line feed) ends the line."
