@@ -189,6 +189,19 @@ test "a spare part of a Korean syllable is called that" {
   expect about("\u{301}") == "U+0301 is a combining mark with no character to sit on."
 }
 
+test "whatever can join a character is reported if it's astray, and only a mark is called one" {
+  for code in 0..=0x10_ffff {
+    char = Char.of(u32(code)) else continue
+    if glyphs.is_unknown(char) { continue }
+    if count_characters("a{char}\u{1112}{char}\u{d558}{char}") == 6 { continue }
+    for at, text in ["{char}", "1{char}"] {
+      [(stop, said)] = reports(text) else panic("U+{code.hex(4)} should be one oddity")
+      expect stop == at
+      if said.contains("combining mark") { expect unicode.category(char).label.starts_with("M") }
+    }
+  }
+}
+
 test "an ordinary character isn't accused" {
   expect about(" a") == "U+0020 is an ordinary space."
   expect about("\n") == "U+000A (line feed) ends the line."

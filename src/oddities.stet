@@ -3,6 +3,7 @@ import unicode
 import ./cursor { Direction }
 import ./document { Document }
 import ./glyphs
+import ./grouping
 import ./look_alikes
 import ./partition { Span }
 import ./troublemakers
@@ -44,6 +45,12 @@ pub fn find(document: Document, code_point: Size) -> Oddity? {
 
   // So is a letter that's out of place.
   claim if document.hosts[code_point] is not none { result is not none }
+
+  // So is a skin tone that doesn't directly follow an emoji.
+  claim if document.char(code_point) is some('\u{1f3fb}'..='\u{1f3ff}') {
+    result is not none
+      or document.char(code_point - 1) is some(before) and grouping.role(before) is :pictograph
+  }
 
   // Printable ASCII and LF are left alone, apart from a space that ends a line and a letter that's
   // out of place.
