@@ -25,6 +25,7 @@
 17. Standard input is shown whole and unchanged, or it's refused.
 18. Up to 1 MiB, a rough lineup keeps unchanged lines together after an added or dropped block of
     any size, if none is repeated or moved.
+19. A skin tone that doesn't directly follow an emoji is always an oddity.
 
 ## Other rules
 - A bad sequence is a lead byte and the continuation bytes that it calls for, so `C0 AF` is one
@@ -53,13 +54,19 @@
   Its sentence gives that reason, and doesn't say that it belongs.
 - A character takes the marks, joiners, skin tones and tags that follow it, unless it's a control or
   a format character. Joined emoji, a flag, a Korean syllable's parts and CR LF are one each. A
-  syllable takes one vowel and one final consonant, and a spare one is a mark that's alone. Indic
+  syllable takes one vowel and one final consonant, and a spare one begins a character. Indic
   conjuncts aren't joined, and the explanation warns of that.
+- A Korean vowel or final consonant that begins a character is an oddity, with "no syllable to
+  join". A final consonant that joins such a vowel isn't a second one.
+- An emoji is a code point that Unicode calls Extended_Pictographic. A digit, a flag letter, U+FE0F
+  and a skin tone aren't emoji, so a skin tone after one of them has "no emoji to color".
 - Right-to-left letters, flag letters, skin tones, and marks after the second in one place get
   stand-ins, since terminals reorder, merge or drop them. A mark that has a column of its own is
   drawn, and can take two more. `<?>` is a code point with no known meaning, and `<HIDE>` is an
   invisible one that isn't in the table.
 - Any other character is sent to the terminal, which may leave its cell blank if it's too new.
+- The Kirat Rai vowel signs U+16D67 and U+16D68 are grouped and reported as marks are, though
+  Unicode files them as letters.
 - Arabic's vowel marks are oddities, since Unicode gives them no script of their own.
 - On a narrow screen the heading and the list of keys are cut short, and the file's name goes first.
 - The cursor starts on the first character. Switching bands keeps the place.

@@ -139,6 +139,8 @@ answer is what's drawn or printed, is only tested. No proof says that the progra
   list is `is_always_odd` in src/oddities.stet.
 - So is any other character that the program finds to be invisible, unassigned or private. Finding
   that in Unicode's tables is only tested.
+- So is a skin tone that doesn't directly follow an emoji. Which code points are emoji is only
+  tested.
 - A word that mixes alphabets has an oddity, however long it is: of any two of its letters that are
   in different alphabets, at least one is an oddity. A letter is out of place only if its word has a
   letter of the other alphabet that's named. Which code points are letters of which alphabet, and
@@ -189,9 +191,10 @@ answer is what's drawn or printed, is only tested. No proof says that the progra
   opened by itself.
 
 ## What's only tested
-- The other oddities: look-alikes, misplaced marks, and what NFC or NFKC would change. Every
-  look-alike is tried, every mark on ASCII, and every character that has another spelling. Which
-  code point is blamed for a spelling is tested on a sample of letters and marks.
+- The other oddities: look-alikes, misplaced marks, spare parts of Korean syllables, and what NFC or
+  NFKC would change. Every look-alike is tried, every mark and Korean part on ASCII, and every
+  character that has another spelling. Which code point is blamed for a spelling is tested on a
+  sample of letters and marks.
 - Exactly which letters are out of place, which is compared with a plain model. Every letter of the
   five alphabets is tried in a word of each other one, and every code point in the middle of a word.
 - How characters are grouped, and the explanations. Every code point is tried by itself, to see that

@@ -104,6 +104,8 @@ fn odd_char(char: Char, oddity: Oddity) -> Text {
     :variant(plain) =>
       "{subject} is a variant of {codes(plain)}, and equals it only after " + "normalizing to NFKC."
     :lone_mark => "{subject} is a combining mark with no character to sit on."
+    :lone_skin_tone => "{subject} is a skin tone with no emoji to color."
+    :lone_syllable_part => "{subject} is part of a Korean syllable, but has no syllable to join."
     :added_mark => "{subject} is a combining mark that's added to the character before it, where "
       + "it may be hard to see."
     :idle_stacker => "{subject} stacks the next letter under the one before it. It isn't "

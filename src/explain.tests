@@ -194,10 +194,13 @@ test "whatever can join a character is reported if it's astray, and only a mark 
     char = Char.of(u32(code)) else continue
     if glyphs.is_unknown(char) { continue }
     if count_characters("a{char}\u{1112}{char}\u{d558}{char}") == 6 { continue }
+
+    // Two vowel signs combine with what's before them, though Unicode files them as letters.
+    is_mark = unicode.category(char).label.starts_with("M") or code is 0x1_6d67 | 0x1_6d68
     for at, text in ["{char}", "1{char}"] {
       [(stop, said)] = reports(text) else panic("U+{code.hex(4)} should be one oddity")
       expect stop == at
-      if said.contains("combining mark") { expect unicode.category(char).label.starts_with("M") }
+      if said.contains("combining mark") { expect is_mark }
     }
   }
 }

@@ -43,8 +43,7 @@ pub fn role(char: Char) -> Role {
     '\u{11a8}'..='\u{11ff}' | '\u{d7cb}'..='\u{d7fb}' => :hangul_final
     // Each open syllable is followed by its 27 closed ones.
     '\u{ac00}'..='\u{d7a3}' => if (Int(char) - 0xac00) % 28 == 0 { :hangul_open } else { :base }
-    // These Kirat Rai vowel signs are filed as letters, but NFC merges them with what's before.
-    '\u{16d67}' | '\u{16d68}' => :spacing_mark
+    _ if is_mark_filed_as_letter(char) => :spacing_mark
     else => match unicode.category(char) {
       :nonspacing_mark | :enclosing_mark => :mark
       :spacing_mark => :spacing_mark
@@ -53,6 +52,9 @@ pub fn role(char: Char) -> Role {
     }
   }
 }
+
+// These Kirat Rai vowel signs are filed as letters, but NFC merges them with what's before.
+pub fn is_mark_filed_as_letter(char: Char) -> Bool { char is '\u{16d67}' | '\u{16d68}' }
 
 // Returns what a character that begins with `first` can take.
 pub table opening(first: Role) -> Opening {

@@ -20,6 +20,8 @@ pub type Oddity =
   | respelled(Text)  // holds the NFC of the whole character
   | variant(Text)    // holds the NFKC of the code point
   | lone_mark
+  | lone_skin_tone
+  | lone_syllable_part
   | added_mark
   | idle_stacker
   | piled
@@ -75,6 +77,10 @@ pub fn find(document: Document, code_point: Size) -> Oddity? {
   }
 
   if troublemakers.find(char) is some(entry) { return :troublemaker(entry) }
+  if char is '\u{1f3fb}'..='\u{1f3ff}' and not follows_emoji(document, code_point) {
+    return :lone_skin_tone
+  }
+
   if glyphs.is_unknown(char) { return :unknown }
   if glyphs.is_hidden(char) { return :hidden }
   if look_alikes.passes_for(document, code_point) is some(twin) { return :look_alike(twin) }
@@ -145,6 +151,10 @@ fn ends_line(document: Document, code_point: Size) -> Bool {
     or document.char(code_point + 1) is some('\n' | '\r')
 }
 
+fn follows_emoji(document: Document, code_point: Size) -> Bool {
+  document.char(code_point - 1) is some(before) and grouping.role(before) is :pictograph
+}
+
 // A character that has another standard spelling is reported once, at the code point with which it
 // stops being in NFC. No later one can put it back, since any part of a text in NFC is in NFC too.
 fn respelling(document: Document, character: Span, code_point: Size) -> Oddity? {
@@ -164,9 +174,14 @@ fn text_of(document: Document, start: Size, end: Size) -> Str {
 // A mark is ordinary on a letter of its own script, as a Hindi vowel sign is, unless it's doubled.
 fn misplaced_mark(document: Document, start: Size, code_point: Size, char: Char) -> Oddity? {
   is_mark = unicode.category(char) is :nonspacing_mark | :spacing_mark | :enclosing_mark
+    or grouping.is_mark_filed_as_letter(char)
   if not is_mark and unicode.char_width(char) > 0 { return none }
 
-  if start == code_point { return :lone_mark }
+  if start == code_point {
+    is_korean = grouping.role(char) is :hangul_vowel | :hangul_final
+    return if is_korean { :lone_syllable_part } else { :lone_mark }
+  }
+
   base = document.char(start) else panic("a bad sequence stands alone")
   script = unicode.script(char)
   if script is :inherited | :common or script != unicode.script(base) { return :added_mark }

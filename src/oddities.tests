@@ -96,8 +96,22 @@ test "every code point that NFC or NFKC would change is an oddity" {
 // A terminal gives these no column, so one that's left over can't be seen.
 test "a Korean vowel or final consonant is odd if the syllable has no place for it" {
   expect found(each("한\u{1161}", "하\u{1161}", "한\u{11ab}", "\u{1112}\u{11ab}"))
-    == [(1, :lone_mark)]
+    == [(1, :lone_syllable_part)]
   expect found(each("\u{1112}\u{119e}\u{11ab}", "\u{a960}\u{d7b0}\u{d7cb}", "하\u{11eb}")) == []
+}
+
+test "a skin tone passes directly after any emoji, and not with anything between them" {
+  tone = Char(u32(each(0x1_f3fb..=0x1_f3ff)))
+  ranges = unicode.property_ranges("Extended_Pictographic") else panic("Unicode has this property")
+  for range in ranges.chunks(2) {
+    for code in range[0]..=range[1] { expect not stops("{Char(u32(code))}{tone}").has(1) }
+  }
+
+  for between in "a#\n漢\u{301}\u{200d}\u{2192}\u{fe0f}\u{1f1fa}\u{1f3fb}\u{e0041}".chars {
+    expect found("\u{1f44d}{between}{tone}").last() == (2, :lone_skin_tone)
+  }
+
+  expect found(concat(["\u{1f44d}", [0xff], "{tone}"])).last() == (2, :lone_skin_tone)
 }
 
 test "look-alikes and variants are oddities" {
