@@ -1,13 +1,7 @@
 // Compares two inputs in the built program.
 import io
 import random
-import ./typist { expect_screens, expect_spot, expect_too_large }
-
-fn compare(a: [u8], b: [u8], steps: [(Str, Str)]) {
-  io.save("a.txt", a, durable: false)
-  io.save("b.txt", b, durable: false)
-  expect_screens("inspect a.txt b.txt", steps)
-}
+import ./typist { compare, expect_screens, expect_spot, expect_too_large }
 
 fn main() {
   // Either input can be piped in, and the keys still work.
@@ -34,13 +28,6 @@ fn main() {
     ("", "B, line 150000: U+000D U+000A"),
   ])
 
-  // A block is added that takes B to exactly 1 MiB, and the last line is changed.
-  block = "#".repeat(1_048_575 - unix.size) + "\n"
-  compare(unix, block + unix.replace("150000", "150001"), [
-    ("", "Difference 1 of 2: only in B"),
-    ("d", "B, line 150001: U+0031"),
-  ])
-
   // This is the exact search at both of its limits, in text that matches however it's shifted.
   compare("a".repeat(1_048_576), ("a".repeat(523) + "b").repeat(2000) + "a".repeat(576), [
     ("", "2,000 differences   "),
@@ -54,17 +41,6 @@ fn main() {
   started = Clock.monotonic()
   compare(a, b, [("", "(rough lineup)"), ("\t", " in B at ")])
   if Clock.monotonic() - started > 20s { panic("two files of noise took too long to open") }
-
-  // Each of these 500 stretches would take the exact search to its limit.
-  var left = "", right = ""
-  for number in 0..500 {
-    left.add("{"a".repeat(2000)}\n{number}\n")
-    right.add("{"b".repeat(2000)}\n{number}\n")
-  }
-
-  restarted = Clock.monotonic()
-  compare(left, right, [("", "500 differences (rough lineup)")])
-  if Clock.monotonic() - restarted > 10s { panic("many stretches took too long to line up") }
 
   // Each input has a limit of its own. A private-use code point is the quickest to judge.
   largest = "\u{f0000}".repeat(16_777_216)

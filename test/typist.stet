@@ -1,5 +1,6 @@
 // Types into the built program, PROGRAM, on a terminal of its own, and checks what it draws.
 import exec
+import io
 import net
 import tasks
 import extra/tui
@@ -56,6 +57,13 @@ fn play(line: Literal, steps: [(Str, Str)], last_key: Str) -> Text {
 }
 
 pub fn expect_screens(line: Literal, steps: [(Str, Str)]) { _ = play(line, steps, "q") }
+
+// Opens two files that hold `a` and `b`.
+pub fn compare(a: [u8], b: [u8], steps: [(Str, Str)]) {
+  io.save("a.txt", a, durable: false)
+  io.save("b.txt", b, durable: false)
+  expect_screens("inspect a.txt b.txt", steps)
+}
 
 // Ends with Enter, which has to leave these rows on the terminal, and no others. With a large
 // input, send standard error elsewhere, since a development build reports slow frames there.
