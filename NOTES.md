@@ -1,5 +1,12 @@
 # Notes
 
+## Open questions
+- Rule 18 asks for a little more than the rule for rough lineups gives. If the line after a dropped
+  block begins as the block did, the common beginning takes part of it, so it isn't a whole line
+  there. If the next line has changed too, the rest of it may be matched in pieces within the block,
+  as in an exact lineup. The same goes for a line whose LF is in the common end. Should such a line
+  be kept together, even though the common beginning or end would then have to give way?
+
 ## Rules that must always hold
 1. Bytes are called valid exactly when they're valid UTF-8. An overlong form, an encoded surrogate
    or a value past U+10FFFF never passes.
@@ -24,7 +31,8 @@
     ended.
 17. Standard input is shown whole and unchanged, or it's refused.
 18. Up to 1 MiB, a rough lineup keeps unchanged lines together after an added or dropped block of
-    any size, if none is repeated or moved.
+    any size, if none is repeated or moved. This is about whole lines between the common beginning
+    and end.
 19. A skin tone that doesn't directly follow an emoji is always an oddity.
 
 ## Other rules

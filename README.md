@@ -123,8 +123,8 @@ answer is what's drawn or printed, is only tested. No proof says that the progra
 **Reading**
 - Each input is read with a limit of exactly 64 MiB, and what's opened is all that a successful read
   gave. The message for a larger input is only tested, and so is which input is A and which is B.
-- Standard input is read only after the system has said that it isn't a terminal. The refusal is
-  only tested.
+- Standard input is read only after the system has said that it isn't a terminal. Which names mean
+  standard input is only tested, and so is the refusal.
 - A sequence is called valid exactly when it's a character's UTF-8 as RFC 3629 defines it, and it's
   read as that character. So no overlong form or surrogate passes.
 - A bad sequence is given the right fault, size and value. An unfinished one is truncated exactly

@@ -13,9 +13,8 @@ table Edit | a: Size | b: Size {
   add      | 0       | 1
 }
 
-// `edits` has the characters that each edit takes, in order, and those between them match. The
-// edits may stop short of the end, and then all that's left after the next matches counts as
-// edited.
+// `edits` has the characters that each edit takes, in order, and those between them match. A run
+// that wasn't searched counts as one edit, and so does all that's left after the last matches.
 pub data Route { edits: List<Both<Span>>, is_rough: Bool }
 
 // The search is exact up to this many edits, in up to this many bytes.
