@@ -5,6 +5,7 @@ import ./samples { Change }
 
 const up = "\x1b[A"
 const right = "\x1b[C"
+const page_up = "\x1b[5~"
 const page_down = "\x1b[6~"
 
 fn compare(a: [u8], b: [u8]) -> Comparison {
@@ -66,6 +67,15 @@ test "the heading has each input's name, counts and oddities, and the verdict" {
   expect frame_after("", "", "d\t").text().contains("\nIdentical ")
   expect frame_after("a".repeat(2001), "b".repeat(2001)).text().contains("(rough lineup)")
   expect not frame_after("a".repeat(2000), "b".repeat(2000)).text().contains("rough")
+}
+
+test "two empty inputs are identical, and have no bands" {
+  frame = frame_after("", "")
+  for phrase in ["Identical", "0 oddities in A, 0 in B", "Both inputs are empty."] {
+    expect frame.text().contains(phrase)
+  }
+
+  expect Band.all.all(band => not frame.text().contains(band.title))
 }
 
 test "each row of A is above its row of B, with its own positions, and gaps" {
@@ -136,6 +146,13 @@ test "the keys and the lights work in the cursor's input, which the titles name"
 test "Tab keeps the byte of a matched character" {
   expect lit(frame_after("漢", "x漢", right + up + up + right + right + "\t"))
     == "A:[A2] A:U+6F22 A:漢"
+}
+
+test "in a comparison, a page is as many rows as a band shows of one input" {
+  text = "x".repeat(50)
+  expect place(frame_after(text, text, page_down)) == "in A at 20"
+  expect place(frame_after(text, text, page_down + page_down)) == "in A at 40"
+  expect place(frame_after(text, text, page_down + page_down + page_up)) == "in A at 20"
 }
 
 test "every byte of each input is shown once, and the rows line up" (

@@ -2,6 +2,12 @@ import ./samples { Fragment }
 
 fn about(bytes: [u8], code_point: Size = 0) -> Text { sentence(Document.new(bytes), code_point) }
 
+// Returns each oddity's code point and sentence.
+fn reports(bytes: [u8]) -> List<(Int, Text)> {
+  document = Document.new(bytes)
+  oddities.Stops.of(document).code_points.map(stop => (stop, sentence(document, stop)))
+}
+
 test "a truncated sequence says what cut it short" {
   expect about([0xe2, 0x82])
     == "E2 82 is a truncated sequence: it should have 3 bytes, but the file ends after 2."
@@ -51,6 +57,17 @@ test "a pair of surrogates is put together, but only in the right order" {
   expect about([0xed, 0xa0, 0xbd, 0xed, 0xa0, 0xbd], each(0, 1)).contains("pair is missing")
 }
 
+test "two low surrogates are no pair, and the last pair stands for U+10FFFF" {
+  lows = reports([0xed, 0xb0, 0x80, 0xed, 0xb0, 0x80])
+  expect lows.size == 2
+  for (_, said) in lows {
+    expect said.ends_with("The other half of its pair is missing.")
+  }
+
+  expect about([0xed, 0xaf, 0xbf, 0xed, 0xbf, 0xbf])
+    .ends_with("With its neighbor it stands for U+10FFFF, as in CESU-8.")
+}
+
 test "an odd character is named, and its harm is explained" {
   expect about("\u{200b}")
     == "U+200B (zero-width space) can't be seen, but still makes two strings differ."
@@ -60,6 +77,13 @@ test "an odd character is named, and its harm is explained" {
   expect about("e\u{301}", 1).contains("which is U+00E9.")
   expect about("\u{fb01}").contains("variant of \"fi\" (U+0066 U+0069)")
   expect about("\u{1780}\u{17d2}", 1).starts_with("U+17D2 stacks the next letter")
+}
+
+test "a variant's sentence lists four code points, and says if there are more" {
+  ending = ", and equals it only after normalizing to NFKC."
+  expect about("\u{2177}")
+    == "U+2177 is a variant of \"viii\" (U+0076 U+0069 U+0069 U+0069){ending}"
+  expect about("\u{fdfa}") == "U+FDFA is a variant of U+0635 U+0644 U+0649 U+0020 and more{ending}"
 }
 
 test "a letter that's out of place is named with its script and its word's" {
@@ -160,12 +184,6 @@ test "each other oddity has its own sentence" {
   expect about("a" + "\u{301}".repeat(31), 31).contains("a pile of more than 30")
   expect about("\u{13441}").starts_with("U+13441 (blank hieroglyph) looks like a space")
   expect about("\u{fffd}").contains("damaged earlier")
-}
-
-// Returns each oddity's code point and sentence.
-fn reports(text: Str) -> List<(Int, Text)> {
-  document = Document.new(text.bytes)
-  oddities.Stops.of(document).code_points.map(stop => (stop, sentence(document, stop)))
 }
 
 fn count_characters(text: Str) -> Int { Document.new(text.bytes).characters.count() }

@@ -155,6 +155,7 @@ test "so are three names" {
 
 const up = "\x1b[A"
 const right = "\x1b[C"
+const left = "\x1b[D"
 const end = "\x1b[F"
 const enter = "\r"
 
@@ -221,6 +222,13 @@ test "the column counts characters, and the sentence is about the cursor's code 
   expect printed.starts_with(start) and printed.cut('\n').1 == "{text}\n"
 }
 
+test "a joiner or a tag shares its column with a mark, and a zero-width space doesn't" {
+  (first, column) = each(("\u{200d}", 2), ("\u{e0041}", 2), ("\u{200b}", 3))
+  printed = printed_after([("f.txt", "{first}\u{301}x")], end + enter)
+  expect printed.starts_with("f.txt:1:{column}: U+0078 is the ASCII character x\n")
+  expect last_screen(Stdout.out, 80).contains(" {column} characters")
+}
+
 test "a line is printed without its ending" {
   (text, keys, printed) = each(
     ("ab\r\ncd\r\n", "n" + right, "f.txt:2:1: U+0063 is the ASCII character c\ncd\n"),
@@ -245,6 +253,16 @@ test "in a comparison, the spot is in the cursor's input" {
     ("d\t", "old.txt:3:3: U+0078 is the ASCII character x\nsix\n"),
   )
   expect printed_after(files, keys + enter) == printed
+}
+
+test "at 80 columns, a comparison's keys work from 18 rows up" {
+  (rows, printed) = each(
+    (17, "a.txt:1:2: U+0062 is the ASCII character b\nab\n"),
+    (18, "b.txt:1:1: U+0061 is the ASCII character a\nac\n"),
+  )
+  resize_to(80, rows)
+  expect printed_after([("a.txt", "ab"), ("b.txt", "ac")], left + "\t" + enter) == printed
+  expect last_screen(Stdout.out, 80).contains("The terminal is too small.") == (rows == 17)
 }
 
 test "with nothing but empty input, Enter quits and prints nothing" {

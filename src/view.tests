@@ -421,6 +421,13 @@ test "the oddity under the cursor is counted and explained" {
   expect frame_after("a", "n").text().contains("No oddities found")
 }
 
+test "a spare Korean vowel and its final consonant are one character, with one oddity" {
+  frame = frame_after("\u{1161}\u{11ab}", "")
+  expect band_rows(frame)[2] == [" 0 │  <MARK><MARK>   │"]
+  expect frame.text().contains(" 1 character\n") and frame.text().contains("Oddity 1 of 1 ")
+  expect frame.text().contains("U+1161 is part of a Korean syllable, but has no syllable to join.")
+}
+
 test "an explanation is shown whole" (fragments: List<Fragment>, columns: u8) {
   bytes = samples.join(fragments.first_items(2))
   if bytes.is_empty() { return }
