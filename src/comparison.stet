@@ -2,7 +2,7 @@
 import ./causes { Cause }
 import ./cursor { Cursor, Direction }
 import ./document { Document }
-import ./grid { Grid }
+import ./pairing { Pairing }
 import ./input { Input, Move }
 import ./layout
 import ./lineup { Difference, Lineup }
@@ -23,7 +23,7 @@ pub type Comparison {
   // There's one for each difference. They're worked out once, since a difference can be as long as
   // the file.
   pub readonly accounts: Frozen<List<Account>>,
-  pub readonly grid: Frozen<Grid>,
+  pub readonly grid: Frozen<Pairing>,
 
   // The grid's slots, wrapped to `columns`.
   pub readonly rows: Frozen<Partition>,
@@ -35,7 +35,7 @@ pub type Comparison {
   // The cursor is in an input that has something in it, if either does.
   claim @inputs.of(@side).document.bytes.size > 0 or @lineup.differences.size == 0
   claim @columns >= layout.widest_slot and @rows.value == @grid.wrap(@columns)
-  claim @rows.total() == @grid.slots.size and grid.rows_fit(@grid.slots, @rows.edges, @columns)
+  claim @rows.total() == @grid.slots.size and pairing.rows_fit(@grid.slots, @rows.edges, @columns)
 
 pub fn Comparison.new(take a: Input, take b: Input) -> Comparison {
   claim result.inputs.a.document == old a.document and result.inputs.b.document == old b.document
@@ -46,7 +46,7 @@ pub fn Comparison.new(take a: Input, take b: Input) -> Comparison {
   }
 
   accounts = account_for(a.document, b.document, found.differences)
-  grid = Grid.new(a.document, b.document, found.differences)
+  grid = Pairing.new(a.document, b.document, found.differences)
   rows = grid.wrap(layout.first_columns)
   side: Side = if a.is_empty() and not b.is_empty() { :b } else { :a }
   var comparison = Comparison {
@@ -194,7 +194,7 @@ pub fn Comparison.fit(edit self, columns: Size) {
   require columns >= layout.widest_slot
 
   // Whatever widths came before, the rows are those for this one, and the cursor stays.
-  claim @rows.value == @grid.wrap(columns) and grid.rows_fit(@grid.slots, @rows.edges, columns)
+  claim @rows.value == @grid.wrap(columns) and pairing.rows_fit(@grid.slots, @rows.edges, columns)
   claim @side == old @side and @input().cursor == (old self).input().cursor
 
   if columns == @columns { return }

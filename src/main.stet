@@ -9,7 +9,7 @@ import screen_io { ScreenIo }
 import terminal
 import unix
 import extra/term_ui as ui
-import ./app { App }
+import ./inspection { Inspection }
 import ./comparison { Comparison }
 import ./comparison_view
 import ./input { Input }
@@ -42,7 +42,7 @@ data Options { file: cli.FileOrDash, other: cli.FileOrDash? }
 
 Options is cli.Cli { file as "FILE", other as "OTHER" }
 
-type Mode = inspecting(App) | comparing(Comparison)
+type Mode = inspecting(Inspection) | comparing(Comparison)
 type State { mode: Mode, leaves_spot: Bool = false }
 type Unreadable { message: LogLine }
 
@@ -58,7 +58,7 @@ const time_to_stop = 5s
 // Enter does the same in either mode, even on a screen that's too small for the bands.
 fn show(edit state: State) {
   match edit state.mode {
-    :inspecting(app) => view.show(edit app)
+    :inspecting(inspection) => view.show(edit inspection)
     :comparing(comparison) => comparison_view.show(edit comparison)
   }
 
@@ -71,7 +71,7 @@ fn show(edit state: State) {
 // Returns the input that the cursor is in.
 fn Mode.input(self) -> read Input {
   match self {
-    :inspecting(app) => app.input
+    :inspecting(inspection) => inspection.input
     :comparing(comparison) => comparison.input()
   }
 }
@@ -139,7 +139,7 @@ fn read_input(name: Str, source: Path?) -> List<u8> {
 fn open(options: Options) -> Mode {
   name = options.file.text()
   source = locate(options.file)
-  other = options.other else return :inspecting(App.new(name, read_input(name, source)))
+  other = options.other else return :inspecting(Inspection.new(name, read_input(name, source)))
   other_source = locate(other)
   bytes = read_input(name, source)
   other_bytes = read_input(other.text(), other_source)

@@ -1,7 +1,7 @@
 // What the screen shows, and what each key does.
 import extra/term_ui as ui
 import extra/tui { Style }
-import ./app { App }
+import ./inspection { Inspection }
 import ./bands { Scene }
 import ./cursor { Direction }
 import ./document { Band, Document }
@@ -20,22 +20,22 @@ const explanation_cells = 240
 const key_help = "q quit   Enter print spot   n/p oddity   ←→ step   ↑↓ band   PgUp PgDn Home End"
 
 // This runs again after every key, so it moves the cursor only inside a handler.
-pub fn show(edit app: App) {
+pub fn show(edit inspection: Inspection) {
   ui.with_size((columns, rows) => {
     // The slots get what's left after the gutter and the last divider.
-    slot_columns = columns - bands.gutter(app.input.document) - 1
+    slot_columns = columns - bands.gutter(inspection.input.document) - 1
     band_height = (rows - fixed_rows - explanation_rows(columns)) / 3 - 1
-    heading(app.input)
-    if app.input.is_empty() {
+    heading(inspection.input)
+    if inspection.input.is_empty() {
       ui.text("The file is empty.")
     } else if slot_columns < layout.widest_slot or band_height < 1 {
       ui.text("The terminal is too small.")
     } else {
-      app.fit(slot_columns)
-      three_bands(app, band_height)
-      explanation(app.input)
-      if pressed_move() is some(move) { app.apply(move) }
-      if pressed_page() is some(direction) { app.turn_page(direction, band_height) }
+      inspection.fit(slot_columns)
+      three_bands(inspection, band_height)
+      explanation(inspection.input)
+      if pressed_move() is some(move) { inspection.apply(move) }
+      if pressed_page() is some(direction) { inspection.turn_page(direction, band_height) }
     }
 
     ui.spacer()
@@ -77,15 +77,15 @@ fn scene(input: Input) -> Scene {
   Scene { document: input.document.value, stops: input.stops.value, cursor: input.cursor }
 }
 
-fn three_bands(app: App, height: Size) {
-  document = app.input.document
-  visible = app.visible_rows(height)
+fn three_bands(inspection: Inspection, height: Size) {
+  document = inspection.input.document
+  visible = inspection.visible_rows(height)
   for band in Band.all {
-    bands.show_title(document, app.input.cursor, band)
+    bands.show_title(document, inspection.input.cursor, band)
     ui.column(height: :fixed(height), () => {
       for index in visible.start..visible.end {
-        row = row_of(document, app.rows.span(index))
-        ui.row(() => bands.cells(scene(app.input), band, row, bands.gutter(document)))
+        row = row_of(document, inspection.rows.span(index))
+        ui.row(() => bands.cells(scene(inspection.input), band, row, bands.gutter(document)))
       }
     })
   }

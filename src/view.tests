@@ -14,10 +14,10 @@ const page_up = "\x1b[5~"
 const page_down = "\x1b[6~"
 
 fn frame_after(bytes: [u8], keys: Str, size: (Int, Int) = (80, 24)) -> tui.Frame {
-  var app = App.new("suspect.txt", bytes), session = ui.Session.new(size)
-  _ = session.render((edit provider) => with ui.View = edit provider { show(edit app) })
+  var inspection = Inspection.new("suspect.txt", bytes), session = ui.Session.new(size)
+  _ = session.render((edit provider) => with ui.View = edit provider { show(edit inspection) })
   session.send_keys(keys)
-  session.render((edit provider) => with ui.View = edit provider { show(edit app) })
+  session.render((edit provider) => with ui.View = edit provider { show(edit inspection) })
 }
 
 // Returns the rows of cells in each band.
@@ -171,8 +171,8 @@ test "every code point's glyph fits its slot" {
 }
 
 test "the file's name gets stand-ins too" {
-  var app = App.new("a\x1b\u{202e}b", []), session = ui.Session.new((80, 24))
-  frame = session.render((edit provider) => with ui.View = edit provider { show(edit app) })
+  var inspection = Inspection.new("a\x1b\u{202e}b", []), session = ui.Session.new((80, 24))
+  frame = session.render((edit provider) => with ui.View = edit provider { show(edit inspection) })
   expect frame.text().starts_with("a<ESC><RLO>b")
 }
 
@@ -298,9 +298,9 @@ test "after any arrows, the lights and the titles agree with a plain model" (
   // The screen is tall enough for the whole file, whose first character is split if it's narrow.
   bytes = concat(["e\u{301}\u{302}", samples.join(fragments.first_items(6))])
   pieces = owners(bytes)
-  var app = App.new("f", bytes), session = ui.Session.new((20 + extra % 60, 110))
+  var inspection = Inspection.new("f", bytes), session = ui.Session.new((20 + extra % 60, 110))
   var active = 2, offset = 0
-  _ = session.render((edit provider) => with ui.View = edit provider { show(edit app) })
+  _ = session.render((edit provider) => with ui.View = edit provider { show(edit inspection) })
   for arrow in [Arrow.down] + arrows.first_items(12) {
     match arrow {
       :up => active = max(active - 1, 0)
@@ -310,7 +310,8 @@ test "after any arrows, the lights and the titles agree with a plain model" (
     }
 
     session.send_keys(arrow.keys)
-    frame = session.render((edit provider) => with ui.View = edit provider { show(edit app) })
+    frame =
+      session.render((edit provider) => with ui.View = edit provider { show(edit inspection) })
     expect seen_bands(frame) == expected_bands(pieces, active, offset, frame.columns)
   }
 }
@@ -336,12 +337,13 @@ test "the screen is as README.md shows it" {
 }
 
 test "the cursor doesn't move while the terminal is too small" {
-  var app = App.new("f", "a\tb".bytes), session = ui.Session.new(each((15, 24), (80, 11)))
-  _ = session.render((edit provider) => with ui.View = edit provider { show(edit app) })
+  var inspection = Inspection.new("f", "a\tb".bytes)
+  var session = ui.Session.new(each((15, 24), (80, 11)))
+  _ = session.render((edit provider) => with ui.View = edit provider { show(edit inspection) })
   session.send_keys(right + "n" + up + end)
-  _ = session.render((edit provider) => with ui.View = edit provider { show(edit app) })
+  _ = session.render((edit provider) => with ui.View = edit provider { show(edit inspection) })
   session.resize((80, 24))
-  frame = session.render((edit provider) => with ui.View = edit provider { show(edit app) })
+  frame = session.render((edit provider) => with ui.View = edit provider { show(edit inspection) })
   expect lit(frame) == "61 U+0061 [a]"
 }
 
@@ -431,9 +433,9 @@ test "a spare Korean vowel and its final consonant are one character, with one o
 test "an explanation is shown whole" (fragments: List<Fragment>, columns: u8) {
   bytes = samples.join(fragments.first_items(2))
   if bytes.is_empty() { return }
-  app = App.new("f", bytes)
+  inspection = Inspection.new("f", bytes)
   screen = frame_after(bytes, "", (40 + columns % 90, 18)).text()
-  said = explain.sentence(app.input.document, app.input.focus())
+  said = explain.sentence(inspection.input.document, inspection.input.focus())
   expect screen.words().list().join("").contains(said.words().list().join(""))
 }
 
@@ -458,12 +460,13 @@ test "after a resize, the screen is as if it had always been that size" (
   widths: List<u8>,
 ) {
   bytes = concat(["A line that's too long for any of these screens. ", samples.join(fragments)])
-  var app = App.new("suspect.txt", bytes), session = ui.Session.new((60, 24))
-  _ = session.render((edit provider) => with ui.View = edit provider { show(edit app) })
+  var inspection = Inspection.new("suspect.txt", bytes), session = ui.Session.new((60, 24))
+  _ = session.render((edit provider) => with ui.View = edit provider { show(edit inspection) })
   for width in [30, 120] + widths.first_items(4) {
     size = (Int(width), 24)
     session.resize(size)
-    frame = session.render((edit provider) => with ui.View = edit provider { show(edit app) })
+    frame =
+      session.render((edit provider) => with ui.View = edit provider { show(edit inspection) })
     expect frame.runs() == frame_after(bytes, "", size).runs()
   }
 }
@@ -480,8 +483,10 @@ test "after any keys and resizes, the selection is on screen" (
   fragments: List<Fragment>,
   steps: List<Step>,
 ) {
-  var app = App.new("f", samples.join(fragments)), size = (80, 24), session = ui.Session.new(size)
-  _ = session.render((edit provider) => with ui.View = edit provider { show(edit app) })
+  var inspection = Inspection.new("f", samples.join(fragments))
+  var size = (80, 24)
+  var session = ui.Session.new(size)
+  _ = session.render((edit provider) => with ui.View = edit provider { show(edit inspection) })
   for step in steps.first_items(20) {
     events = session.active_events()
     match step {
@@ -492,8 +497,11 @@ test "after any keys and resizes, the selection is on screen" (
       }
     }
 
-    frame = session.render((edit provider) => with ui.View = edit provider { show(edit app) })
+    frame =
+      session.render((edit provider) => with ui.View = edit provider { show(edit inspection) })
     if session.has_quit() { return }
-    if size.0 >= 40 and size.1 >= 16 { expect lit(frame).contains("[") == not app.input.is_empty() }
+    if size.0 >= 40 and size.1 >= 16 {
+      expect lit(frame).contains("[") == not inspection.input.is_empty()
+    }
   }
 }

@@ -1,19 +1,19 @@
 import ./lineup { Lineup }
 import ./samples { Change }
 
-fn grid_of(a: Document, b: Document) -> Grid { Grid.new(a, b, Lineup.new(a, b).differences) }
+fn pair_up(a: Document, b: Document) -> Pairing { Pairing.new(a, b, Lineup.new(a, b).differences) }
 
 // Returns each row as the positions of A's code points and then B's, with a dash for a gap.
 fn rows(a: [u8], b: [u8], columns: Size = 80) -> List<Text> {
-  grid = grid_of(Document.new(a), Document.new(b))
-  wrapped = grid.wrap(columns)
+  pairing = pair_up(Document.new(a), Document.new(b))
+  wrapped = pairing.wrap(columns)
   List.filled_by(
     wrapped.count(),
     row => Side.all
       .map(side => {
         var text = ""
         for slot in wrapped.span(row).start..wrapped.span(row).end {
-          own = grid.code_points(side, Span { start: slot, end: slot + 1 })
+          own = pairing.code_points(side, Span { start: slot, end: slot + 1 })
           text.add(if own.is_empty() { "-" } else { "{own.start}" })
         }
 
@@ -53,20 +53,24 @@ test "each code point has a slot, which it shares with its match" (changes: List
   (bytes_a, bytes_b) = samples.join_both(changes)
   documents = Both { a: Document.new(bytes_a), b: Document.new(bytes_b) }
   lineup = Lineup.new(documents.a, documents.b)
-  grid = grid_of(documents.a, documents.b)
+  pairing = pair_up(documents.a, documents.b)
   side = each(Side.all)
   (own, other) = (documents.of(side), documents.of(side.other()))
   for code_point in 0..own.code_points.count() {
-    slot = Span { start: grid.slot_of(side, code_point), end: grid.slot_of(side, code_point) + 1 }
-    expect grid.code_points(side, slot) == Span { start: code_point, end: code_point + 1 }
-    expect grid.slots[slot.start].width >= layout.slot_width(own, code_point)
+    slot = Span {
+      start: pairing.slot_of(side, code_point),
+      end: pairing.slot_of(side, code_point) + 1,
+    }
+
+    expect pairing.code_points(side, slot) == Span { start: code_point, end: code_point + 1 }
+    expect pairing.slots[slot.start].width >= layout.slot_width(own, code_point)
 
     character = own.characters.piece_of(code_point)
     is_different = lineup.difference_at(side, character) is not none
-    expect grid.slots[slot.start].is_different == is_different
+    expect pairing.slots[slot.start].is_different == is_different
     if is_different { continue }
     inside = code_point - own.characters.edges[character]
     twin = other.characters.edges[lineup.match_of(side, character)] + inside
-    expect grid.slot_of(side.other(), twin) == slot.start
+    expect pairing.slot_of(side.other(), twin) == slot.start
   }
 }

@@ -4,7 +4,7 @@ import ./input { Input, Move }
 import ./layout
 import ./partition { Partition, Span }
 
-pub type App {
+pub type Inspection {
   pub readonly input: Input,
 
   // The rows are kept until the width changes, since wrapping reads the whole file. They're frozen
@@ -17,16 +17,16 @@ pub type App {
     and @rows.value == layout.wrap(@input.document.value, @columns)
   claim layout.rows_fit(@input.document, @rows.edges, @columns)
 
-pub fn App.new(name: Str, take bytes: List<u8>) -> App {
+pub fn Inspection.new(name: Str, take bytes: List<u8>) -> Inspection {
   claim result.input.document.bytes == old bytes
 
   input = Input.new(name, bytes)
   rows = layout.wrap(input.document, layout.first_columns)
-  App { input, rows: Frozen.of(rows), columns: layout.first_columns }
+  Inspection { input, rows: Frozen.of(rows), columns: layout.first_columns }
 }
 
 // Wraps the rows to `columns`, unless they already are.
-pub fn App.fit(edit self, columns: Size) {
+pub fn Inspection.fit(edit self, columns: Size) {
   require columns >= layout.widest_slot
 
   // Whatever widths came before, the rows are those for this one, and the cursor stays.
@@ -39,20 +39,20 @@ pub fn App.fit(edit self, columns: Size) {
   @columns = columns
 }
 
-pub fn App.apply(edit self, move: Move) {
+pub fn Inspection.apply(edit self, move: Move) {
   require not @input.is_empty()
 
   @input.apply(move)
 }
 
-pub fn App.cursor_row(self) -> Size {
+pub fn Inspection.cursor_row(self) -> Size {
   require not @input.is_empty()
 
   @rows.piece_of(@input.code_point())
 }
 
 // Returns the rows that a band `height` rows tall shows.
-pub fn App.visible_rows(self, height: Size) -> Span {
+pub fn Inspection.visible_rows(self, height: Size) -> Span {
   require not @input.is_empty() and height > 0
   claim result.has(@cursor_row())
 
@@ -60,7 +60,7 @@ pub fn App.visible_rows(self, height: Size) -> Span {
 }
 
 // Moves to the start of the row that's `height` rows away, or to that end of the file.
-pub fn App.turn_page(edit self, direction: Direction, height: Size) {
+pub fn Inspection.turn_page(edit self, direction: Direction, height: Size) {
   require not @input.is_empty() and height > 0
   claim @cursor_row() == match direction {
     :back => max((old self).cursor_row() - height, 0)

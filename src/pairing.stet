@@ -18,25 +18,25 @@ pub data Slot {
   starts_pair: Bool,
 }
 
-pub type Grid {
+pub type Pairing {
   pub readonly slots: List<Slot> = [],
   totals: Both<Size> = Both { a: 0, b: 0 },  // how many of each input's code points have a slot
 }
 
-pub fn Grid.new(a: Document, b: Document, differences: [Difference]) -> Grid {
-  var grid = Grid {}, done = Both<Size> { a: 0, b: 0 }
+pub fn Pairing.new(a: Document, b: Document, differences: [Difference]) -> Pairing {
+  var pairing = Pairing {}, done = Both<Size> { a: 0, b: 0 }
   for difference in differences {
-    grid.add_run(a, b, done, Both { a: difference.a.start, b: difference.b.start }, false)
+    pairing.add_run(a, b, done, Both { a: difference.a.start, b: difference.b.start }, false)
     done = Both { a: difference.a.end, b: difference.b.end }
-    grid.add_run(a, b, Both { a: difference.a.start, b: difference.b.start }, done, true)
+    pairing.add_run(a, b, Both { a: difference.a.start, b: difference.b.start }, done, true)
   }
 
-  grid.add_run(a, b, done, Both { a: a.characters.count(), b: b.characters.count() }, false)
-  grid
+  pairing.add_run(a, b, done, Both { a: a.characters.count(), b: b.characters.count() }, false)
+  pairing
 }
 
 // Pairs the characters from `start` up to `end`, from the left, and then each pair's code points.
-fn Grid.add_run(
+fn Pairing.add_run(
   edit self,
   a: Document,
   b: Document,
@@ -72,20 +72,20 @@ fn Slot.put(edit self, document: Document, edit next: Size) {
 }
 
 // Returns how many of that side's code points are before a slot.
-fn Grid.count_before(self, side: Side, slot: Size) -> Size {
+fn Pairing.count_before(self, side: Side, slot: Size) -> Size {
   require slot <= @slots.size
 
   if slot < @slots.size { @slots[slot].before.of(side) } else { @totals.of(side) }
 }
 
 // Returns that side's code points in these slots.
-pub fn Grid.code_points(self, side: Side, slots: Span) -> Span {
+pub fn Pairing.code_points(self, side: Side, slots: Span) -> Span {
   require slots.start <= slots.end <= @slots.size
 
   Span { start: @count_before(side, slots.start), end: @count_before(side, slots.end) }
 }
 
-pub fn Grid.slot_of(self, side: Side, code_point: Size) -> Size {
+pub fn Pairing.slot_of(self, side: Side, code_point: Size) -> Size {
   require code_point < @totals.of(side)
 
   @slots.partition_point(slot => slot.before.of(side) <= code_point) - 1
@@ -104,7 +104,7 @@ pub spec fn rows_fit(slots: [Slot], edges: [Size], columns: Int) -> Bool {
 
 // Cuts the slots into rows of at most `columns`. A line feed in either input ends a row, and a pair
 // is split only if it's wider than a whole row.
-pub fn Grid.wrap(self, columns: Size) -> Partition {
+pub fn Pairing.wrap(self, columns: Size) -> Partition {
   require columns >= layout.widest_slot
   claim result.total() == @slots.size and rows_fit(@slots, result.edges, columns)
 
@@ -114,7 +114,7 @@ pub fn Grid.wrap(self, columns: Size) -> Partition {
 }
 
 // Returns the slot after the row that begins with the slot `start`.
-fn Grid.row_end(self, start: Size, columns: Size) -> Size {
+fn Pairing.row_end(self, start: Size, columns: Size) -> Size {
   require start < @slots.size and columns >= layout.widest_slot
   claim result <= @slots.size and slots_width(@slots, start, result) <= columns
 
