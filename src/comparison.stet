@@ -2,11 +2,12 @@
 import ./causes { Cause }
 import ./cursor { Cursor, Direction }
 import ./document { Document }
-import ./pairing { Pairing }
+import ./grid { widest_slot }
 import ./input { Input, Move }
-import ./layout
 import ./lineup { Difference, Lineup }
-import ./partition { Partition, Span }
+import ./pairing { Pairing }
+import ./partition { Span }
+import ./rows { Rows }
 import ./sides { Both, Side }
 
 // What's said of a difference: the line where it begins in each input, from 1, and its cause.
@@ -23,19 +24,13 @@ pub type Comparison {
   // There's one for each difference. They're worked out once, since a difference can be as long as
   // the file.
   pub readonly accounts: Frozen<List<Account>>,
-  pub readonly grid: Frozen<Pairing>,
-
-  // The grid's slots, wrapped to `columns`.
-  pub readonly rows: Frozen<Partition>,
-  columns: Size,
+  pub readonly rows: Rows<Pairing>,
 }
   claim lineup.lines_up(@inputs.a.document, @inputs.b.document, @lineup.differences)
   claim (@lineup.differences.size == 0) == (@inputs.a.document.bytes == @inputs.b.document.bytes)
 
   // The cursor is in an input that has something in it, if either does.
   claim @inputs.of(@side).document.bytes.size > 0 or @lineup.differences.size == 0
-  claim @columns >= layout.widest_slot and @rows.value == @grid.wrap(@columns)
-  claim @rows.total() == @grid.slots.size and pairing.rows_fit(@grid.slots, @rows.edges, @columns)
 
 pub fn Comparison.new(take a: Input, take b: Input) -> Comparison {
   claim result.inputs.a.document == old a.document and result.inputs.b.document == old b.document
@@ -46,17 +41,14 @@ pub fn Comparison.new(take a: Input, take b: Input) -> Comparison {
   }
 
   accounts = account_for(a.document, b.document, found.differences)
-  grid = Pairing.new(a.document, b.document, found.differences)
-  rows = grid.wrap(layout.first_columns)
+  rows = Rows.new(Frozen.of(Pairing.new(a.document, b.document, found.differences)))
   side: Side = if a.is_empty() and not b.is_empty() { :b } else { :a }
   var comparison = Comparison {
     inputs: Both { a, b },
     side,
     lineup: Frozen.of(found),
     accounts: Frozen.of(accounts),
-    grid: Frozen.of(grid),
-    rows: Frozen.of(rows),
-    columns: layout.first_columns,
+    rows,
   }
 
   if not comparison.is_identical() { comparison.go_to_difference(0) }
@@ -189,32 +181,26 @@ fn Comparison.go_to(edit self, side: Side, offset: Size) {
   @side = side
 }
 
-// Wraps the rows to `columns`, unless they already are.
 pub fn Comparison.fit(edit self, columns: Size) {
-  require columns >= layout.widest_slot
-
-  // Whatever widths came before, the rows are those for this one, and the cursor stays.
-  claim @rows.value == @grid.wrap(columns) and pairing.rows_fit(@grid.slots, @rows.edges, columns)
+  require columns >= widest_slot
+  claim @rows.columns == columns
   claim @side == old @side and @input().cursor == (old self).input().cursor
 
-  if columns == @columns { return }
-  @rows = Frozen.of(@grid.wrap(columns))
-  @columns = columns
+  @rows.fit(columns)
 }
 
 // Returns the row of one of the code points in the cursor's input.
 fn Comparison.row_of(self, code_point: Size) -> Size {
-  @rows.piece_of(@grid.slot_of(@side, code_point))
+  @rows.row_of(@rows.grid.slot_of(@side, code_point))
 }
 
 // Returns the code points that the cursor's input has in a row.
-fn Comparison.in_row(self, row: Size) -> Span { @grid.code_points(@side, @rows.span(row)) }
+fn Comparison.in_row(self, row: Size) -> Span { @rows.grid.code_points(@side, @rows.slots(row)) }
 
-// Returns the rows that a band shows, if it has room for `height` of each input's.
-pub fn Comparison.visible_rows(self, height: Size) -> Span {
-  require not @is_empty() and height > 0
+pub fn Comparison.cursor_row(self) -> Size {
+  require not @is_empty()
 
-  layout.visible_rows(@rows.count(), height, @row_of(@input().code_point()))
+  @row_of(@input().code_point())
 }
 
 // Moves to the start of the row that's `height` rows away, or to that end of the input. If that row
@@ -222,9 +208,8 @@ pub fn Comparison.visible_rows(self, height: Size) -> Span {
 pub fn Comparison.turn_page(edit self, direction: Direction, height: Size) {
   require not @is_empty() and height > 0
 
-  from = @row_of(@input().code_point())
-  to = from + if direction is :forward { height } else { -height }
-  if not 0 <= to < @rows.count() { return @apply(:go_to_end(direction)) }
+  from = @cursor_row()
+  to = @rows.page_from(from, direction, height) else return @apply(:go_to_end(direction))
   target = match direction {
     :back => min(@in_row(to).start, @in_row(from).start - 1)
     :forward => max(@in_row(to).end - 1, @in_row(from).end)

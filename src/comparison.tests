@@ -119,10 +119,10 @@ test "paging through an input shows every row that it has something in" (
   var comparison = compare(a, b), seen = Set<Size>()
   if comparison.is_empty() { return }
   height = 1 + extra % 5
-  comparison.fit(layout.widest_slot)
+  comparison.fit(widest_slot)
   comparison.apply(:go_to_end(if direction is :back { :forward } else { :back }))
   for _ in 0..=comparison.rows.count() {
-    visible = comparison.visible_rows(height)
+    visible = comparison.rows.visible(comparison.cursor_row(), height)
     for row in visible.start..visible.end { seen.add(row) }
     comparison.turn_page(direction, height)
   }

@@ -5,7 +5,7 @@ import ./bands { Scene }
 import ./comparison { Comparison }
 import ./document { Band }
 import ./explain
-import ./layout
+import ./grid
 import ./partition { Span }
 import ./sides { Side }
 import ./view
@@ -26,7 +26,7 @@ pub fn show(edit comparison: Comparison) {
     heading(comparison)
     if comparison.is_empty() {
       ui.text("Both inputs are empty.")
-    } else if slot_columns < layout.widest_slot or band_height < 1 {
+    } else if slot_columns < grid.widest_slot or band_height < 1 {
       ui.text("The terminal is too small.")
     } else {
       comparison.fit(slot_columns)
@@ -86,13 +86,13 @@ fn gutter(comparison: Comparison) -> Size {
 
 fn three_bands(comparison: Comparison, height: Size) {
   input = comparison.input()
-  visible = comparison.visible_rows(height)
+  visible = comparison.rows.visible(comparison.cursor_row(), height)
   for band in Band.all {
     bands.show_title(input.document, input.cursor, band, " in {comparison.side.letter}")
     ui.column(height: :fixed(2 * height), () => {
       for index in visible.start..visible.end {
         for side in Side.all {
-          row = row_of(comparison, side, comparison.rows.span(index))
+          row = row_of(comparison, side, comparison.rows.slots(index))
           ui.row(() => {
             mark(comparison, side)
             bands.cells(scene(comparison, side), band, row, gutter(comparison))
@@ -110,13 +110,13 @@ fn scene(comparison: Comparison, side: Side) -> Scene {
 }
 
 fn row_of(comparison: Comparison, side: Side, slots: Span) -> bands.Row {
-  grid = comparison.grid
-  var row = bands.Row { start: grid.code_points(side, slots).start, slots: [] }
+  pairing = comparison.rows.grid
+  var row = bands.Row { start: pairing.code_points(side, slots).start, slots: [] }
   for at in slots.start..slots.end {
     row.slots.push(bands.Slot {
-      width: grid.slots[at].width,
-      is_gap: grid.code_points(side, Span { start: at, end: at + 1 }).is_empty(),
-      is_different: grid.slots[at].is_different,
+      width: pairing.slots[at].width,
+      is_gap: pairing.code_points(side, Span { start: at, end: at + 1 }).is_empty(),
+      is_different: pairing.slots[at].is_different,
     })
   }
 

@@ -1,42 +1,26 @@
 // The program's state when it shows one input. This module knows nothing about the terminal.
 import ./cursor { Direction }
+import ./document { Document }
+import ./grid { widest_slot }
 import ./input { Input, Move }
-import ./layout
-import ./partition { Partition, Span }
+import ./rows { Rows }
 
-pub type Inspection {
-  pub readonly input: Input,
-
-  // The rows are kept until the width changes, since wrapping reads the whole file. They're frozen
-  // because the state is copied at every key.
-  pub readonly rows: Frozen<Partition>,
-  columns: Size,
-}
-  claim @rows.total() == @input.document.code_points.count()
-  claim @columns >= layout.widest_slot
-    and @rows.value == layout.wrap(@input.document.value, @columns)
-  claim layout.rows_fit(@input.document, @rows.edges, @columns)
+pub type Inspection { pub readonly input: Input, pub readonly rows: Rows<Document> }
+  claim @rows.grid.value == @input.document.value
 
 pub fn Inspection.new(name: Str, take bytes: List<u8>) -> Inspection {
   claim result.input.document.bytes == old bytes
 
   input = Input.new(name, bytes)
-  rows = layout.wrap(input.document, layout.first_columns)
-  Inspection { input, rows: Frozen.of(rows), columns: layout.first_columns }
+  rows = Rows.new(input.document)
+  Inspection { input, rows }
 }
 
-// Wraps the rows to `columns`, unless they already are.
 pub fn Inspection.fit(edit self, columns: Size) {
-  require columns >= layout.widest_slot
+  require columns >= widest_slot
+  claim @rows.columns == columns and @input.cursor == old @input.cursor
 
-  // Whatever widths came before, the rows are those for this one, and the cursor stays.
-  claim @rows.value == layout.wrap(@input.document.value, columns)
-  claim layout.rows_fit(@input.document, @rows.edges, columns)
-  claim @input.cursor == old @input.cursor
-
-  if columns == @columns { return }
-  @rows = Frozen.of(layout.wrap(@input.document.value, columns))
-  @columns = columns
+  @rows.fit(columns)
 }
 
 pub fn Inspection.apply(edit self, move: Move) {
@@ -48,15 +32,7 @@ pub fn Inspection.apply(edit self, move: Move) {
 pub fn Inspection.cursor_row(self) -> Size {
   require not @input.is_empty()
 
-  @rows.piece_of(@input.code_point())
-}
-
-// Returns the rows that a band `height` rows tall shows.
-pub fn Inspection.visible_rows(self, height: Size) -> Span {
-  require not @input.is_empty() and height > 0
-  claim result.has(@cursor_row())
-
-  layout.visible_rows(@rows.count(), height, @cursor_row())
+  @rows.row_of(@input.code_point())
 }
 
 // Moves to the start of the row that's `height` rows away, or to that end of the file.
@@ -68,10 +44,10 @@ pub fn Inspection.turn_page(edit self, direction: Direction, height: Size) {
   }
 
   // No row falls between what was shown and what's shown now.
-  claim @visible_rows(height).start <= (old self).visible_rows(height).end
-  claim (old self).visible_rows(height).start <= @visible_rows(height).end
+  spec before = (old @rows).visible((old self).cursor_row(), height)
+  claim @rows.visible(@cursor_row(), height).start <= before.end
+  claim before.start <= @rows.visible(@cursor_row(), height).end
 
-  row = @cursor_row() + if direction is :forward { height } else { -height }
-  if not 0 <= row < @rows.count() { return @input.go_to_end(direction) }
-  @input.go_to_code_point(@rows.span(row).start)
+  row = @rows.page_from(@cursor_row(), direction, height) else return @input.go_to_end(direction)
+  @input.go_to_code_point(@rows.slots(row).start)
 }

@@ -1,15 +1,17 @@
-// The grid that two inputs share. A slot has a code point of each, or a gap for one of them, and is
-// in the same row and columns of every band.
+// Pairs the code points of two inputs, so that they share a grid. A slot has a code point of each,
+// or a gap for one of them.
 import ./document { Document }
-import ./layout
+import ./grid { Grid, code_point_width, widest_slot }
 import ./lineup { Difference }
 import ./partition { Partition, Span }
 import ./sides { Both, Side }
 
+type Width = u8 where it <= widest_slot
+
 // The numbers are small because there's a slot for each code point.
 pub data Slot {
   before: Both<u32>,  // how many of each input's code points are in earlier slots
-  width: u8,
+  width: Width,
   is_different: Bool,
   has_line_feed: Bool,
 
@@ -66,7 +68,7 @@ fn Pairing.add_run(
 fn Slot.put(edit self, document: Document, edit next: Size) {
   require next < document.code_points.count()
 
-  @width = max(@width, u8(layout.slot_width(document, next)))
+  @width = max(@width, u8(code_point_width(document, next)))
   if document.char(next) == '\n' { @has_line_feed = true }
   next += 1
 }
@@ -91,45 +93,22 @@ pub fn Pairing.slot_of(self, side: Side, code_point: Size) -> Size {
   @slots.partition_point(slot => slot.before.of(side) <= code_point) - 1
 }
 
-// The columns that the slots from `start` up to `end` take.
-spec fn slots_width(slots: [Slot], start: Int, end: Int) -> Int {
-  if start < 0 or end <= start or end > slots.size { return 0 }
-  slots_width(slots, start, end - 1) + slots[end - 1].width
-}
+// A line feed in either input ends the line of both.
+pub Pairing is Grid {
+  fn slot_count(self) -> Size { @slots.size }
 
-// Whether no row is wider than `columns`.
-pub spec fn rows_fit(slots: [Slot], edges: [Size], columns: Int) -> Bool {
-  every row in 0..edges.size - 1 { slots_width(slots, edges[row], edges[row + 1]) <= columns }
-}
+  fn slot_width(self, slot: Size) -> Size { @slots[slot].width }
 
-// Cuts the slots into rows of at most `columns`. A line feed in either input ends a row, and a pair
-// is split only if it's wider than a whole row.
-pub fn Pairing.wrap(self, columns: Size) -> Partition {
-  require columns >= layout.widest_slot
-  claim result.total() == @slots.size and rows_fit(@slots, result.edges, columns)
-
-  var rows = Partition.new()
-  while rows.total() < @slots.size { rows.cut_at(@row_end(rows.total(), columns)) }
-  rows
-}
-
-// Returns the slot after the row that begins with the slot `start`.
-fn Pairing.row_end(self, start: Size, columns: Size) -> Size {
-  require start < @slots.size and columns >= layout.widest_slot
-  claim result <= @slots.size and slots_width(@slots, start, result) <= columns
-
-  var used = 0, pair_start = start, has_line_feed = false
-  for next in start..@slots.size {
-    slot = @slots[next]
-    if slot.starts_pair and has_line_feed { return next }
-    if slot.starts_pair { pair_start = next }
-    used += slot.width
-    if used > columns {
-      return if pair_start > start { pair_start } else { next }
-    }
-
-    if slot.has_line_feed { has_line_feed = true }
+  fn group_start(self, slot: Size, earliest: Size) -> Size {
+    var start = slot
+    while start > earliest and not @slots[start].starts_pair { start -= 1 }
+    start
   }
 
-  @slots.size
+  fn line_end(self, slot: Size) -> Size? {
+    if not @slots[slot].has_line_feed { return none }
+    var end = slot + 1
+    while end < @slots.size and not @slots[end].starts_pair { end += 1 }
+    end
+  }
 }

@@ -1,18 +1,20 @@
 import ./lineup { Lineup }
+import ./rows { Rows }
 import ./samples { Change }
 
 fn pair_up(a: Document, b: Document) -> Pairing { Pairing.new(a, b, Lineup.new(a, b).differences) }
 
 // Returns each row as the positions of A's code points and then B's, with a dash for a gap.
-fn rows(a: [u8], b: [u8], columns: Size = 80) -> List<Text> {
+fn paired_rows(a: [u8], b: [u8], columns: Size = 80) -> List<Text> {
   pairing = pair_up(Document.new(a), Document.new(b))
-  wrapped = pairing.wrap(columns)
+  var wrapped = Rows.new(Frozen.of(pairing))
+  wrapped.fit(columns)
   List.filled_by(
     wrapped.count(),
     row => Side.all
       .map(side => {
         var text = ""
-        for slot in wrapped.span(row).start..wrapped.span(row).end {
+        for slot in wrapped.slots(row).start..wrapped.slots(row).end {
           own = pairing.code_points(side, Span { start: slot, end: slot + 1 })
           text.add(if own.is_empty() { "-" } else { "{own.start}" })
         }
@@ -24,29 +26,33 @@ fn rows(a: [u8], b: [u8], columns: Size = 80) -> List<Text> {
 }
 
 test "the shorter side of a difference gets a gap" {
-  expect rows("ab", "axyb") == ["0--1/0123"]
-  expect rows("axyb", "azb") == ["0123/01-2"]
-  expect rows("", "x") == ["-/0"]
-  expect rows("", "") == []
+  expect paired_rows("ab", "axyb") == ["0--1/0123"]
+  expect paired_rows("axyb", "azb") == ["0123/01-2"]
+  expect paired_rows("", "x") == ["-/0"]
+  expect paired_rows("", "") == []
 }
 
 test "so does the shorter character of a pair" {
-  expect rows("\u{e9}\u{e9}", "e\u{301}e\u{301}") == ["0-1-/0123"]
+  expect paired_rows("\u{e9}\u{e9}", "e\u{301}e\u{301}") == ["0-1-/0123"]
 }
 
 test "a line feed in either input ends the row, after its pair" {
-  expect rows("a\r\nb", "a\nb") == ["012/01-", "3/2"]
-  expect rows("a b", "a\nb") == ["01/01", "2/2"]
+  expect paired_rows("a\r\nb", "a\nb") == ["012/01-", "3/2"]
+  expect paired_rows("a b", "a\nb") == ["01/01", "2/2"]
 }
 
 test "a slot is as wide as the wider of its code points" {
-  expect rows("ab", "漢b", 16) == ["01/01"]
-  expect rows("ab", "漢b", 15) == ["0/0", "1/1"]
+  expect paired_rows("ab", "漢b", 16) == ["01/01"]
+  expect paired_rows("ab", "漢b", 15) == ["0/0", "1/1"]
 }
 
 test "a pair moves to the next row whole, unless it's wider than a row" {
-  expect rows("abe", "abe\u{301}", 21) == ["01/01", "2-/23"]
-  expect rows("aeb", "ae\u{301}\u{301}\u{301}b", 21) == ["0/0", "1--/123", "-2/45"]
+  expect paired_rows("abe", "abe\u{301}", 21) == ["01/01", "2-/23"]
+  expect paired_rows("aeb", "ae\u{301}\u{301}\u{301}b", 21) == ["0/0", "1--/123", "-2/45"]
+}
+
+test "if a line feed's pair is split, the next character follows the rest of it" {
+  expect paired_rows("\nb", "e\u{301}\u{301}\u{301}b", 21) == ["0--/012", "-1/34"]
 }
 
 test "each code point has a slot, which it shares with its match" (changes: List<Change>) {
@@ -63,7 +69,7 @@ test "each code point has a slot, which it shares with its match" (changes: List
     }
 
     expect pairing.code_points(side, slot) == Span { start: code_point, end: code_point + 1 }
-    expect pairing.slots[slot.start].width >= layout.slot_width(own, code_point)
+    expect pairing.slots[slot.start].width >= code_point_width(own, code_point)
 
     character = own.characters.piece_of(code_point)
     is_different = lineup.difference_at(side, character) is not none

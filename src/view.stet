@@ -8,7 +8,7 @@ import ./document { Band, Document }
 import ./explain
 import ./glyphs
 import ./input { Input, Move }
-import ./layout
+import ./grid
 import ./partition { Span }
 
 // The heading, the explanation's title and the list of keys.
@@ -28,7 +28,7 @@ pub fn show(edit inspection: Inspection) {
     heading(inspection.input)
     if inspection.input.is_empty() {
       ui.text("The file is empty.")
-    } else if slot_columns < layout.widest_slot or band_height < 1 {
+    } else if slot_columns < grid.widest_slot or band_height < 1 {
       ui.text("The terminal is too small.")
     } else {
       inspection.fit(slot_columns)
@@ -79,12 +79,12 @@ fn scene(input: Input) -> Scene {
 
 fn three_bands(inspection: Inspection, height: Size) {
   document = inspection.input.document
-  visible = inspection.visible_rows(height)
+  visible = inspection.rows.visible(inspection.cursor_row(), height)
   for band in Band.all {
     bands.show_title(document, inspection.input.cursor, band)
     ui.column(height: :fixed(height), () => {
       for index in visible.start..visible.end {
-        row = row_of(document, inspection.rows.span(index))
+        row = row_of(document, inspection.rows.slots(index))
         ui.row(() => bands.cells(scene(inspection.input), band, row, bands.gutter(document)))
       }
     })
@@ -93,7 +93,7 @@ fn three_bands(inspection: Inspection, height: Size) {
 
 fn row_of(document: Document, code_points: Span) -> bands.Row {
   slots = List.filled_by(code_points.size(), at => bands.Slot {
-    width: layout.slot_width(document, code_points.start + at),
+    width: grid.code_point_width(document, code_points.start + at),
   })
 
   bands.Row { start: code_points.start, slots }

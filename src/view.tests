@@ -165,7 +165,7 @@ test "the bands stay in line on a terminal that gives a character another width"
 test "every code point's glyph fits its slot" {
   for code in 0..=0x10_ffff {
     char = Char.of(u32(code)) else continue
-    slot = layout.slot_width(document.Document.new("{char}".bytes), 0)
+    slot = grid.code_point_width(document.Document.new("{char}".bytes), 0)
     expect tui.display_width(glyphs.safe_text("{char}")) < slot
   }
 }

@@ -1,3 +1,4 @@
+import ./document { Document }
 import ./samples { Fragment }
 
 fn row_edges(bytes: [u8], columns: Size) -> List<Size> { wrap(Document.new(bytes), columns).edges }
@@ -17,7 +18,10 @@ test "a character moves to the next row whole, unless it's wider than a row" {
 
 fn width(document: Document, code_points: Span) -> Size {
   var total = 0
-  for code_point in code_points.start..code_points.end { total += slot_width(document, code_point) }
+  for code_point in code_points.start..code_points.end {
+    total += grid.code_point_width(document, code_point)
+  }
+
   total
 }
 
@@ -29,9 +33,13 @@ test "no row is too wide" (fragments: List<Fragment>, extra: u8) {
   }
 }
 
+fn blank_lines(count: Size) -> Rows<Document> {
+  Rows.new(Frozen.of(Document.new("\n".repeat(count).bytes)))
+}
+
 test "the view scrolls to keep the cursor's row in the middle" {
-  expect visible_rows(100, 5, 1) == Span { start: 0, end: 5 }
-  expect visible_rows(100, 5, 50) == Span { start: 48, end: 53 }
-  expect visible_rows(100, 5, 99) == Span { start: 95, end: 100 }
-  expect visible_rows(2, 5, 1) == Span { start: 0, end: 2 }
+  expect blank_lines(100).visible(1, height: 5) == Span { start: 0, end: 5 }
+  expect blank_lines(100).visible(50, height: 5) == Span { start: 48, end: 53 }
+  expect blank_lines(100).visible(99, height: 5) == Span { start: 95, end: 100 }
+  expect blank_lines(2).visible(1, height: 5) == Span { start: 0, end: 2 }
 }
