@@ -1,37 +1,91 @@
-// Draws the parts of a band: its title, and a row of cells for each row of the shared grid.
+// Draws the three bands. Each has a title, and then a line of cells for each input in each row.
 import extra/term_ui as ui
 import extra/tui { Run, Style }
-import ./cursor { Cursor, Light }
+import ./cursor { Light }
 import ./document { Band, Document }
 import ./glyphs
+import ./grid { Grid, widest_slot }
+import ./input { Input }
 import ./notation
-import ./oddities { Stops }
 import ./partition { Span }
+import ./rows { Rows }
+import ./sides { Side }
 import ./utf8 { Value }
 
 pub const muted = Style { dim: true }
 pub const active = Style { color: :cyan, bold: true }
 pub const different = Style { color: :magenta, bold: true }
 
-// What an input's rows have in common. Nothing is lit in an input that the cursor isn't in.
-pub data Scene { document: read Document, stops: read Stops, cursor: Cursor? }
+// One input as the screen shows it. It has a side only in a comparison, and nothing in it is lit
+// unless it has the cursor.
+pub data Scene { input: read Input, side: Side? = none, has_cursor: Bool = true }
 
-// A row has the code points from `start` on, one in each slot that isn't a gap.
-pub data Row { start: Size, slots: List<Slot> }
-pub data Slot { width: Size, is_gap: Bool = false, is_different: Bool = false }
+// `columns` is what a row's slots may take, and `height` is how many rows a band shows.
+pub data Room { columns: Size, height: Size }
 
-// The gutter has the position of each row's first piece.
-pub fn gutter(document: Document) -> Size { "{document.bytes.size}".size + 2 }
+// A side's letter, and a space.
+const letter_width = 2
 
-// `place` comes before the position, to say which input that's in.
-pub fn show_title(document: Document, cursor: Cursor, band: Band, place: Str = "") {
-  is_active = band == cursor.band
+const last_divider_width = 1
+const title_lines = 1
+
+// Shares that much of the screen among the bands, or returns none if it's too small for them.
+pub fn room(scenes: [Scene], columns: Size, lines: Int) -> Room? {
+  letters = if scenes.size > 1 { letter_width } else { 0 }
+  for_slots = columns - letters - gutter(scenes) - last_divider_width
+  band_lines = lines / Band.all.size
+
+  // A row takes a line for each input.
+  height = (band_lines - title_lines) / scenes.size
+  if for_slots < widest_slot or height < 1 { return none }
+  Room { columns: for_slots, height }
+}
+
+// The gutter has the position of each row's first piece, with a space on each side.
+fn gutter(scenes: [Scene]) -> Size {
+  var digits = 0
+  for scene in scenes {
+    digits = max(digits, "{scene.input.document.bytes.size}".size)
+  }
+
+  digits + 2
+}
+
+pub fn show<G: Grid>(scenes: [Scene], rows: Rows<G>, cursor_row: Size, height: Size) {
+  current = scenes.first_where(scene => scene.has_cursor) else panic("one input has the cursor")
+  visible = rows.visible(cursor_row, height)
+  gutter_width = gutter(scenes)
+  for band in Band.all {
+    show_title(current, band)
+    ui.column(height: :fixed(height * scenes.size), () => {
+      for row in visible.start..visible.end {
+        for scene in scenes {
+          ui.row(() => {
+            show_letter(scene)
+            cells(scene, band, rows.grid.value, rows.slots(row), gutter_width)
+          })
+        }
+      }
+    })
+  }
+}
+
+pub fn show_letter(scene: Scene) {
+  side = scene.side else return
+  style = if scene.has_cursor { active } else { muted }
+  ui.label(side.letter, style: style, width: :fixed(letter_width))
+}
+
+fn show_title(scene: Scene, band: Band) {
+  document = scene.input.document
+  is_active = band == scene.input.cursor.band
   line = if is_active { active } else { muted }
-  selection = cursor.selection(document)
+  selection = scene.input.cursor.selection(document)
   first = document.piece_at(band, selection.start)
   last = document.piece_at(band, selection.end - 1)
-  position = place + if first == last { " at {first} " } else { " at {first} to {last} " }
-  ui.canvas(height: :fixed(1), (edit frame) => {
+  pieces = if first == last { "at {first}" } else { "at {first} to {last}" }
+  position = if scene.side is some(side) { " in {side.letter} {pieces} " } else { " {pieces} " }
+  ui.canvas(height: :fixed(title_lines), (edit frame) => {
     frame.put(0, 0, (if is_active { "━" } else { "─" }).repeat(frame.columns), line)
     frame.put(1, 0, " {band.title} ", if is_active { active } else { Style {} })
     column = frame.columns - position.size - 1
@@ -41,41 +95,50 @@ pub fn show_title(document: Document, cursor: Cursor, band: Band, place: Str = "
 
 // Each cell has to be a widget of its own. The terminal's cursor is placed afresh after a widget,
 // so a glyph can't move its neighbors, whatever width it gets. That isn't so inside a canvas.
-pub fn cells(scene: Scene, band: Band, row: Row, gutter_width: Size) {
-  document = scene.document
-  ui.label("{position(document, band, row.start)} ".pad_start(gutter_width), style: muted)
+fn cells(scene: Scene, band: Band, grid: any Grid, row: Span, gutter_width: Size) {
+  document = scene.input.document
+  side = scene.side else :a  // The grid of one input is the same for either side.
+  var slot = row.start, start = grid.code_points_in(side, row).start, was_different = false
+  ui.label("{position(document, band, start)} ".pad_start(gutter_width), style: muted)
 
-  var at = 0, start = row.start, was_different = false
-  while at < row.slots.size {
-    slot = row.slots[at]
+  while slot < row.end {
+    is_gap = grid.code_points_in(side, Span { start: slot, end: slot + 1 }).is_empty()
+    is_different = grid.is_different(slot)
 
     // A character's cell spans the slots of those of its code points that are in this row.
-    count = if band is :characters and not slot.is_gap {
-      min(document.character_around(start).end - start, row.slots.size - at)
+    count = if band is :characters and not is_gap {
+      min(document.character_around(start).end - start, row.end - slot)
     } else {
       1
     }
 
-    width = row.slots[at..at + count].sum(it => it.width) - 1
+    width = cell_width(grid, Span { start: slot, end: slot + count })
     var runs = match band {
-      _ if slot.is_gap => [Run { text: "░".repeat(width) }]
+      _ if is_gap => [Run { text: "░".repeat(width) }]
       :bytes => bytes_cell(scene, start)
       :code_points => [code_point_cell(scene, start, width)]
       :characters => [character_cell(scene, Span { start, end: start + count }, width)]
     }
 
-    if slot.is_different {
+    if is_different {
       for edit run in runs { emphasize(edit run.style) }
     }
 
-    show_divider(is_split(document, band, start), was_different, slot.is_different)
+    show_divider(is_split(document, band, start), was_different, is_different)
     ui.styled_text(runs, wraps: false, align: :center, width: :fixed(width))
-    at += count
-    if not slot.is_gap { start += count }
-    was_different = slot.is_different
+    slot += count
+    if not is_gap { start += count }
+    was_different = is_different
   }
 
   show_divider(is_split(document, band, start), was_different, false)
+}
+
+// A cell fills its slots, apart from the divider on its left.
+fn cell_width(grid: any Grid, slots: Span) -> Size {
+  var width = 0
+  for slot in slots.start..slots.end { width += grid.slot_width(slot) }
+  width - 1
 }
 
 // Returns the band's piece at the start of a code point, or the count of them after the last.
@@ -113,12 +176,12 @@ fn emphasize(edit style: Style) {
 }
 
 fn bytes_cell(scene: Scene, code_point: Size) -> List<Run> {
-  bytes = scene.document.code_points.span(code_point)
+  bytes = scene.input.document.code_points.span(code_point)
   var runs = List<Run>()
   for offset in bytes.start..bytes.end {
     if offset > bytes.start { runs.push(Run { text: " " }) }
     runs.push(Run {
-      text: notation.hex(scene.document.bytes[offset..offset + 1]),
+      text: notation.hex(scene.input.document.bytes[offset..offset + 1]),
       style: lit(scene.tint(code_point), scene.light(:bytes, offset)),
     })
   }
@@ -128,7 +191,7 @@ fn bytes_cell(scene: Scene, code_point: Size) -> List<Run> {
 
 fn code_point_cell(scene: Scene, code_point: Size, width: Size) -> Run {
   Run {
-    text: center(code_point_label(scene.document.value(code_point)), width),
+    text: center(code_point_label(scene.input.document.value(code_point)), width),
     style: lit(scene.tint(code_point), scene.light(:code_points, code_point)),
   }
 }
@@ -145,9 +208,9 @@ table code_point_label(value: Value) -> Text {
 }
 
 fn character_cell(scene: Scene, code_points: Span, width: Size) -> Run {
-  document = scene.document
+  document = scene.input.document
   light = scene.light(:characters, document.characters.piece_of(code_points.start))
-  first_odd = scene.stops.nearest(code_points.start - 1, :forward)
+  first_odd = scene.input.stops.nearest(code_points.start - 1, :forward)
   color = if first_odd is some(odd) and code_points.has(odd) { scene.tint(odd) } else { :usual }
   count = code_points.end - code_points.start
   values = List.filled_by(count, at => document.value(code_points.start + at))
@@ -161,12 +224,12 @@ fn center(text: Str, width: Size) -> Text {
 }
 
 fn Scene.light(self, band: Band, piece: Size) -> Light {
-  if @cursor is some(cursor) { cursor.light(@document, band, piece) } else { :off }
+  if @has_cursor { @input.cursor.light(@input.document, band, piece) } else { :off }
 }
 
 pub fn Scene.tint(self, code_point: Size) -> tui.Color {
-  if @document.value(code_point) is :broken(_) { return :red }
-  if @stops.has(code_point) { :yellow } else { :usual }
+  if @input.document.value(code_point) is :broken(_) { return :red }
+  if @input.stops.has(code_point) { :yellow } else { :usual }
 }
 
 // The underline and the reverse video tell the lights apart even without color.

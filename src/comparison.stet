@@ -195,7 +195,7 @@ fn Comparison.row_of(self, code_point: Size) -> Size {
 }
 
 // Returns the code points that the cursor's input has in a row.
-fn Comparison.in_row(self, row: Size) -> Span { @rows.grid.code_points(@side, @rows.slots(row)) }
+fn Comparison.in_row(self, row: Size) -> Span { @rows.grid.code_points_in(@side, @rows.slots(row)) }
 
 pub fn Comparison.cursor_row(self) -> Size {
   require not @is_empty()

@@ -6,33 +6,28 @@ import ./comparison { Comparison }
 import ./document { Band }
 import ./explain
 import ./grid
-import ./partition { Span }
 import ./sides { Side }
 import ./view
 
 // The heading's three rows, and a difference's title and two sides.
 const fixed_rows = 6
 
-// A side's letter, and a space.
-const mark_width = 2
-
 const key_help = "q quit  Enter print  d/D diff  Tab A/B  n/p oddity  ←→ step  ↑↓ band  PgUp PgDn"
 
 // This runs again after every key, so it moves the cursor only inside a handler.
 pub fn show(edit comparison: Comparison) {
   ui.with_size((columns, rows) => {
-    slot_columns = columns - mark_width - gutter(comparison) - 1
-    band_height = ((rows - fixed_rows - sentence_rows(columns)) / 3 - 1) / 2
+    band_lines = rows - fixed_rows - sentence_rows(columns)
     heading(comparison)
     if comparison.is_empty() {
       ui.text("Both inputs are empty.")
-    } else if slot_columns < grid.widest_slot or band_height < 1 {
-      ui.text("The terminal is too small.")
-    } else {
-      comparison.fit(slot_columns)
-      three_bands(comparison, band_height)
+    } else if bands.room(scenes(comparison), columns, band_lines) is some(room) {
+      comparison.fit(room.columns)
+      bands.show(scenes(comparison), comparison.rows, comparison.cursor_row(), room.height)
       explanation(comparison)
-      handle_keys(edit comparison, band_height)
+      handle_keys(edit comparison, room.height)
+    } else {
+      ui.text("The terminal is too small.")
     }
 
     // The list of keys gives way if the explanation needs its row.
@@ -54,10 +49,10 @@ fn handle_keys(edit comparison: Comparison, page_height: Size) {
 }
 
 fn heading(comparison: Comparison) {
-  for side in Side.all {
+  for scene in scenes(comparison) {
     ui.row(() => {
-      mark(comparison, side)
-      view.heading(comparison.inputs.of(side))
+      bands.show_letter(scene)
+      view.heading(scene.input)
     })
   }
 
@@ -75,52 +70,11 @@ fn verdict(comparison: Comparison) -> Text {
   if comparison.lineup.is_rough { "{count} (rough lineup)" } else { count }
 }
 
-fn mark(comparison: Comparison, side: Side) {
-  style = if side == comparison.side { bands.active } else { bands.muted }
-  ui.label(side.letter, style: style, width: :fixed(mark_width))
-}
-
-fn gutter(comparison: Comparison) -> Size {
-  max(bands.gutter(comparison.inputs.a.document), bands.gutter(comparison.inputs.b.document))
-}
-
-fn three_bands(comparison: Comparison, height: Size) {
-  input = comparison.input()
-  visible = comparison.rows.visible(comparison.cursor_row(), height)
-  for band in Band.all {
-    bands.show_title(input.document, input.cursor, band, " in {comparison.side.letter}")
-    ui.column(height: :fixed(2 * height), () => {
-      for index in visible.start..visible.end {
-        for side in Side.all {
-          row = row_of(comparison, side, comparison.rows.slots(index))
-          ui.row(() => {
-            mark(comparison, side)
-            bands.cells(scene(comparison, side), band, row, gutter(comparison))
-          })
-        }
-      }
-    })
-  }
-}
-
-fn scene(comparison: Comparison, side: Side) -> Scene {
-  input = comparison.inputs.of(side)
-  cursor = if side == comparison.side { input.cursor } else { none }
-  Scene { document: input.document.value, stops: input.stops.value, cursor }
-}
-
-fn row_of(comparison: Comparison, side: Side, slots: Span) -> bands.Row {
-  pairing = comparison.rows.grid
-  var row = bands.Row { start: pairing.code_points(side, slots).start, slots: [] }
-  for at in slots.start..slots.end {
-    row.slots.push(bands.Slot {
-      width: pairing.slots[at].width,
-      is_gap: pairing.code_points(side, Span { start: at, end: at + 1 }).is_empty(),
-      is_different: pairing.slots[at].is_different,
-    })
-  }
-
-  row
+fn scenes(comparison: Comparison) -> List<Scene> {
+  [
+    Scene { input: comparison.inputs.a, side: :a, has_cursor: comparison.side is :a },
+    Scene { input: comparison.inputs.b, side: :b, has_cursor: comparison.side is :b },
+  ]
 }
 
 fn explanation(comparison: Comparison) {

@@ -1,6 +1,8 @@
 // A grid puts each code point in a slot. A slot is in the same row and columns of every band, which
 // is what keeps the bands in line. One input is its own grid, and two share a Pairing.
 import ./document { Document }
+import ./partition { Span }
+import ./sides { Side }
 
 // A divider, and four bytes with spaces between them.
 pub const widest_slot = 12
@@ -23,6 +25,13 @@ pub trait Grid: Owned {
   line_end(self, slot: Size) -> Size? uses nothing
     require slot < @slot_count()
     claim if result is some(end) { slot < end <= @slot_count() }
+
+  // Returns that side's code points in these slots. A slot that has none of them is a gap.
+  code_points_in(self, side: Side, slots: Span) -> Span uses nothing
+    require slots.start <= slots.end <= @slot_count()
+
+  is_different(self, slot: Size) -> Bool uses nothing
+    require slot < @slot_count()
 }
 
 // Slot n has code point n, so nothing has to be stored.
@@ -38,6 +47,10 @@ pub Document is Grid {
   fn line_end(self, slot: Size) -> Size? {
     if @char(slot) == '\n' { slot + 1 } else { none }
   }
+
+  fn code_points_in(self, _side: Side, slots: Span) -> Span { slots }
+
+  fn is_different(self, _slot: Size) -> Bool { false }
 }
 
 // Returns the columns that a code point needs, including the divider on its left.

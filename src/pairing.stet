@@ -9,7 +9,7 @@ import ./sides { Both, Side }
 type Width = u8 where it <= widest_slot
 
 // The numbers are small because there's a slot for each code point.
-pub data Slot {
+data Slot {
   before: Both<u32>,  // how many of each input's code points are in earlier slots
   width: Width,
   is_different: Bool,
@@ -21,7 +21,7 @@ pub data Slot {
 }
 
 pub type Pairing {
-  pub readonly slots: List<Slot> = [],
+  slots: List<Slot> = [],
   totals: Both<Size> = Both { a: 0, b: 0 },  // how many of each input's code points have a slot
 }
 
@@ -80,13 +80,6 @@ fn Pairing.count_before(self, side: Side, slot: Size) -> Size {
   if slot < @slots.size { @slots[slot].before.of(side) } else { @totals.of(side) }
 }
 
-// Returns that side's code points in these slots.
-pub fn Pairing.code_points(self, side: Side, slots: Span) -> Span {
-  require slots.start <= slots.end <= @slots.size
-
-  Span { start: @count_before(side, slots.start), end: @count_before(side, slots.end) }
-}
-
 pub fn Pairing.slot_of(self, side: Side, code_point: Size) -> Size {
   require code_point < @totals.of(side)
 
@@ -111,4 +104,10 @@ pub Pairing is Grid {
     while end < @slots.size and not @slots[end].starts_pair { end += 1 }
     end
   }
+
+  fn code_points_in(self, side: Side, slots: Span) -> Span {
+    Span { start: @count_before(side, slots.start), end: @count_before(side, slots.end) }
+  }
+
+  fn is_different(self, slot: Size) -> Bool { @slots[slot].is_different }
 }

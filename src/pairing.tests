@@ -15,7 +15,7 @@ fn paired_rows(a: [u8], b: [u8], columns: Size = 80) -> List<Text> {
       .map(side => {
         var text = ""
         for slot in wrapped.slots(row).start..wrapped.slots(row).end {
-          own = pairing.code_points(side, Span { start: slot, end: slot + 1 })
+          own = pairing.code_points_in(side, Span { start: slot, end: slot + 1 })
           text.add(if own.is_empty() { "-" } else { "{own.start}" })
         }
 
@@ -68,7 +68,7 @@ test "each code point has a slot, which it shares with its match" (changes: List
       end: pairing.slot_of(side, code_point) + 1,
     }
 
-    expect pairing.code_points(side, slot) == Span { start: code_point, end: code_point + 1 }
+    expect pairing.code_points_in(side, slot) == Span { start: code_point, end: code_point + 1 }
     expect pairing.slots[slot.start].width >= code_point_width(own, code_point)
 
     character = own.characters.piece_of(code_point)

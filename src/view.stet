@@ -9,7 +9,6 @@ import ./explain
 import ./glyphs
 import ./input { Input, Move }
 import ./grid
-import ./partition { Span }
 
 // The heading, the explanation's title and the list of keys.
 const fixed_rows = 3
@@ -22,20 +21,18 @@ const key_help = "q quit   Enter print spot   n/p oddity   ←→ step   ↑↓ 
 // This runs again after every key, so it moves the cursor only inside a handler.
 pub fn show(edit inspection: Inspection) {
   ui.with_size((columns, rows) => {
-    // The slots get what's left after the gutter and the last divider.
-    slot_columns = columns - bands.gutter(inspection.input.document) - 1
-    band_height = (rows - fixed_rows - explanation_rows(columns)) / 3 - 1
+    band_lines = rows - fixed_rows - explanation_rows(columns)
     heading(inspection.input)
     if inspection.input.is_empty() {
       ui.text("The file is empty.")
-    } else if slot_columns < grid.widest_slot or band_height < 1 {
-      ui.text("The terminal is too small.")
-    } else {
-      inspection.fit(slot_columns)
-      three_bands(inspection, band_height)
+    } else if bands.room(scenes(inspection), columns, band_lines) is some(room) {
+      inspection.fit(room.columns)
+      bands.show(scenes(inspection), inspection.rows, inspection.cursor_row(), room.height)
       explanation(inspection.input)
       if pressed_move() is some(move) { inspection.apply(move) }
-      if pressed_page() is some(direction) { inspection.turn_page(direction, band_height) }
+      if pressed_page() is some(direction) { inspection.turn_page(direction, room.height) }
+    } else {
+      ui.text("The terminal is too small.")
     }
 
     ui.spacer()
@@ -44,6 +41,8 @@ pub fn show(edit inspection: Inspection) {
 
   if ui.is_pressed(:char('q')) { ui.quit() }
 }
+
+fn scenes(inspection: Inspection) -> List<Scene> { [Scene { input: inspection.input }] }
 
 pub fn explanation_rows(columns: Size) -> Size { explanation_cells.ceil_div(max(columns, 1)) }
 
@@ -73,32 +72,6 @@ pub fn heading(input: Input) {
   })
 }
 
-fn scene(input: Input) -> Scene {
-  Scene { document: input.document.value, stops: input.stops.value, cursor: input.cursor }
-}
-
-fn three_bands(inspection: Inspection, height: Size) {
-  document = inspection.input.document
-  visible = inspection.rows.visible(inspection.cursor_row(), height)
-  for band in Band.all {
-    bands.show_title(document, inspection.input.cursor, band)
-    ui.column(height: :fixed(height), () => {
-      for index in visible.start..visible.end {
-        row = row_of(document, inspection.rows.slots(index))
-        ui.row(() => bands.cells(scene(inspection.input), band, row, bands.gutter(document)))
-      }
-    })
-  }
-}
-
-fn row_of(document: Document, code_points: Span) -> bands.Row {
-  slots = List.filled_by(code_points.size(), at => bands.Slot {
-    width: grid.code_point_width(document, code_points.start + at),
-  })
-
-  bands.Row { start: code_points.start, slots }
-}
-
 // `place` says which input this is, if there are two.
 pub fn explanation(input: Input, place: Str = "") {
   total = input.stops.code_points.size
@@ -120,7 +93,7 @@ pub fn oddity_number(input: Input) -> Text? {
 }
 
 pub fn focus_style(input: Input) -> Style {
-  Style { color: scene(input).tint(input.focus()), bold: true }
+  Style { color: Scene { input }.tint(input.focus()), bold: true }
 }
 
 pub fn explanation_title(title: Str, style: Style) {
