@@ -6,6 +6,7 @@ import ./document { Band, Document }
 import ./glyphs
 import ./grid { Grid, widest_slot }
 import ./input { Input }
+import ./mode { Mode }
 import ./notation
 import ./partition { Span }
 import ./rows { Rows }
@@ -18,7 +19,17 @@ pub const different = Style { color: :magenta, bold: true }
 
 // One input as the screen shows it. It has a side only in a comparison, and nothing in it is lit
 // unless it has the cursor.
-pub data Scene { input: read Input, side: Side? = none, has_cursor: Bool = true }
+pub data Scene { input: read Input, side: Side?, has_cursor: Bool }
+
+pub fn scenes_of(mode: Mode) -> List<Scene> {
+  match mode {
+    :inspecting(inspection) => [Scene { input: inspection.input, side: none, has_cursor: true }]
+    :comparing(comparison) => [
+      Scene { input: comparison.inputs.a, side: :a, has_cursor: comparison.side is :a },
+      Scene { input: comparison.inputs.b, side: :b, has_cursor: comparison.side is :b },
+    ]
+  }
+}
 
 // `columns` is what a row's slots may take, and `height` is how many rows a band shows.
 pub data Room { columns: Size, height: Size }
@@ -30,8 +41,9 @@ const last_divider_width = 1
 const title_lines = 1
 
 // Shares that much of the screen among the bands, or returns none if it's too small for them.
-pub fn room(scenes: [Scene], columns: Size, lines: Int) -> Room? {
-  letters = if scenes.size > 1 { letter_width } else { 0 }
+pub fn room(mode: Mode, columns: Size, lines: Int) -> Room? {
+  scenes = scenes_of(mode)
+  letters = if mode is :comparing(_) { letter_width } else { 0 }
   for_slots = columns - letters - gutter(scenes) - last_divider_width
   band_lines = lines / Band.all.size
 
@@ -51,7 +63,15 @@ fn gutter(scenes: [Scene]) -> Size {
   digits + 2
 }
 
-pub fn show<G: Grid>(scenes: [Scene], rows: Rows<G>, cursor_row: Size, height: Size) {
+pub fn show(mode: Mode, height: Size) {
+  scenes = scenes_of(mode)
+  match mode {
+    :inspecting(inspection) => show_rows(scenes, inspection.rows, inspection.cursor_row(), height)
+    :comparing(comparison) => show_rows(scenes, comparison.rows, comparison.cursor_row(), height)
+  }
+}
+
+fn show_rows<G: Grid>(scenes: [Scene], rows: Rows<G>, cursor_row: Size, height: Size) {
   current = scenes.first_where(scene => scene.has_cursor) else panic("one input has the cursor")
   visible = rows.visible(cursor_row, height)
   gutter_width = gutter(scenes)
@@ -182,7 +202,7 @@ fn bytes_cell(scene: Scene, code_point: Size) -> List<Run> {
     if offset > bytes.start { runs.push(Run { text: " " }) }
     runs.push(Run {
       text: notation.hex(scene.input.document.bytes[offset..offset + 1]),
-      style: lit(scene.tint(code_point), scene.light(:bytes, offset)),
+      style: lit(tint(scene.input, code_point), scene.light(:bytes, offset)),
     })
   }
 
@@ -192,7 +212,7 @@ fn bytes_cell(scene: Scene, code_point: Size) -> List<Run> {
 fn code_point_cell(scene: Scene, code_point: Size, width: Size) -> Run {
   Run {
     text: center(code_point_label(scene.input.document.value(code_point)), width),
-    style: lit(scene.tint(code_point), scene.light(:code_points, code_point)),
+    style: lit(tint(scene.input, code_point), scene.light(:code_points, code_point)),
   }
 }
 
@@ -211,7 +231,12 @@ fn character_cell(scene: Scene, code_points: Span, width: Size) -> Run {
   document = scene.input.document
   light = scene.light(:characters, document.characters.piece_of(code_points.start))
   first_odd = scene.input.stops.nearest(code_points.start - 1, :forward)
-  color = if first_odd is some(odd) and code_points.has(odd) { scene.tint(odd) } else { :usual }
+  color = if first_odd is some(odd) and code_points.has(odd) {
+    tint(scene.input, odd)
+  } else {
+    :usual
+  }
+
   count = code_points.end - code_points.start
   values = List.filled_by(count, at => document.value(code_points.start + at))
   Run { text: center(glyphs.draw(values), width), style: lit(color, light) }
@@ -227,9 +252,9 @@ fn Scene.light(self, band: Band, piece: Size) -> Light {
   if @has_cursor { @input.cursor.light(@input.document, band, piece) } else { :off }
 }
 
-pub fn Scene.tint(self, code_point: Size) -> tui.Color {
-  if @input.document.value(code_point) is :broken(_) { return :red }
-  if @input.stops.has(code_point) { :yellow } else { :usual }
+pub fn tint(input: Input, code_point: Size) -> tui.Color {
+  if input.document.value(code_point) is :broken(_) { return :red }
+  if input.stops.has(code_point) { :yellow } else { :usual }
 }
 
 // The underline and the reverse video tell the lights apart even without color.

@@ -1,26 +1,22 @@
 import codec
 import unicode
-import ./input { Input }
+import extra/tui { Run }
+import ./document { Band }
+import ./explain
+import ./explanation
 import ./samples { Change }
+import ./screens { Step }
 
 const up = "\x1b[A"
 const right = "\x1b[C"
 const page_up = "\x1b[5~"
 const page_down = "\x1b[6~"
 
-fn compare(a: [u8], b: [u8]) -> Comparison {
-  Comparison.new(Input.new("old.txt", a), Input.new("new.txt", b))
-}
-
-fn render(edit session: ui.Session, edit comparison: Comparison) -> tui.Frame {
-  session.render((edit provider) => with ui.View = edit provider { show(edit comparison) })
-}
+const key_help = "q quit  Enter print  d/D diff  Tab A/B  n/p oddity  ←→ step  ↑↓ band  PgUp PgDn"
 
 fn frame_after(a: [u8], b: [u8], keys: Str = "", size: (Int, Int) = (80, 24)) -> tui.Frame {
-  var comparison = compare(a, b), session = ui.Session.new(size)
-  _ = render(edit session, edit comparison)
-  session.send_keys(keys)
-  render(edit session, edit comparison)
+  var screen = screens.compare(a, b, size)
+  screen.press(keys)
 }
 
 fn is_divider(char: Char) -> Bool { char is '│' | '┣' | '╋' | '┫' | '…' }
@@ -185,19 +181,17 @@ test "every byte of each input is shown once, and the rows line up" (
 }
 
 test "a long difference controls nothing, and what follows it is in line at any width" {
-  var comparison = compare("a\x1b[2J\u{202e}\u{5d0}z", "a" + "漢".repeat(30) + "z")
-  var session = ui.Session.new((80, 24))
-  expect comparison.lineup.differences.size == 1
+  var screen = screens.compare("a\x1b[2J\u{202e}\u{5d0}z", "a" + "漢".repeat(30) + "z")
+  expect screen.mode is :comparing(opened) and opened.lineup.differences.size == 1
   for keys in ["", right.repeat(4), right, "\t", page_down, "\x1b[F"] {
-    session.send_keys(keys)
-    text = render(edit session, edit comparison).text()
+    text = screen.press(keys).text()
     expect ["\x1b", "\u{202e}", "\u{5d0}", "?"].all(risky => not text.contains(risky))
   }
 
   for columns in [80, 47, 120] {
-    session.resize((columns, 24))
-    [.., in_a, in_b] = band_rows(render(edit session, edit comparison))[2] else panic("it has rows")
-    expect comparison.rows.count() > 2 and in_a.starts_with("A") and in_a.contains("z")
+    [.., in_a, in_b] = band_rows(screen.resize((columns, 24)))[2] else panic("it has rows")
+    expect screen.mode is :comparing(resized) and resized.rows.count() > 2
+    expect in_a.starts_with("A") and in_a.contains("z")
     expect columns_where(in_a, char => char == 'z') == columns_where(in_b, char => char == 'z')
   }
 }
@@ -289,8 +283,9 @@ test "the longest sentence fits its rows, after the longest number of an oddity"
   }
 
   text = "Oddity 67108864 of 67108864: {longest}"
+  mode = screens.compare("", "").mode
   for columns in 40..=250 {
-    expect tui.wrap([Run { text }], columns).size <= sentence_rows(columns)
+    expect tui.wrap([Run { text }], columns).size <= explanation.sentence_lines(mode, columns)
   }
 }
 
@@ -309,28 +304,17 @@ test "the screen is as README.md shows it" {
   ]
 }
 
-type Step = key(u8) | resize(u8, u8)
-
-test "after any keys and resizes, the selection is on screen" (
+test "after any keys and resizes, a comparison's selection is on screen" (
   changes: List<Change>,
   steps: List<Step>,
 ) {
   (a, b) = samples.join_both(changes)
-  var comparison = compare(a, b), size = (80, 24), session = ui.Session.new(size)
-  _ = render(edit session, edit comparison)
+  var screen = screens.compare(a, b)
   for step in steps.first_items(20) {
-    events = session.active_events()
-    match step {
-      :key(choice) => session.send_event(events[choice % events.size])
-      :resize(columns, rows) => {
-        size = (Int(columns) % 120, Int(rows) % 50)
-        session.resize(size)
-      }
-    }
-
-    frame = render(edit session, edit comparison)
-    if session.has_quit() { return }
-    if size.0 >= 40 and size.1 >= 21 {
+    frame = screen.play(step)
+    if screen.session.has_quit() { return }
+    :comparing(comparison) = screen.mode else panic("the mode never changes")
+    if frame.columns >= 40 and frame.rows >= 21 {
       expect lit(frame).contains("{comparison.side.letter}:[") == (a.size + b.size > 0)
     }
   }
@@ -372,11 +356,10 @@ test "a long block that's added or dropped doesn't bury a later difference" {
 }
 
 fn expect_two_differences(a: Str, b: Str, first: [Str], second: [Str]) {
-  var comparison = compare(a, b), session = ui.Session.new((80, 24))
-  for phrases in [first, second] {
-    screen = render(edit session, edit comparison).text()
-    expect screen.lines()[2].starts_with("2 differences ")
-    for phrase in phrases { expect screen.contains(phrase) }
-    session.send_keys("d")
+  var screen = screens.compare(a, b)
+  for (keys, phrases) in [("", first), ("d", second)] {
+    text = screen.press(keys).text()
+    expect text.lines()[2].starts_with("2 differences ")
+    for phrase in phrases { expect text.contains(phrase) }
   }
 }

@@ -11,8 +11,8 @@ import unix
 import extra/term_ui as ui
 import ./inspection { Inspection }
 import ./comparison { Comparison }
-import ./comparison_view
 import ./input { Input }
+import ./mode { Mode }
 import ./spot
 import ./view
 
@@ -42,7 +42,6 @@ data Options { file: cli.FileOrDash, other: cli.FileOrDash? }
 
 Options is cli.Cli { file as "FILE", other as "OTHER" }
 
-type Mode = inspecting(Inspection) | comparing(Comparison)
 type State { mode: Mode, leaves_spot: Bool = false }
 type Unreadable { message: LogLine }
 
@@ -57,22 +56,10 @@ const time_to_stop = 5s
 
 // Enter does the same in either mode, even on a screen that's too small for the bands.
 fn show(edit state: State) {
-  match edit state.mode {
-    :inspecting(inspection) => view.show(edit inspection)
-    :comparing(comparison) => comparison_view.show(edit comparison)
-  }
-
+  view.show(edit state.mode)
   if ui.is_pressed(:enter) {
     state.leaves_spot = true
     ui.quit()
-  }
-}
-
-// Returns the input that the cursor is in.
-fn Mode.input(self) -> read Input {
-  match self {
-    :inspecting(inspection) => inspection.input
-    :comparing(comparison) => comparison.input()
   }
 }
 

@@ -1,8 +1,14 @@
-// A Session runs the view with no terminal.
 import codec
 import unicode
+import extra/tui
 import ./cursor { Light }
+import ./document { Band }
+import ./explain
+import ./glyphs
+import ./grid
+import ./input { Input }
 import ./samples { Fragment }
+import ./screens { Step }
 
 const up = "\x1b[A"
 const down = "\x1b[B"
@@ -14,10 +20,8 @@ const page_up = "\x1b[5~"
 const page_down = "\x1b[6~"
 
 fn frame_after(bytes: [u8], keys: Str, size: (Int, Int) = (80, 24)) -> tui.Frame {
-  var inspection = Inspection.new("suspect.txt", bytes), session = ui.Session.new(size)
-  _ = session.render((edit provider) => with ui.View = edit provider { show(edit inspection) })
-  session.send_keys(keys)
-  session.render((edit provider) => with ui.View = edit provider { show(edit inspection) })
+  var screen = screens.inspect(bytes, size)
+  screen.press(keys)
 }
 
 // Returns the rows of cells in each band.
@@ -171,9 +175,8 @@ test "every code point's glyph fits its slot" {
 }
 
 test "the file's name gets stand-ins too" {
-  var inspection = Inspection.new("a\x1b\u{202e}b", []), session = ui.Session.new((80, 24))
-  frame = session.render((edit provider) => with ui.View = edit provider { show(edit inspection) })
-  expect frame.text().starts_with("a<ESC><RLO>b")
+  var screen = screens.inspect([], name: "a\x1b\u{202e}b")
+  expect screen.render().text().starts_with("a<ESC><RLO>b")
 }
 
 test "it says when the file is empty, or the terminal is too small" {
@@ -298,9 +301,8 @@ test "after any arrows, the lights and the titles agree with a plain model" (
   // The screen is tall enough for the whole file, whose first character is split if it's narrow.
   bytes = concat(["e\u{301}\u{302}", samples.join(fragments.first_items(6))])
   pieces = owners(bytes)
-  var inspection = Inspection.new("f", bytes), session = ui.Session.new((20 + extra % 60, 110))
+  var screen = screens.inspect(bytes, (20 + extra % 60, 110))
   var active = 2, offset = 0
-  _ = session.render((edit provider) => with ui.View = edit provider { show(edit inspection) })
   for arrow in [Arrow.down] + arrows.first_items(12) {
     match arrow {
       :up => active = max(active - 1, 0)
@@ -309,9 +311,7 @@ test "after any arrows, the lights and the titles agree with a plain model" (
       :right => offset = pieces[active].find(pieces[active][offset] + 1) else offset
     }
 
-    session.send_keys(arrow.keys)
-    frame =
-      session.render((edit provider) => with ui.View = edit provider { show(edit inspection) })
+    frame = screen.press(arrow.keys)
     expect seen_bands(frame) == expected_bands(pieces, active, offset, frame.columns)
   }
 }
@@ -337,13 +337,9 @@ test "the screen is as README.md shows it" {
 }
 
 test "the cursor doesn't move while the terminal is too small" {
-  var inspection = Inspection.new("f", "a\tb".bytes)
-  var session = ui.Session.new(each((15, 24), (80, 11)))
-  _ = session.render((edit provider) => with ui.View = edit provider { show(edit inspection) })
-  session.send_keys(right + "n" + up + end)
-  _ = session.render((edit provider) => with ui.View = edit provider { show(edit inspection) })
-  session.resize((80, 24))
-  frame = session.render((edit provider) => with ui.View = edit provider { show(edit inspection) })
+  var screen = screens.inspect("a\tb", each((15, 24), (80, 11)))
+  _ = screen.press(right + "n" + up + end)
+  frame = screen.resize((80, 24))
   expect lit(frame) == "61 U+0061 [a]"
 }
 
@@ -433,9 +429,9 @@ test "a spare Korean vowel and its final consonant are one character, with one o
 test "an explanation is shown whole" (fragments: List<Fragment>, columns: u8) {
   bytes = samples.join(fragments.first_items(2))
   if bytes.is_empty() { return }
-  inspection = Inspection.new("f", bytes)
+  input = Input.new("f", bytes)
   screen = frame_after(bytes, "", (40 + columns % 90, 18)).text()
-  said = explain.sentence(inspection.input.document, inspection.input.focus())
+  said = explain.sentence(input.document, input.focus())
   expect screen.words().list().join("").contains(said.words().list().join(""))
 }
 
@@ -447,26 +443,22 @@ test "the longest explanations fit the rows that are kept for them" {
     if said.size > longest.size { longest = said }
   }
 
+  mode = screens.inspect("").mode
   for columns in 40..=250 {
     expect tui.wrap([tui.Run { text: longest }], columns).size
-      <= explanation_cells.ceil_div(columns)
+      <= explanation.sentence_lines(mode, columns)
   }
 }
-
-type Step = key(u8) | resize(u8, u8)
 
 test "after a resize, the screen is as if it had always been that size" (
   fragments: List<Fragment>,
   widths: List<u8>,
 ) {
   bytes = concat(["A line that's too long for any of these screens. ", samples.join(fragments)])
-  var inspection = Inspection.new("suspect.txt", bytes), session = ui.Session.new((60, 24))
-  _ = session.render((edit provider) => with ui.View = edit provider { show(edit inspection) })
+  var screen = screens.inspect(bytes, (60, 24))
   for width in [30, 120] + widths.first_items(4) {
     size = (Int(width), 24)
-    session.resize(size)
-    frame =
-      session.render((edit provider) => with ui.View = edit provider { show(edit inspection) })
+    frame = screen.resize(size)
     expect frame.runs() == frame_after(bytes, "", size).runs()
   }
 }
@@ -483,25 +475,13 @@ test "after any keys and resizes, the selection is on screen" (
   fragments: List<Fragment>,
   steps: List<Step>,
 ) {
-  var inspection = Inspection.new("f", samples.join(fragments))
-  var size = (80, 24)
-  var session = ui.Session.new(size)
-  _ = session.render((edit provider) => with ui.View = edit provider { show(edit inspection) })
+  bytes = samples.join(fragments)
+  var screen = screens.inspect(bytes)
   for step in steps.first_items(20) {
-    events = session.active_events()
-    match step {
-      :key(choice) => session.send_event(events[choice % events.size])
-      :resize(columns, rows) => {
-        size = (Int(columns) % 120, Int(rows) % 50)
-        session.resize(size)
-      }
-    }
-
-    frame =
-      session.render((edit provider) => with ui.View = edit provider { show(edit inspection) })
-    if session.has_quit() { return }
-    if size.0 >= 40 and size.1 >= 16 {
-      expect lit(frame).contains("[") == not inspection.input.is_empty()
+    frame = screen.play(step)
+    if screen.session.has_quit() { return }
+    if frame.columns >= 40 and frame.rows >= 16 {
+      expect lit(frame).contains("[") == not bytes.is_empty()
     }
   }
 }
