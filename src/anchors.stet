@@ -24,9 +24,9 @@ type Place = once(Span) | repeated
 fn index_lines(document: Document, part: Span) -> Map<List<u8>, Place> {
   var places = Map<List<u8>, Place>(), start = part.start
   for character in part.start..part.end {
-    if not ends_line(document, character) { continue }
+    if not has_line_feed(document, character) { continue }
     span = Span { start, end: character + 1 }
-    if start == 0 or ends_line(document, start - 1) {
+    if start == 0 or has_line_feed(document, start - 1) {
       line = document.bytes_of(span)
       places[line] = if places.has(line) { :repeated } else { :once(span) }
     }
@@ -37,6 +37,6 @@ fn index_lines(document: Document, part: Span) -> Map<List<u8>, Place> {
   places
 }
 
-fn ends_line(document: Document, character: Size) -> Bool {
+fn has_line_feed(document: Document, character: Size) -> Bool {
   document.character(character).ends_with("\n")
 }

@@ -1,5 +1,6 @@
 // Decides what's drawn for the file's characters. Anything risky gets a labeled stand-in.
 import unicode
+import ./grouping
 import ./troublemakers
 import ./utf8 { Value }
 
@@ -106,7 +107,7 @@ fn label(char: Char) -> Text? {
   // Some terminals merge these with their neighbors and some don't, so they have no sure width.
   match char {
     '\u{1f1e6}'..='\u{1f1ff}' => "flag {Char(u32(char) - 0x1_f1e6 + 0x41)}"
-    '\u{1f3fb}'..='\u{1f3ff}' => "skin tone"
+    _ if grouping.is_skin_tone(char) => "skin tone"
     else => none
   }
 }

@@ -35,8 +35,8 @@ pub fn role(char: Char) -> Role {
     '\n' => :line_feed
     ' '..='~' => :base
     '\u{200d}' => :joiner
-    // The non-joiner, skin tones and tags.
-    '\u{200c}' | '\u{1f3fb}'..='\u{1f3ff}' | '\u{e0020}'..='\u{e007f}' => :mark
+    '\u{200c}' | '\u{e0020}'..='\u{e007f}' => :mark  // the non-joiner and the tags
+    _ if is_skin_tone(char) => :mark
     '\u{1f1e6}'..='\u{1f1ff}' => :flag_letter
     '\u{1100}'..='\u{115f}' | '\u{a960}'..='\u{a97c}' => :hangul_start
     '\u{1160}'..='\u{11a7}' | '\u{d7b0}'..='\u{d7c6}' => :hangul_vowel
@@ -52,6 +52,8 @@ pub fn role(char: Char) -> Role {
     }
   }
 }
+
+pub fn is_skin_tone(char: Char) -> Bool { char is '\u{1f3fb}'..='\u{1f3ff}' }
 
 // These Kirat Rai vowel signs are filed as letters, but NFC merges them with what's before.
 pub fn is_mark_filed_as_letter(char: Char) -> Bool { char is '\u{16d67}' | '\u{16d68}' }

@@ -1,9 +1,13 @@
 // The built-in table of characters that pass for ASCII.
+//
+// A look-alike is judged by its neighbors, which are the nearest letters of any script, up to the
+// first character that's no letter. They aren't its word, as src/words.stet has it: a word has no
+// limit on its length, and ends at a letter that's outside the five alphabets.
 import unicode
 import ./document { Document }
 
 // Returns the ASCII character that the code point passes for. A Greek or Cyrillic letter doesn't
-// count in a word that's plainly in its own script, or half of any Russian text would.
+// count if its neighbors are plainly in its own script, or half of any Russian text would.
 pub fn passes_for(document: Document, code_point: Size) -> Char? {
   char = try document.char(code_point)
   ascii = try twin(char)
@@ -15,11 +19,11 @@ pub fn passes_for(document: Document, code_point: Size) -> Char? {
   }
 }
 
-// How many letters of a word are looked at on each side. It keeps one endless word from taking
+// How many neighbors there can be on each side. It keeps an endless run of letters from taking
 // quadratic time.
 const reach = 16
 
-// Whether the word has no letter of another script, and has one that can't pass for ASCII.
+// Whether no neighbor is of another script, and one of them can't pass for ASCII.
 fn is_at_home(document: Document, code_point: Size, script: unicode.Script) -> Bool {
   own = document.characters.piece_of(code_point)
   var is_plain = false

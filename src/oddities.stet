@@ -48,7 +48,8 @@ pub fn find(document: Document, code_point: Size) -> Oddity? {
   // So is a letter that's out of place.
   claim if document.hosts[code_point] is not none { result is not none }
 
-  // So is a skin tone that doesn't directly follow an emoji.
+  // So is a skin tone that doesn't directly follow an emoji. The claim has its own copy of the
+  // range, so that it checks the code's.
   claim if document.char(code_point) is some('\u{1f3fb}'..='\u{1f3ff}') {
     result is not none
       or document.char(code_point - 1) is some(before) and grouping.role(before) is :pictograph
@@ -73,11 +74,11 @@ pub fn find(document: Document, code_point: Size) -> Oddity? {
   if char is 'A'..='Z' | 'a'..='z' { return out_of_place(document, code_point) }
   if char is '!'..='~' | '\n' { return none }
   if char == ' ' {
-    return if ends_line(document, code_point) { :trailing_space } else { none }
+    return if is_last_in_line(document, code_point) { :trailing_space } else { none }
   }
 
   if troublemakers.find(char) is some(entry) { return :troublemaker(entry) }
-  if char is '\u{1f3fb}'..='\u{1f3ff}' and not follows_emoji(document, code_point) {
+  if grouping.is_skin_tone(char) and not follows_emoji(document, code_point) {
     return :lone_skin_tone
   }
 
@@ -88,7 +89,7 @@ pub fn find(document: Document, code_point: Size) -> Oddity? {
   character = document.character_around(code_point)
   if code_point - character.start > max_attached { return :piled }
   respelling(document, character, code_point)
-    else misplaced_mark(document, character.start, code_point, char)
+    else misplaced_attachment(document, character.start, code_point, char)
     else variant(char)
     else out_of_place(document, code_point)
 }
@@ -118,8 +119,8 @@ pub proof fn oddities_of_ascii(file: Document, code_point: Size) {
   }
 }
 
-// This is the list in NOTES.md. It's written apart from the table of troublemakers, so that a row
-// can't go missing from there.
+// The code points that have to be reported by name. They're listed apart from the table of
+// troublemakers, so that a row can't go missing from there.
 spec fn is_always_odd(code: Int) -> Bool {
   is_control = code is 0..=0x09 | 0x0b..=0x1f | 0x7f..=0x9f | 0x2028 | 0x2029
   is_direction_control = code is 0x61c | 0x200e | 0x200f | 0x202a..=0x202e | 0x2066..=0x2069
@@ -146,7 +147,9 @@ spec fn is_line_end(bytes: [u8], at: Int) -> Bool {
   at == bytes.size or bytes.get(at) is some('\n' | '\r')
 }
 
-fn ends_line(document: Document, code_point: Size) -> Bool {
+// Whether LF, CR or the end of the file comes next. A lone CR counts only here, since a space is as
+// easy to miss before it.
+fn is_last_in_line(document: Document, code_point: Size) -> Bool {
   code_point + 1 == document.code_points.count()
     or document.char(code_point + 1) is some('\n' | '\r')
 }
@@ -171,32 +174,53 @@ fn text_of(document: Document, start: Size, end: Size) -> Str {
   document.bytes[edges[start]..edges[end]].utf8() else panic("a bad sequence stands alone")
 }
 
-// A mark is ordinary on a letter of its own script, as a Hindi vowel sign is, unless it's doubled.
-fn misplaced_mark(document: Document, start: Size, code_point: Size, char: Char) -> Oddity? {
-  is_mark = unicode.category(char) is :nonspacing_mark | :spacing_mark | :enclosing_mark
-    or grouping.is_mark_filed_as_letter(char)
-  if not is_mark and unicode.char_width(char) > 0 { return none }
-
-  if start == code_point {
-    is_korean = grouping.role(char) is :hangul_vowel | :hangul_final
-    return if is_korean { :lone_syllable_part } else { :lone_mark }
-  }
+// Judges a code point that needs something to attach to, in the character that begins at `start`.
+// It's ordinary once on a letter of its own script, as a Hindi vowel sign is. A stacking sign needs
+// a letter after it too.
+fn misplaced_attachment(document: Document, start: Size, code_point: Size, char: Char) -> Oddity? {
+  if not is_attachment(char) { return none }
+  if start == code_point { return lone_attachment(grouping.role(char)) }
 
   base = document.char(start) else panic("a bad sequence stands alone")
-  script = unicode.script(char)
-  if script is :inherited | :common or script != unicode.script(base) { return :added_mark }
-
-  // Either copy of a doubled mark may be built into another code point, so both are taken apart.
-  earlier = unicode.nfd(text_of(document, start, code_point))
-  if unicode.nfd("{char}").char_list().any(part => earlier.contains("{part}")) {
-    return :added_mark
+  if not shares_script(char, base) { return :added_mark }
+  if is_repeated(char, text_of(document, start, code_point)) { return :added_mark }
+  if is_stacker(char) and not can_stack(base, document.char(code_point + 1)) {
+    return :idle_stacker
   }
 
-  is_between_letters = unicode.is_letter(base)
-    and document.char(code_point + 1) is some(next)
-    and unicode.is_letter(next)
-    and unicode.script(next) == script
-  if is_stacker(char) and not is_between_letters { :idle_stacker } else { none }
+  none
+}
+
+// These are the marks, and whatever else has no column of its own, such as a Korean vowel.
+fn is_attachment(char: Char) -> Bool {
+  unicode.category(char) is :nonspacing_mark | :spacing_mark | :enclosing_mark
+    or grouping.is_mark_filed_as_letter(char)
+    or unicode.char_width(char) == 0
+}
+
+table lone_attachment(role: grouping.Role) -> Oddity {
+  :hangul_vowel or :hangul_final => :lone_syllable_part
+  else                           => :lone_mark
+}
+
+// A mark that any script may use, such as an acute accent, is no script's own.
+fn shares_script(mark: Char, base: Char) -> Bool {
+  script = unicode.script(mark)
+  script is not :inherited | :common and script == unicode.script(base)
+}
+
+// Either copy of a mark may be built into another code point, so both are taken apart.
+fn is_repeated(mark: Char, before: Str) -> Bool {
+  earlier = unicode.nfd(before)
+  unicode.nfd("{mark}").char_list().any(part => earlier.contains("{part}"))
+}
+
+// Whether these are two letters of one script.
+fn can_stack(upper: Char, lower: Char?) -> Bool {
+  unicode.is_letter(upper)
+    and lower is some(letter)
+    and unicode.is_letter(letter)
+    and unicode.script(letter) == unicode.script(upper)
 }
 
 // Unicode's invisible stackers. They have no shape, and show only by moving the next letter.

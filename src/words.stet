@@ -1,4 +1,7 @@
 // Finds the letters that are out of place, because their word is in another alphabet.
+//
+// A word is a run of letters of the five alphabets, of any length. src/look_alikes.stet has a
+// separate rule, which doesn't go by words but by a letter's nearest neighbors, of any script.
 import unicode
 import ./grouping
 import ./utf8 { Value }
