@@ -3,7 +3,7 @@ import ./cursor { Direction }
 import ./document { Document }
 import ./matching { is_inside, is_match, matches, trim_end, trim_start, trim_up_to }
 import ./partition { Span }
-import ./search
+import ./route { Route, exact_edits }
 import ./sides { Both, Side }
 
 // A run of edits with no match between them. It has each side's characters, and an empty side lies
@@ -58,7 +58,7 @@ spec fn matches_after(
   matches(a, b, differences[count - 1].a.end, end_a, differences[count - 1].b.end, end_b)
 }
 
-pub fn Lineup.new(a: Document, b: Document, max_edits: Size = search.exact_edits) -> Lineup {
+pub fn Lineup.new(a: Document, b: Document, max_edits: Size = exact_edits) -> Lineup {
   claim lines_up(a, b, result.differences)
   claim if a == b { result.differences.size == 0 }
 
@@ -75,21 +75,21 @@ pub fn Lineup.new(a: Document, b: Document, max_edits: Size = search.exact_edits
   trim_start(a, b, edit rest)
   spec beginning = rest.a.start
   trim_end(a, b, edit rest)
-  route = search.find(a, b, rest, max_edits)
+  route = Route.new(a, b, rest, max_edits)
 
   var differences = List<Difference>()
-  for change in route.edits {
-    // Whatever edits were proposed, all that's been passed outside the differences matches.
+  for mismatch in route.mismatches {
+    // Whatever route was proposed, all that's been passed outside the differences matches.
     invariant lines_up_to(a, b, differences, rest.a.start, rest.b.start)
     invariant beginning == if differences.size > 0 { differences[0].a.start } else { rest.a.start }
 
-    trim_up_to(a, b, edit rest, change)
-    add_edits(a, b, edit differences, edit rest, change.a.size(), change.b.size())
+    trim_up_to(a, b, edit rest, mismatch)
+    add_mismatch(a, b, edit differences, edit rest, mismatch.a.size(), mismatch.b.size())
   }
 
   trim_start(a, b, edit rest)
   if not (rest.a.is_empty() and rest.b.is_empty()) {
-    add_edits(a, b, edit differences, edit rest, rest.a.size(), rest.b.size())
+    add_mismatch(a, b, edit differences, edit rest, rest.a.size(), rest.b.size())
   }
 
   Lineup { differences, is_rough: route.is_rough }
@@ -108,9 +108,9 @@ pub proof fn same_so_far(a: Document, b: Document, count: Size) {
   }
 }
 
-// Takes edited characters off the start of `rest`. If they follow a difference with no match
-// between them, they're part of it.
-fn add_edits(
+// Takes a mismatch off the start of `rest`. If it follows a difference with no match between them,
+// it's part of that difference.
+fn add_mismatch(
   a: Document,
   b: Document,
   edit differences: List<Difference>,
@@ -128,20 +128,20 @@ fn add_edits(
     and differences[0].a.start
       == if (old differences).size > 0 { (old differences)[0].a.start } else { old rest.a.start }
 
-  edited = Both {
+  mismatch = Both {
     a: Span { start: rest.a.start, end: rest.a.start + from_a },
     b: Span { start: rest.b.start, end: rest.b.start + from_b },
   }
 
-  if edit differences.last() is some(last) and last.a.end == edited.a.start {
-    last.a.end = edited.a.end
-    last.b.end = edited.b.end
+  if edit differences.last() is some(last) and last.a.end == mismatch.a.start {
+    last.a.end = mismatch.a.end
+    last.b.end = mismatch.b.end
   } else {
-    differences.push(edited)
+    differences.push(mismatch)
   }
 
-  rest.a.start = edited.a.end
-  rest.b.start = edited.b.end
+  rest.a.start = mismatch.a.end
+  rest.b.start = mismatch.b.end
 }
 
 // Returns how many differences lie wholly before a character of that side.

@@ -77,7 +77,7 @@ test "a lineup has the fewest edits, unless it needs too many and is called roug
   changes: List<Change>,
 ) {
   (a, b) = samples.join_both(changes)
-  expect_like_model(a, b, each(0, 1, 3, search.exact_edits))
+  expect_like_model(a, b, each(0, 1, 3, exact_edits))
 }
 
 test "so does the lineup of every two short words of two letters" {

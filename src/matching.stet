@@ -29,6 +29,11 @@ pub fn is_inside(a: Document, b: Document, rest: Both<Span>) -> Bool {
     and rest.b.start <= rest.b.end <= b.characters.count()
 }
 
+// Returns the size in bytes of a stretch's larger side.
+pub fn most_bytes(a: Document, b: Document, stretch: Both<Span>) -> Size {
+  max(a.bytes_of(stretch.a).size, b.bytes_of(stretch.b).size)
+}
+
 // Takes off the characters that match at the start.
 pub fn trim_start(a: Document, b: Document, edit rest: Both<Span>) {
   proved require is_inside(a, b, rest)
