@@ -7,12 +7,12 @@ import file_details
 import io
 import screen_io { ScreenIo }
 import terminal
-import unix
 import extra/term_ui as ui
 import ./inspection { Inspection }
 import ./comparison { Comparison }
 import ./input { Input }
 import ./mode { Mode }
+import ./sources
 import ./spot
 import ./view
 
@@ -43,13 +43,6 @@ data Options { file: cli.FileOrDash, other: cli.FileOrDash? }
 Options is cli.Cli { file as "FILE", other as "OTHER" }
 
 type State { mode: Mode, leaves_spot: Bool = false }
-type Unreadable { message: LogLine }
-
-// The input is read whole, and takes many times its size in memory.
-const max_mebibytes = 64
-const max_bytes = max_mebibytes * 1024 * 1024
-
-const stdin_paths: List<Text> = ["/dev/stdin", "/dev/fd/0", "/proc/self/fd/0"]
 
 // How long the program has to finish after a signal such as SIGTERM.
 const time_to_stop = 5s
@@ -78,59 +71,15 @@ fn run_on_screen(edit state: State) -> ui.Ending {
   ending
 }
 
-// Returns what a name leads to. If that can't be found out, reading it will say why.
-fn look_up(path: Path) -> unix.Metadata? {
-  file_details.metadata(path, follow: true) catch _ { none }
-}
-
-// A stream can be read only once, so any name for the one on standard input means standard input.
-// A file's own name doesn't. Some shells make their pipes of sockets.
-fn is_stdin(file: cli.FileOrDash) -> Bool {
-  path = file.path() else return true
-  if stdin_paths.has(file.text()) { return true }
-  named = look_up(path) else return false
-  stdin = look_up("/dev/stdin") else return false
-  (named.device, named.inode) == (stdin.device, stdin.inode)
-    and (stdin.kind is :pipe | :socket or Terminal.is_terminal(:input))
-}
-
-// These are Linux's numbers for /dev/tty and for the pseudo-terminals.
-fn is_terminal(path: Path) -> Bool {
-  named = look_up(path) else return false
-  named.kind is :char_device and (named.major, named.minor) is (5, 0) | (136..=143, _)
-}
-
-// Returns the path to read, or none for standard input. That isn't read by its path, because the
-// terminal takes its place as the source of keys only once it has been read to its end.
-fn locate(file: cli.FileOrDash) -> Path? {
-  source = if is_stdin(file) { none } else { file.path() }
-  is_typed = if source is some(path) { is_terminal(path) } else { Terminal.is_terminal(:input) }
-  if not is_typed { return source }
-  fail Unreadable {
-    message: "{file.text()}: a terminal may change text, so pipe it in or save it to a file",
-  }
-}
-
-fn read_input(name: Str, source: Path?) -> List<u8> {
-  {
-    if source is some(path) { return io.read(path, max_bytes) }
-    io.read_stdin(max_bytes)
-  } catch e {
-    if e.reason is not :too_large { fail Unreadable { message: "{e}" } }
-    fail Unreadable { message: "{name}: over the limit of {max_mebibytes} MiB ({max_bytes} bytes)" }
-  }
-}
-
 // Both inputs are located before either is read, and read before either is opened, so that a
 // refusal comes quickly.
 fn open(options: Options) -> Mode {
-  name = options.file.text()
-  source = locate(options.file)
-  other = options.other else return :inspecting(Inspection.new(name, read_input(name, source)))
-  other_source = locate(other)
-  bytes = read_input(name, source)
-  other_bytes = read_input(other.text(), other_source)
-  :comparing(Comparison.new(Input.new(name, bytes), Input.new(other.text(), other_bytes)))
+  a = sources.locate(options.file)
+  other = options.other else return :inspecting(Inspection.new(a.name, a.read()))
+  b = sources.locate(other)
+  bytes_a = a.read()
+  bytes_b = b.read()
+  :comparing(Comparison.new(Input.new(a.name, bytes_a), Input.new(b.name, bytes_b)))
 }
 
 // Call this once the terminal has been put back, or the lines would go away with the screen.
@@ -144,7 +93,7 @@ fn leave_spot(input: Input) -> u8 {
 
 fn main() -> u8 {
   options = cli.read<Options>("inspect") catch e { return cli.report(e) }
-  if options.other is some(other) and is_stdin(other) and is_stdin(options.file) {
+  if options.other is some(other) and sources.is_stdin(other) and sources.is_stdin(options.file) {
     return cli.report(cli.invalid("inspect", "standard input can be only one of the two"))
   }
 
