@@ -6,11 +6,7 @@ import ./explain
 import ./explanation
 import ./samples { Change }
 import ./screens { Step }
-
-const up = "\x1b[A"
-const right = "\x1b[C"
-const page_up = "\x1b[5~"
-const page_down = "\x1b[6~"
+import ./keyboard { end, page_down, page_up, right, tab, up }
 
 const key_help = "q quit  Enter print  d/D diff  Tab A/B  n/p oddity  ←→ step  ↑↓ band  PgUp PgDn"
 
@@ -60,7 +56,7 @@ test "the heading has each input's name, counts and oddities, and the verdict" {
     "1 difference 0 oddities in A, 1 in B",
   ]
   expect frame_after("a\u{200b}", "a\u{200b}").text().contains("\nIdentical ")
-  expect frame_after("", "", "d\t").text().contains("\nIdentical ")
+  expect frame_after("", "", "d" + tab).text().contains("\nIdentical ")
   expect frame_after("a".repeat(2001), "b".repeat(2001)).text().contains("(rough lineup)")
   expect not frame_after("a".repeat(2000), "b".repeat(2000)).text().contains("rough")
 }
@@ -129,18 +125,18 @@ test "the keys and the lights work in the cursor's input, which the titles name"
     ("", "in A at 0", "A:49 A:U+0049 A:[I]"),
     ("d", "in B at 8", "B:20 B:U+0020 B:[]"),
     ("dd", "in B at 0", "B:6C B:U+006C B:[l]"),
-    ("\x1b[FD", "in B at 8", "B:20 B:U+0020 B:[]"),
-    ("\x1b[6~", "in A at 14", "A:65 A:U+0065 A:[e]"),
-    ("d\x1b[C\x1b[C", "in B at 10", "B:6F B:U+006F B:[o]"),
-    ("d\x1b[C\x1b[C\t", "in A at 9", "A:6F A:U+006F A:[o]"),
-    ("d\x1b[C\x1b[C\x1b[A\t\t", "in B at 10", "B:6F B:[U+006F] B:o"),
+    ("{end}D", "in B at 8", "B:20 B:U+0020 B:[]"),
+    (page_down, "in A at 14", "A:65 A:U+0065 A:[e]"),
+    ("d{right}{right}", "in B at 10", "B:6F B:U+006F B:[o]"),
+    ("d{right}{right}{tab}", "in A at 9", "A:6F A:U+006F A:[o]"),
+    ("d{right}{right}{up}{tab}{tab}", "in B at 10", "B:6F B:[U+006F] B:o"),
   )
   frame = frame_after(a, b, keys)
   expect place(frame) == expected_place and lit(frame) == expected_lit
 }
 
 test "Tab keeps the byte of a matched character" {
-  expect lit(frame_after("漢", "x漢", right + up + up + right + right + "\t"))
+  expect lit(frame_after("漢", "x漢", right + up + up + right + right + tab))
     == "A:[A2] A:U+6F22 A:漢"
 }
 
@@ -183,7 +179,7 @@ test "every byte of each input is shown once, and the rows line up" (
 test "a long difference controls nothing, and what follows it is in line at any width" {
   var screen = screens.compare("a\x1b[2J\u{202e}\u{5d0}z", "a" + "漢".repeat(30) + "z")
   expect screen.mode is :comparing(opened) and opened.lineup.differences.size == 1
-  for keys in ["", right.repeat(4), right, "\t", page_down, "\x1b[F"] {
+  for keys in ["", right.repeat(4), right, tab, page_down, end] {
     text = screen.press(keys).text()
     expect ["\x1b", "\u{202e}", "\u{5d0}", "?"].all(risky => not text.contains(risky))
   }
@@ -254,7 +250,7 @@ test "an oddity gets its number and its sentence, in a difference or out of one"
   inside = explained(frame_after("ab", "a\u{200b}b"))
   expect inside[0] == "Difference 1 of 1: only in B"
   expect inside[3..].join(" ") == "Oddity 1 of 1: {sentence} {key_help}"
-  expect explained(frame_after("ab", "a\u{200b}b", "\tn"))[0] == "No oddities found in A"
+  expect explained(frame_after("ab", "a\u{200b}b", tab + "n"))[0] == "No oddities found in A"
   expect explained(frame_after("a\u{200b}", "a\u{200b}", "d"))[0]
     == "1 oddity elsewhere in A: press n"
   expect explained(frame_after("a\u{200b}", "a\u{200b}", "n"))[..2] == ["Oddity 1 of 1", sentence]
@@ -320,9 +316,9 @@ test "after any keys and resizes, a comparison's selection is on screen" (
   }
 }
 
-fn numbered_lines(start: Size, end: Size) -> Text {
+fn numbered_lines(start: Size, stop: Size) -> Text {
   var text = ""
-  for number in start..end {
+  for number in start..stop {
     text.add("{number}: {(number * 2_654_435_761 % 4_294_967_296).hex(1)}\n")
   }
 

@@ -63,10 +63,9 @@ test "every Korean syllable is one character, whole or in parts" {
 test "a joiner doesn't join letters" { expect characters("a\u{200d}b") == ["a\u{200d}", "b"] }
 
 test "every mark, skin tone and tag joins a letter, and no control takes a mark" {
-  for code in 0..=0x10_ffff {
-    char = Char.of(u32(code)) else continue
+  for char in samples.all_chars() {
     category = unicode.category(char)
-    if category.label.starts_with("M") or code is 0x1_f3fb..=0x1_f3ff | 0xe_0020..=0xe_007f {
+    if category.label.starts_with("M") or Int(char) is 0x1_f3fb..=0x1_f3ff | 0xe_0020..=0xe_007f {
       expect characters("a{char}").size == 1
     } else if category is :control | :format | :line_separator | :paragraph_separator {
       expect characters("{char}\u{301}").size == if char is '\u{200c}' | '\u{200d}' { 1 } else { 2 }

@@ -151,8 +151,7 @@ test "no sentence repeats anything risky from the file" (fragments: List<Fragmen
 }
 
 test "it admits to every code point that has no meaning, and to every one that it can't name" {
-  for code in 0..=0x10_ffff {
-    char = Char.of(u32(code)) else continue
+  for char in samples.all_chars() {
     if char is ' '..='~' or troublemakers.find(char) is not none { continue }
     has_no_meaning = unicode.category(char) is :unassigned | :private_use
     if has_no_meaning { expect glyphs.safe_text("{char}") == "<?>" }
@@ -208,15 +207,14 @@ test "a spare part of a Korean syllable is called that" {
 }
 
 test "whatever can join a character is reported if it's astray, and only a mark is called one" {
-  for code in 0..=0x10_ffff {
-    char = Char.of(u32(code)) else continue
+  for char in samples.all_chars() {
     if glyphs.is_unknown(char) { continue }
     if count_characters("a{char}\u{1112}{char}\u{d558}{char}") == 6 { continue }
 
     // Two vowel signs combine with what's before them, though Unicode files them as letters.
-    is_mark = unicode.category(char).label.starts_with("M") or code is 0x1_6d67 | 0x1_6d68
+    is_mark = unicode.category(char).label.starts_with("M") or Int(char) is 0x1_6d67 | 0x1_6d68
     for at, text in ["{char}", "1{char}"] {
-      [(stop, said)] = reports(text) else panic("U+{code.hex(4)} should be one oddity")
+      [(stop, said)] = reports(text) else panic("{code(Int(char))} should be one oddity")
       expect stop == at
       if said.contains("combining mark") { expect is_mark }
     }

@@ -1,3 +1,5 @@
+import ./samples
+
 test "ordinary text is drawn as it is" { expect safe_text("a é漢👍ж") == "a é漢👍ж" }
 
 test "controls and invisible characters get stand-ins" {
@@ -34,8 +36,7 @@ test "a mark is drawn only on a character that has room for it" {
 }
 
 test "by itself, every code point is printable and takes up room" {
-  for code in 0..=0x10_ffff {
-    char = Char.of(u32(code)) else continue
+  for char in samples.all_chars() {
     glyph = draw([:valid(char)])
     expect glyph.char_list()
       .all(drawn => unicode.is_printable(drawn) and not drawn.is_unsafe_to_print())
@@ -51,18 +52,14 @@ test "nothing in a right-to-left script is drawn as it is" {
     Nbat Nkoo Orkh Ougr Palm Phli Phlp Phnx Prti Rohg Samr Sarb Sidt Sogd Sogo Syrc Thaa Yezi
     """
   for script in scripts.words() {
-    ranges = unicode.property_ranges("Script={script}") else panic("Unicode has this script")
-    for range in ranges.chunks(2) {
-      for code in range[0]..=range[1] { expect safe_text("a{Char(u32(code))}").is_ascii() }
-    }
+    for char in samples.chars_with("Script={script}") { expect safe_text("a{char}").is_ascii() }
   }
 }
 
 test "every flag letter and skin tone gets a stand-in" {
-  name = each("Regional_Indicator", "Emoji_Modifier")
-  ranges = unicode.property_ranges(name) else panic("Unicode has this property")
-  [first, last] = ranges else panic("it's one range")
-  for code in first..=last { expect safe_text("{Char(u32(code))}").is_ascii() }
+  chars = samples.chars_with(each("Regional_Indicator", "Emoji_Modifier"))
+  expect not chars.is_empty()
+  for char in chars { expect safe_text("{char}").is_ascii() }
 }
 
 test "printed text has stand-ins for commands, direction marks and bad sequences" {
@@ -78,11 +75,10 @@ test "printed text keeps what only the bands have to replace" {
 
 // This goes by Unicode's properties, where the code goes by the table of troublemakers.
 test "every code point is printed as it is, unless it's a control other than tab" {
-  directions = unicode.property_ranges("Bidi_Control") else panic("Unicode has this property")
-  for code in 0..=0x10_ffff {
-    char = Char.of(u32(code)) else continue
+  directions = samples.chars_with("Bidi_Control")
+  for char in samples.all_chars() {
     is_control = unicode.category(char) is :control | :line_separator | :paragraph_separator
-      or directions.chunks(2).any(range => range[0] <= code <= range[1])
+      or directions.has(char)
     printed = printable("{char}")
     if is_control and char != '\t' {
       expect printed.starts_with("<") and printed.bytes.all(byte => ' ' <= byte <= '~')

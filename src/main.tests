@@ -3,6 +3,7 @@ import sockets { FakeSignals }
 import system { FakeDisk, FakeEnv, FakeLog, FakeStdin, FakeStdout }
 import unix { FakeTerminal }
 import extra/tui
+import ./keyboard { ctrl_c, end, enter, left, right, tab, up }
 
 fn disk_with_suspect() -> FakeDisk {
   var disk = FakeDisk.new()
@@ -40,9 +41,19 @@ test "the file is read as it is, with nothing trimmed or converted" {
   expect main() == 0 and last_screen(Stdout.out, 80).contains(" 9 bytes")
 }
 
+const commands: List<Text> = [
+  "\x1b]0;",
+  "\x1b[9J",
+  "\x1bc",
+  "\u{9b}",
+  "\x07",
+  "\x0e",
+  "\x08",
+  "\u{202e}",
+]
+
 test "commands in the file never reach the terminal" {
   run_as_written()
-  commands = ["\x1b]0;", "\x1b[9J", "\x1bc", "\u{9b}", "\x07", "\x0e", "\x08", "\u{202e}"]
   Fs.files["suspect.txt"] = copy commands.join("").bytes
   for second in 1..=12 { Stdin.after(1s * second, "n") }
   Stdin.after(20s, "q")
@@ -65,7 +76,7 @@ test "the rows are wrapped again each time that the terminal is resized" {
 
 test "Ctrl-C isn't a success" {
   run_as_written()
-  Stdin.after(1s, "\x03")
+  Stdin.after(1s, ctrl_c)
   expect main() == 130
 }
 
@@ -106,7 +117,7 @@ test "given two names, it compares them, and q exits with 0 whether or not they 
   (other, verdict) = each(("paypal", "1 difference"), ("pay\u{200b}pal", "Identical"))
   Env.arguments = ["suspect.txt", "other.txt"]
   Fs.files["other.txt"] = copy other.bytes
-  Stdin.after(1s, "\t")
+  Stdin.after(1s, tab)
   Stdin.after(2s, "q")
   expect main() == 0 and Terminal.mode is :normal
   screen = last_screen(Stdout.out, 80)
@@ -116,7 +127,6 @@ test "given two names, it compares them, and q exits with 0 whether or not they 
 
 test "commands in either input never reach the terminal" {
   run_as_written()
-  commands = ["\x1b]0;", "\x1b[9J", "\x1bc", "\u{9b}", "\x07", "\x0e", "\x08", "\u{202e}"]
   Fs.files["\x1bc"] = copy commands.join("").bytes
   Env.arguments = if each(true, false) {
     ["\x1bc", "suspect.txt"]
@@ -125,7 +135,7 @@ test "commands in either input never reach the terminal" {
   }
 
   for second in 1..=24 {
-    Stdin.after(1s * second, if second == 12 { "\t" } else { "n" })
+    Stdin.after(1s * second, if second == 12 { tab } else { "n" })
   }
 
   Stdin.after(30s, "q")
@@ -152,12 +162,6 @@ test "so are three names" {
   Env.arguments = ["suspect.txt", "suspect.txt", "suspect.txt"]
   expect main() == 2
 }
-
-const up = "\x1b[A"
-const right = "\x1b[C"
-const left = "\x1b[D"
-const end = "\x1b[F"
-const enter = "\r"
 
 // Returns what was printed after the terminal was put back.
 fn left_behind() -> Text {
@@ -196,12 +200,12 @@ test "Enter works while the terminal is too small" {
 }
 
 test "q prints nothing, even with Enter right behind it" {
-  expect printed_after([("f.txt", "one\np\u{430}ypal.com\nsix\n")], each("nq", "nq\r")) == ""
+  expect printed_after([("f.txt", "one\np\u{430}ypal.com\nsix\n")], "nq" + each("", enter)) == ""
 }
 
 test "Ctrl-C prints nothing" {
   run_as_written()
-  Stdin.after(1s, each("n\x03", "n\x03\r"))
+  Stdin.after(1s, "n" + ctrl_c + each("", enter))
   expect main() == 130 and left_behind() == ""
 }
 
@@ -250,7 +254,7 @@ test "in a comparison, the spot is in the cursor's input" {
   files = [("old.txt", "one\ntwo\nsix\n"), ("new.txt", "one\nadd\ntwo\nsit\n")]
   (keys, printed) = each(
     ("d", "new.txt:4:3: U+0074 is the ASCII character t\nsit\n"),
-    ("d\t", "old.txt:3:3: U+0078 is the ASCII character x\nsix\n"),
+    ("d" + tab, "old.txt:3:3: U+0078 is the ASCII character x\nsix\n"),
   )
   expect printed_after(files, keys + enter) == printed
 }
@@ -261,7 +265,7 @@ test "at 80 columns, a comparison's keys work from 18 rows up" {
     (18, "b.txt:1:1: U+0061 is the ASCII character a\nac\n"),
   )
   resize_to(80, rows)
-  expect printed_after([("a.txt", "ab"), ("b.txt", "ac")], left + "\t" + enter) == printed
+  expect printed_after([("a.txt", "ab"), ("b.txt", "ac")], left + tab + enter) == printed
   expect last_screen(Stdout.out, 80).contains("The terminal is too small.") == (rows == 17)
 }
 
@@ -271,7 +275,7 @@ test "with nothing but empty input, Enter quits and prints nothing" {
 
 test "if only one input is empty, the spot is in the other" {
   files = each([("f.txt", "x"), ("g.txt", "")], [("g.txt", ""), ("f.txt", "x")])
-  expect printed_after(files, "\t" + enter) == "f.txt:1:1: U+0078 is the ASCII character x\nx\n"
+  expect printed_after(files, tab + enter) == "f.txt:1:1: U+0078 is the ASCII character x\nx\n"
 }
 
 test "commands in the line or the name are printed as stand-ins" {

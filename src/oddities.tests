@@ -36,8 +36,7 @@ test "the code point that spoils a spelling is reported, and not a mark beside i
 }
 
 test "a character that's stored in pieces is an oddity, however it's split" {
-  for code in 0..=0x10_ffff {
-    char = Char.of(u32(code)) else continue
+  for char in samples.all_chars() {
     parts = unicode.nfd("{char}")
     for (at, _) in unicode.char_indices(parts) {
       text = unicode.nfc(parts[..at]) + unicode.nfc(parts[at..])
@@ -73,8 +72,7 @@ test "a code point is blamed for a spelling only if normalizing changes it" {
 }
 
 test "NFKC is said to be needed only where NFC isn't enough" {
-  for code in 0..=0x10_ffff {
-    char = Char.of(u32(code)) else continue
+  for char in samples.all_chars() {
     if unicode.nfkc("{char}") == "{char}" { continue }
     for text in ["{char}", "{char}\u{301}", "\u{f40}\u{f73}{char}"] {
       for (at, oddity) in found(text) {
@@ -85,8 +83,7 @@ test "NFKC is said to be needed only where NFC isn't enough" {
 }
 
 test "every code point that NFC or NFKC would change is an oddity" {
-  for code in 0..=0x10_ffff {
-    char = Char.of(u32(code)) else continue
+  for char in samples.all_chars() {
     if unicode.nfc("{char}") != "{char}" or unicode.nfkc("{char}") != "{char}" {
       expect stops("{char}") == [0]
     }
@@ -102,9 +99,8 @@ test "a Korean vowel or final consonant is odd if the syllable has no place for 
 
 test "a skin tone passes directly after any emoji, and not with anything between them" {
   tone = Char(u32(each(0x1_f3fb..=0x1_f3ff)))
-  ranges = unicode.property_ranges("Extended_Pictographic") else panic("Unicode has this property")
-  for range in ranges.chunks(2) {
-    for code in range[0]..=range[1] { expect not stops("{Char(u32(code))}{tone}").has(1) }
+  for emoji in samples.chars_with("Extended_Pictographic") {
+    expect not stops("{emoji}{tone}").has(1)
   }
 
   for between in "a#\n漢\u{301}\u{200d}\u{2192}\u{fe0f}\u{1f1fa}\u{1f3fb}\u{e0041}".chars {
@@ -176,8 +172,7 @@ test "in any text, the letters that are odd are those that a plain model finds o
 }
 
 test "every letter of the five alphabets is odd in a word of any other" {
-  for code in 0..=0x10_ffff {
-    char = Char.of(u32(code)) else continue
+  for char in samples.all_chars() {
     script = unicode.script(char)
     if not unicode.is_letter(char) { continue }
     if script is not :latin | :greek | :cyrillic | :armenian | :cherokee { continue }
@@ -189,13 +184,12 @@ test "every letter of the five alphabets is odd in a word of any other" {
 }
 
 test "a word goes on past a mark or a letter of no script, and anything else ends it" {
-  for code in 0..=0x10_ffff {
-    char = Char.of(u32(code)) else continue
+  for char in samples.all_chars() {
     script = unicode.script(char)
 
     // Joiners, skin tones and tags go with the letter before them, as marks do.
     goes_on = is_mark(char)
-      or code is 0x200c | 0x200d | 0x1_f3fb..=0x1_f3ff | 0xe_0020..=0xe_007f
+      or Int(char) is 0x200c | 0x200d | 0x1_f3fb..=0x1_f3ff | 0xe_0020..=0xe_007f
       or unicode.is_letter(char)
         and script is :common | :latin | :greek | :cyrillic | :armenian | :cherokee
     expect stops("zzz{char}ж").has(4) == goes_on
@@ -231,8 +225,7 @@ test "a doubled mark is odd even if the first is built into its letter" {
 // Returns the first letter of each script, by the script's name.
 fn first_letters() -> Map<Text, Char> {
   var letters = Map<Text, Char>()
-  for code in 0..=0x10_ffff {
-    char = Char.of(u32(code)) else continue
+  for char in samples.all_chars() {
     if unicode.is_letter(char) and not letters.has(unicode.script(char).name) {
       letters[unicode.script(char).name] = char
     }
@@ -245,8 +238,7 @@ fn is_mark(char: Char) -> Bool { unicode.category(char).label.starts_with("M") }
 
 test "no mark passes twice on one letter, however either copy is spelled" {
   letters = first_letters()
-  for code in 0..=0x10_ffff {
-    char = Char.of(u32(code)) else continue
+  for char in samples.all_chars() {
     for mark in unicode.nfd("{char}").char_list().filter(is_mark) {
       letter = letters.get(unicode.script(char).name) else 'a'
       expect stops("{letter}{char}{mark}") != []
@@ -256,8 +248,7 @@ test "no mark passes twice on one letter, however either copy is spelled" {
 }
 
 test "no mark passes on an ASCII letter, digit or space" {
-  for code in 0..=0x10_ffff {
-    char = Char.of(u32(code)) else continue
+  for char in samples.all_chars() {
     if not is_mark(char) { continue }
     for base in "a1 ".chars { expect stops("{base}{char}") == [1] }
   }
@@ -289,14 +280,9 @@ test "a sign that stacks letters is odd unless it has a letter to stack" {
 
 test "whatever of its script is on each side, a stacking sign passes only between letters" {
   [letter, stacker] = each(stackers).char_list() else panic("it's a pair")
-  ranges = unicode.property_ranges("Script={unicode.script(letter).label}")
-    else panic("Unicode has this script")
-  for range in ranges.chunks(2) {
-    for code in range[0]..=range[1] {
-      other = Char(u32(code))
-      for text in ["{other}{stacker}{letter}", "{letter}{stacker}{other}"] {
-        if not unicode.is_letter(other) { expect stops(text) != [] }
-      }
+  for other in samples.chars_with("Script={unicode.script(letter).label}") {
+    for text in ["{other}{stacker}{letter}", "{letter}{stacker}{other}"] {
+      if not unicode.is_letter(other) { expect stops(text) != [] }
     }
   }
 }
@@ -306,8 +292,7 @@ test "a sign that stacks letters is odd after a digit or a full stop of its scri
 }
 
 test "after a letter, every code point that takes no room or isn't printable is an oddity" {
-  for code in 0..=0x10_ffff {
-    char = Char.of(u32(code)) else continue
+  for char in samples.all_chars() {
     if char == '\n' or unicode.is_printable(char) and unicode.char_width(char) > 0 { continue }
     expect stops("a{char}") == [1]
   }
@@ -315,8 +300,7 @@ test "after a letter, every code point that takes no room or isn't printable is 
 
 test "every invisible code point is an oddity, even after a letter of its own script" {
   letters = first_letters()
-  for code in 0..=0x10_ffff {
-    char = Char.of(u32(code)) else continue
+  for char in samples.all_chars() {
     if char is '\n' | ' ' { continue }
     if unicode.is_default_ignorable(char) or unicode.category(char) is :format or char.is_space() {
       letter = letters.get(unicode.script(char).name) else 'a'

@@ -4,6 +4,7 @@ import extra/tui
 import server/scenarios { HostProcess, start_command, write_file }
 import ./main
 import ./samples { Fragment }
+import ./keyboard { end, up }
 
 // Returns what's on the screen at first and after each key, and then quits. The input's name is
 // left out.
@@ -29,7 +30,7 @@ test "whatever is piped in opens as a file of the same bytes does, and the keys 
   run_as_written()
   name = ["-", "/dev/stdin", "/dev/fd/0", "/proc/self/fd/0"][choice % 4]
   bytes = samples.join(fragments)
-  keys = ["n", "\x1b[A", "\x1b[F"]
+  keys = ["n", up, end]
   scenarios.run(main.main, autostart: false, () => {
     write_file("saved", bytes)
     expect screens(start_command(name, piped_input: bytes, has_terminal: true), name, keys)

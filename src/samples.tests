@@ -1,6 +1,26 @@
-// Generated files for the tests. Random bytes are seldom interesting, so these mix them with known
-// trouble.
+// Inputs for the tests.
+import unicode
 
+// Returns every code point but the surrogates, in order.
+pub fn all_chars() -> List<Char> { chars_in([0, 0xd7ff, 0xe000, 0x10_ffff]) }
+
+// Returns the code points that have a Unicode property, such as "Script=Greek".
+pub fn chars_with(property: Str) -> List<Char> {
+  chars_in(unicode.property_ranges(property) else panic("Unicode has this property"))
+}
+
+// `ranges` has the first and last code point of each range.
+fn chars_in(ranges: [Int]) -> List<Char> {
+  var chars = List<Char>()
+  for range in ranges.chunks(2) {
+    for code in range[0]..=range[1] { chars.push(Char(u32(code))) }
+  }
+
+  chars
+}
+
+// A piece of a generated file. Random bytes are seldom interesting, so they're mixed with known
+// trouble.
 pub type Fragment = byte(u8) | char(Char) | tricky(u8) | broken(u8)
 
 const tricky: List<Text> = [

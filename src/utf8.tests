@@ -1,3 +1,5 @@
+import ./samples
+
 fn is_broken(bytes: [u8], size: Int, fault: Fault) -> Bool {
   decode(bytes, 0) == Sequence { size, value: :broken(fault) }
 }
@@ -59,8 +61,8 @@ test "it agrees with the standard library's decoder" {
 
 test "a sequence is called truncated exactly when it's the start of what the library writes" {
   var starts = Set<List<u8>>()
-  for code in 0..=0x10_ffff {
-    text = "{Char.of(u32(code)) else continue}"
+  for char in samples.all_chars() {
+    text = "{char}"
     for size in 1..text.size { starts.add(copy text.bytes[..size]) }
   }
 

@@ -9,15 +9,7 @@ import ./grid
 import ./input { Input }
 import ./samples { Fragment }
 import ./screens { Step }
-
-const up = "\x1b[A"
-const down = "\x1b[B"
-const right = "\x1b[C"
-const left = "\x1b[D"
-const home = "\x1b[H"
-const end = "\x1b[F"
-const page_up = "\x1b[5~"
-const page_down = "\x1b[6~"
+import ./keyboard { down, end, home, left, page_down, page_up, right, up }
 
 fn frame_after(bytes: [u8], keys: Str, size: (Int, Int) = (80, 24)) -> tui.Frame {
   var screen = screens.inspect(bytes, size)
@@ -135,13 +127,12 @@ fn expect_in_line(frame: tui.Frame) {
 test "the bands line up on an emulator, with each character next to its neighbors" {
   set_time_limit(120s)
   var chars = List<Char>()
-  for code in 0..=0x10_ffff {
-    char = Char.of(u32(code)) else continue
+  for char in samples.all_chars() {
     if glyphs.is_unknown(char) or char is '│' | '…' { continue }
 
     // These are most of Unicode, and all alike, so a sample stands for them.
     is_alike = unicode.script(char) is :han | :tangut or char is '\u{ac00}'..='\u{d7a3}'
-    if not is_alike or code % 100 == 0 { chars.push(char) }
+    if not is_alike or Int(char) % 100 == 0 { chars.push(char) }
   }
 
   // A band has 33 rows of at least 12 slots, so each screen holds all of its characters.
@@ -167,8 +158,7 @@ test "the bands stay in line on a terminal that gives a character another width"
 }
 
 test "every code point's glyph fits its slot" {
-  for code in 0..=0x10_ffff {
-    char = Char.of(u32(code)) else continue
+  for char in samples.all_chars() {
     slot = grid.code_point_width(document.Document.new("{char}".bytes), 0)
     expect tui.display_width(glyphs.safe_text("{char}")) < slot
   }
@@ -287,10 +277,10 @@ fn expected_bands(pieces: [List<Int>], active: Int, offset: Int, columns: Int) -
 }
 
 table Arrow | keys: Str {
-  left      | "\x1b[D"
-  right     | "\x1b[C"
-  up        | "\x1b[A"
-  down      | "\x1b[B"
+  left      | keyboard.left
+  right     | keyboard.right
+  up        | keyboard.up
+  down      | keyboard.down
 }
 
 test "after any arrows, the lights and the titles agree with a plain model" (
