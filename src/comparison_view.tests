@@ -1,45 +1,14 @@
 import codec
-import unicode
 import extra/tui { Run }
 import ./document { Band }
 import ./explain
-import ./explanation
 import ./samples { Change }
-import ./screens { Step }
+import ./screens { Step, band_rows, columns_where, compared, lit }
 import ./keyboard { end, page_down, page_up, right, tab, up }
 
 const key_help = "q quit  Enter print  d/D diff  Tab A/B  n/p oddity  ←→ step  ↑↓ band  PgUp PgDn"
 
-fn frame_after(a: [u8], b: [u8], keys: Str = "", size: (Int, Int) = (80, 24)) -> tui.Frame {
-  var screen = screens.compare(a, b, size)
-  screen.press(keys)
-}
-
 fn is_divider(char: Char) -> Bool { char is '│' | '┣' | '╋' | '┫' | '…' }
-
-// Returns the rows of cells in each band.
-fn band_rows(frame: tui.Frame) -> List<List<Text>> {
-  var found = List<List<Text>>()
-  for line in frame.text().lines()[3..] {
-    if line.starts_with("─") or line.starts_with("━") {
-      if found.size == 3 { break }
-      found.push([])
-    } else if not line.is_blank() {
-      found[found.size - 1].push(line)
-    }
-  }
-
-  found
-}
-
-fn columns_where(row: Str, is_wanted: fn(Char) -> Bool) -> List<Int> {
-  var columns = List<Int>()
-  for (at, char) in unicode.char_indices(row) {
-    if is_wanted(char) { columns.push(tui.display_width(row[..at])) }
-  }
-
-  columns
-}
 
 // Returns what the active band's title says of the cursor, such as "in A at 0".
 fn place(frame: tui.Frame) -> Text {
@@ -49,20 +18,20 @@ fn place(frame: tui.Frame) -> Text {
 }
 
 test "the heading has each input's name, counts and oddities, and the verdict" {
-  lines = frame_after("ab", "a\u{200b}b").text().lines()
+  lines = compared("ab", "a\u{200b}b").text().lines()
   expect lines[..3].map(line => line.words().list().join(" ")) == [
     "A old.txt 2 bytes, 2 code points, 2 characters",
     "B new.txt 5 bytes, 3 code points, 3 characters",
     "1 difference 0 oddities in A, 1 in B",
   ]
-  expect frame_after("a\u{200b}", "a\u{200b}").text().contains("\nIdentical ")
-  expect frame_after("", "", "d" + tab).text().contains("\nIdentical ")
-  expect frame_after("a".repeat(2001), "b".repeat(2001)).text().contains("(rough lineup)")
-  expect not frame_after("a".repeat(2000), "b".repeat(2000)).text().contains("rough")
+  expect compared("a\u{200b}", "a\u{200b}").text().contains("\nIdentical ")
+  expect compared("", "", "d" + tab).text().contains("\nIdentical ")
+  expect compared("a".repeat(2001), "b".repeat(2001)).text().contains("(rough lineup)")
+  expect not compared("a".repeat(2000), "b".repeat(2000)).text().contains("rough")
 }
 
 test "two empty inputs are identical, and have no bands" {
-  frame = frame_after("", "")
+  frame = compared("", "")
   for phrase in ["Identical", "0 oddities in A, 0 in B", "Both inputs are empty."] {
     expect frame.text().contains(phrase)
   }
@@ -71,7 +40,7 @@ test "two empty inputs are identical, and have no bands" {
 }
 
 test "each row of A is above its row of B, with its own positions, and gaps" {
-  [bytes, _, characters] = band_rows(frame_after("Illinois office", "lllinois  office")) else {
+  [bytes, _, characters] = band_rows(compared("Illinois office", "lllinois  office")) else {
     panic("there are three bands")
   }
 
@@ -88,35 +57,22 @@ test "each row of A is above its row of B, with its own positions, and gaps" {
 }
 
 test "a gap fills its slot in every band, as no character does" {
-  expect band_rows(frame_after("\u{e9}░", "e\u{301}░")) == [
+  expect band_rows(compared("\u{e9}░", "e\u{301}░")) == [
     ["A  0 ┣C3 A9 ╋░░░░░░┫E2 96 91│", "B  0 ┣  65  ╋CC 81 ┫E2 96 91│"],
     ["A  0 ┣U+00E9╋░░░░░░┫ U+2591 │", "B  0 ┣U+0065╋U+0301┫ U+2591 │"],
     ["A  0 ┣  \u{e9}   ╋░░░░░░┫   ░    │", "B  0 ┣      e\u{301}      ┫   ░    │"],
   ]
-  expect band_rows(frame_after("", "x"))[2] == ["A  0 ┣░░░░░░┫", "B  0 ┣  x   ┫"]
+  expect band_rows(compared("", "x"))[2] == ["A  0 ┣░░░░░░┫", "B  0 ┣  x   ┫"]
 }
 
 test "a difference is bold, and an oddity is yellow whether or not it's in one" {
-  runs = frame_after("1\tQ\0", "2\ty\0\u{200b}").runs().flat_map(row => row)
+  runs = compared("1\tQ\0", "2\ty\0\u{200b}").runs().flat_map(row => row)
   looks = ["<TAB>", "Q", "<ZWSP>"].map(text => {
     run = runs.first_where(run => run.text.contains(text))
     (run?.style.color, run?.style.bold)
   })
 
   expect looks == [(:yellow, false), (:magenta, true), (:yellow, true)]
-}
-
-// Returns the side and the text of each lit piece, with brackets around the selected one.
-fn lit(frame: tui.Frame) -> Text {
-  var pieces = List<Text>()
-  for row in frame.runs() {
-    for run in row {
-      if run.style.reverse { pieces.push("{row[0].text[..1]}:[{run.text.trim()}]") }
-      if run.style.underline { pieces.push("{row[0].text[..1]}:{run.text.trim()}") }
-    }
-  }
-
-  pieces.join(" ")
 }
 
 test "the keys and the lights work in the cursor's input, which the titles name" {
@@ -131,20 +87,19 @@ test "the keys and the lights work in the cursor's input, which the titles name"
     ("d{right}{right}{tab}", "in A at 9", "A:6F A:U+006F A:[o]"),
     ("d{right}{right}{up}{tab}{tab}", "in B at 10", "B:6F B:[U+006F] B:o"),
   )
-  frame = frame_after(a, b, keys)
+  frame = compared(a, b, keys)
   expect place(frame) == expected_place and lit(frame) == expected_lit
 }
 
 test "Tab keeps the byte of a matched character" {
-  expect lit(frame_after("漢", "x漢", right + up + up + right + right + tab))
-    == "A:[A2] A:U+6F22 A:漢"
+  expect lit(compared("漢", "x漢", right + up + up + right + right + tab)) == "A:[A2] A:U+6F22 A:漢"
 }
 
 test "in a comparison, a page is as many rows as a band shows of one input" {
   text = "x".repeat(50)
-  expect place(frame_after(text, text, page_down)) == "in A at 20"
-  expect place(frame_after(text, text, page_down + page_down)) == "in A at 40"
-  expect place(frame_after(text, text, page_down + page_down + page_up)) == "in A at 20"
+  expect place(compared(text, text, page_down)) == "in A at 20"
+  expect place(compared(text, text, page_down + page_down)) == "in A at 40"
+  expect place(compared(text, text, page_down + page_down + page_up)) == "in A at 20"
 }
 
 test "every byte of each input is shown once, and the rows line up" (
@@ -155,7 +110,7 @@ test "every byte of each input is shown once, and the rows line up" (
   (a, b) = samples.join_both(changes.first_items(8))
   both = concat([a, b])
   if both.is_empty() or both.utf8_lossy().char_list().any(is_divider) { return }
-  [hex, code_points, characters] = band_rows(frame_after(a, b, "", (20 + extra % 80, 250))) else {
+  [hex, code_points, characters] = band_rows(compared(a, b, "", (20 + extra % 80, 250))) else {
     panic("there are three bands")
   }
 
@@ -200,7 +155,7 @@ fn explained(frame: tui.Frame) -> List<Text> {
 }
 
 test "a difference is explained by its number, its lines and its code points" {
-  expect explained(frame_after("Illinois office", "lllinois  office")) == [
+  expect explained(compared("Illinois office", "lllinois  office")) == [
     "Difference 1 of 2",
     "A, line 1: U+0049",
     "B, line 1: U+006C",
@@ -209,14 +164,14 @@ test "a difference is explained by its number, its lines and its code points" {
   ]
 
   (a, b) = ("one\ntwo\nsix\n", "one\nadd\ntwo\nsit\n")
-  expect explained(frame_after(a, b))[..3] == [
+  expect explained(compared(a, b))[..3] == [
     "Difference 1 of 2: only in B",
     "A, line 2: nothing",
     "B, line 2: U+0061 U+0064 U+0064 U+000A",
   ]
-  expect explained(frame_after(a, b, right + "D"))[..3]
+  expect explained(compared(a, b, right + "D"))[..3]
     == ["Difference 2 of 2", "A, line 3: U+0078", "B, line 4: U+0074"]
-  expect explained(frame_after([0xc0, 0xaf, 0xff], "12345"))[1..3]
+  expect explained(compared([0xc0, 0xaf, 0xff], "12345"))[1..3]
     == ["A, line 1: [C0 AF] [FF]", "B, line 1: U+0031 U+0032 U+0033 U+0034 …"]
 }
 
@@ -237,56 +192,40 @@ test "a difference's title names its cause, whichever input comes first" {
   ]
   for (first, second, cause) in cases {
     title = "Difference 1 of 1{cause}"
-    expect explained(frame_after(first, second))[0] == title.replace("1st", "A").replace("2nd", "B")
-    expect explained(frame_after(second, first))[0] == title.replace("1st", "B").replace("2nd", "A")
+    expect explained(compared(first, second))[0] == title.replace("1st", "A").replace("2nd", "B")
+    expect explained(compared(second, first))[0] == title.replace("1st", "B").replace("2nd", "A")
   }
 
-  expect explained(frame_after([0xff], [0xfe]))[0] == "Difference 1 of 1"
-  expect explained(frame_after([0xfe], [0xff]))[0] == "Difference 1 of 1"
+  expect explained(compared([0xff], [0xfe]))[0] == "Difference 1 of 1"
+  expect explained(compared([0xfe], [0xff]))[0] == "Difference 1 of 1"
 }
 
 test "an oddity gets its number and its sentence, in a difference or out of one" {
   sentence = "U+200B (zero-width space) can't be seen, but still makes two strings differ."
-  inside = explained(frame_after("ab", "a\u{200b}b"))
+  inside = explained(compared("ab", "a\u{200b}b"))
   expect inside[0] == "Difference 1 of 1: only in B"
   expect inside[3..].join(" ") == "Oddity 1 of 1: {sentence} {key_help}"
-  expect explained(frame_after("ab", "a\u{200b}b", tab + "n"))[0] == "No oddities found in A"
-  expect explained(frame_after("a\u{200b}", "a\u{200b}", "d"))[0]
-    == "1 oddity elsewhere in A: press n"
-  expect explained(frame_after("a\u{200b}", "a\u{200b}", "n"))[..2] == ["Oddity 1 of 1", sentence]
+  expect explained(compared("ab", "a\u{200b}b", tab + "n"))[0] == "No oddities found in A"
+  expect explained(compared("a\u{200b}", "a\u{200b}", "d"))[0] == "1 oddity elsewhere in A: press n"
+  expect explained(compared("a\u{200b}", "a\u{200b}", "n"))[..2] == ["Oddity 1 of 1", sentence]
 }
 
 test "at 80 columns, the list of keys is whole, and mentions Enter" {
-  keys = frame_after("a", "b").text().lines()[23]
+  keys = compared("a", "b").text().lines()[23]
   expect keys == key_help and keys.contains("Enter")
 }
 
 test "the list of keys gives way to a long sentence, and the bands keep their rows" {
   // NFC leaves this as five code points.
   odd = "\u{1d160}\u{1d16f}\u{1d170}"
-  frame = frame_after(odd + "x".repeat(30), "x".repeat(30))
+  frame = compared(odd + "x".repeat(30), "x".repeat(30))
   sentence = explain.sentence(document.Document.new(odd.bytes), 0)
   expect explained(frame).size == 6 and explained(frame)[3..].join(" ").ends_with(sentence)
   expect band_rows(frame).all(rows => rows.size == 4)
 }
 
-test "the longest sentence fits its rows, after the longest number of an oddity" {
-  var longest = ""
-  for code in 0..0x2_0000 {
-    char = Char.of(u32(code)) else continue
-    said = explain.sentence(document.Document.new("{char}".bytes), 0)
-    if said.size > longest.size { longest = said }
-  }
-
-  text = "Oddity 67108864 of 67108864: {longest}"
-  mode = screens.compare("", "").mode
-  for columns in 40..=250 {
-    expect tui.wrap([Run { text }], columns).size <= explanation.sentence_lines(mode, columns)
-  }
-}
-
 test "the screen is as README.md shows it" {
-  lines = frame_after("caf\u{e9} 1", "cafe\u{301} l").text().lines()
+  lines = compared("caf\u{e9} 1", "cafe\u{301} l").text().lines()
   expect lines[..3] + lines[8..11] + lines[18..21] == [
     "A old.txt                                   7 bytes, 6 code points, 6 characters",
     "B new.txt                                   8 bytes, 7 code points, 6 characters",

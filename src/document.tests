@@ -24,11 +24,7 @@ test "the good characters are those that a lossy decoder keeps" (fragments: List
 }
 
 fn characters(bytes: [u8]) -> List<Text> {
-  document = Document.new(bytes)
-  List.filled_by(document.characters.count(), character => {
-    span = document.characters.span(character)
-    bytes[document.code_points.edges[span.start]..document.code_points.edges[span.end]].utf8_lossy()
-  })
+  samples.characters(Document.new(bytes)).map(character => character.utf8_lossy())
 }
 
 test "marks join the character before them" {

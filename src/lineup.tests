@@ -1,5 +1,5 @@
 import random
-import ./samples { Change }
+import ./samples { Change, characters }
 
 fn line_up(a: [u8], b: [u8]) -> Lineup { Lineup.new(Document.new(a), Document.new(b)) }
 
@@ -27,10 +27,6 @@ test "the common beginning is matched" {
   expect spans("aa", "aaa") == ["2..2 2..3"]
   expect spans("", "x") == ["0..0 0..1"]
   expect spans("", "") == []
-}
-
-fn characters(document: Document) -> List<List<u8>> {
-  List.filled_by(document.characters.count(), at => copy document.character(at))
 }
 
 // The textbook table of edit distances, a row at a time.

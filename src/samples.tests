@@ -1,5 +1,6 @@
 // Inputs for the tests.
 import unicode
+import ./document { Document }
 
 // Returns every code point but the surrogates, in order.
 pub fn all_chars() -> List<Char> { chars_in([0, 0xd7ff, 0xe000, 0x10_ffff]) }
@@ -98,4 +99,9 @@ pub fn join_both(changes: [Change]) -> (List<u8>, List<u8>) {
   }
 
   (join(a), join(b))
+}
+
+// Returns the bytes of each character.
+pub fn characters(document: Document) -> List<List<u8>> {
+  List.filled_by(document.characters.count(), at => copy document.character(at))
 }

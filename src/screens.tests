@@ -1,4 +1,5 @@
-// Runs the view for the tests, with no terminal.
+// Runs the view for the tests, with no terminal, and reads what it draws.
+import unicode
 import extra/term_ui as ui
 import extra/tui
 import ./comparison { Comparison }
@@ -50,4 +51,55 @@ pub fn Screen.play(edit self, step: Step) -> tui.Frame {
     }
     :resize(columns, rows) => @resize((Int(columns) % 120, Int(rows) % 50))
   }
+}
+
+// Returns the screen of one input, after the keys.
+pub fn inspected(bytes: [u8], keys: Str = "", size: (Int, Int) = (80, 24)) -> tui.Frame {
+  var screen = inspect(bytes, size)
+  screen.press(keys)
+}
+
+// Returns the screen of two inputs, after the keys.
+pub fn compared(a: [u8], b: [u8], keys: Str = "", size: (Int, Int) = (80, 24)) -> tui.Frame {
+  var screen = compare(a, b, size)
+  screen.press(keys)
+}
+
+// Returns the lines of cells in each band.
+pub fn band_rows(frame: tui.Frame) -> List<List<Text>> {
+  var found = List<List<Text>>()
+  for line in frame.text().lines() {
+    if line.starts_with("─") or line.starts_with("━") {
+      if found.size == 3 { break }
+      found.push([])
+    } else if not found.is_empty() and not line.is_blank() {
+      found[found.size - 1].push(line)
+    }
+  }
+
+  found
+}
+
+// Returns the text of each lit piece from the top down, with brackets around the selected one. In
+// a comparison, each has its side's letter before it.
+pub fn lit(frame: tui.Frame) -> Text {
+  var pieces = List<Text>()
+  for row in frame.runs() {
+    for run in row {
+      side = if row[0].text[0] is 'A' | 'B' { "{row[0].text[..1]}:" } else { "" }
+      if run.style.reverse { pieces.push("{side}[{run.text.trim()}]") }
+      if run.style.underline { pieces.push("{side}{run.text.trim()}") }
+    }
+  }
+
+  pieces.join(" ")
+}
+
+pub fn columns_where(row: Str, is_wanted: fn(Char) -> Bool) -> List<Int> {
+  var columns = List<Int>()
+  for (at, char) in unicode.char_indices(row) {
+    if is_wanted(char) { columns.push(tui.display_width(row[..at])) }
+  }
+
+  columns
 }

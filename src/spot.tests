@@ -75,8 +75,7 @@ fn expected_spots(bytes: [u8]) -> List<(Text, Text)> {
   for number, line in lines {
     has_ending = number < lines.size - 1
     text = if has_ending { line.strip_suffix("\r") else line } else { line }
-    alone = Document.new(text)
-    characters = List.filled_by(alone.characters.count(), at => copy alone.character(at))
+    characters = samples.characters(Document.new(text))
     ending_size = line.size - text.size + if has_ending { 1 } else { 0 }
     for column, size in characters.map(character => character.size) + [ending_size] {
       var shown = ""

@@ -8,39 +8,14 @@ import ./glyphs
 import ./grid
 import ./input { Input }
 import ./samples { Fragment }
-import ./screens { Step }
+import ./screens { Step, band_rows, columns_where, inspected, lit }
 import ./keyboard { down, end, home, left, page_down, page_up, right, up }
 
-fn frame_after(bytes: [u8], keys: Str, size: (Int, Int) = (80, 24)) -> tui.Frame {
-  var screen = screens.inspect(bytes, size)
-  screen.press(keys)
-}
-
-// Returns the rows of cells in each band.
-fn band_rows(frame: tui.Frame) -> List<List<Text>> {
-  var found = List<List<Text>>()
-  for line in frame.text().lines() {
-    if Band.all.any(band => line.contains(" {band.title} ")) { found.push([]) }
-    (position, some(cells)) = line.trim_start().cut(' ') else continue
-    if position.to_int() is not none and (cells.starts_with("│") or cells.starts_with("…")) {
-      found[found.size - 1].push(line)
-    }
-  }
-
-  found
-}
-
-fn divider_columns(row: Str) -> List<Int> {
-  var columns = List<Int>()
-  for (at, char) in unicode.char_indices(row) {
-    if char is '│' | '…' { columns.push(tui.display_width(row[..at])) }
-  }
-
-  columns
-}
+// Only a comparison has heavy dividers.
+fn divider_columns(row: Str) -> List<Int> { columns_where(row, char => char is '│' | '…') }
 
 test "the bands show the same text in the same columns" {
-  frame = frame_after(concat(["e\u{301}\u{200b}", [0xe2, 0x82], "漢\n\u{1f600}"]), "")
+  frame = inspected(concat(["e\u{301}\u{200b}", [0xe2, 0x82], "漢\n\u{1f600}"]))
   expect frame.text().starts_with("suspect.txt")
   expect frame.text().contains("16 bytes, 7 code points, 6 characters")
   expect band_rows(frame) == [
@@ -60,7 +35,7 @@ test "each fault has its own label, and its own explanation" {
     ([0xf4, 0x90, 0x80, 0x80], "too large", "F4 90 80 80 spells U+110000"),
   ]
   for (bytes, label, said) in faults {
-    frame = frame_after(bytes, "")
+    frame = inspected(bytes)
     expect band_rows(frame)[1].map(row => row.split_text("│").list()[1].trim()) == [label]
     expect frame.text().contains(said)
   }
@@ -68,7 +43,7 @@ test "each fault has its own label, and its own explanation" {
 
 // Returns the label of the first code point, and all that's on the screen as one line.
 fn first_label(bytes: [u8]) -> (Text, Text) {
-  frame = frame_after(bytes, "")
+  frame = inspected(bytes)
   (band_rows(frame)[1][0].split_text("│").list()[1].trim(), frame.text().words().list().join(" "))
 }
 
@@ -96,7 +71,7 @@ test "a finished sequence is named by its value, even if it was hopeless from th
 }
 
 test "a character that's wider than a row is continued on the next" {
-  frame = frame_after("👨\u{200d}👩\u{200d}👧", "", (40, 24))
+  frame = inspected("👨\u{200d}👩\u{200d}👧", "", (40, 24))
   expect band_rows(frame)[2]
     == ["  0 │           👨<ZWJ>👩            …", "  0 …      <ZWJ>👧       │"]
 }
@@ -105,7 +80,7 @@ test "every byte is shown once, and the bands line up" (fragments: List<Fragment
   // The screen is tall enough for the whole file, and a divider in the file would fool this test.
   bytes = samples.join(fragments.first_items(12))
   if bytes.is_empty() or bytes.contains("│") or bytes.contains("…") { return }
-  frame = frame_after(bytes, "", (20 + extra % 80, 200))
+  frame = inspected(bytes, "", (20 + extra % 80, 200))
   digits =
     band_rows(frame)[0].map(row => row.cut_text("│").1 else panic("a row has a divider")).join("")
   expect codec.from_hex(digits.replace("│", "").replace(" ", "")) == bytes
@@ -137,7 +112,7 @@ test "the bands line up on an emulator, with each character next to its neighbor
 
   // A band has 33 rows of at least 12 slots, so each screen holds all of its characters.
   for some_chars in chars.chunks(360) {
-    frame = frame_after(some_chars.map(char => "{char}").join(""), "", (160, 107))
+    frame = inspected(some_chars.map(char => "{char}").join(""), "", (160, 107))
     var display = tui.Display.new(tui.Modes {}), terminal = tui.Pane.new(160, 107, 0)
     _ = terminal.push(display.draw(frame))
     expect_in_line(terminal.frame(0))
@@ -145,7 +120,7 @@ test "the bands line up on an emulator, with each character next to its neighbor
 }
 
 test "the bands stay in line on a terminal that gives a character another width" {
-  frame = frame_after("a\u{2630}\u{11380}z", "")
+  frame = inspected("a\u{2630}\u{11380}z")
   var display = tui.Display.new(tui.Modes {}), terminal = tui.Pane.new(80, 24, 0)
 
   // Swapping the characters on their way to the emulator makes it disagree with the program.
@@ -170,31 +145,18 @@ test "the file's name gets stand-ins too" {
 }
 
 test "it says when the file is empty, or the terminal is too small" {
-  expect frame_after([], "").text().contains("The file is empty.")
-  expect frame_after("a", "", (80, 5)).text().contains("too small")
-  expect frame_after("a", "", (15, 24)).text().contains("too small")
-}
-
-// Returns the text of each lit piece from the top down, with brackets around the selected one.
-fn lit(frame: tui.Frame) -> Text {
-  var pieces = List<Text>()
-  for row in frame.runs() {
-    for run in row {
-      if run.style.reverse { pieces.push("[{run.text.trim()}]") }
-      if run.style.underline { pieces.push(run.text.trim()) }
-    }
-  }
-
-  pieces.join(" ")
+  expect inspected([]).text().contains("The file is empty.")
+  expect inspected("a", "", (80, 5)).text().contains("too small")
+  expect inspected("a", "", (15, 24)).text().contains("too small")
 }
 
 test "the arrows move the selection, and the matching pieces light up" {
   text = "ae\u{301}z"
-  expect lit(frame_after(text, "")) == "61 U+0061 [a]"
-  expect lit(frame_after(text, right)) == "65 CC 81 U+0065 U+0301 [e\u{301}]"
-  expect lit(frame_after(text, right + up + right)) == "CC 81 [U+0301] e\u{301}"
-  expect lit(frame_after(text, up + up + right.repeat(3))) == "[81] U+0301 e\u{301}"
-  expect lit(frame_after(text, up + up + right.repeat(3) + down + left)) == "65 [U+0065] e\u{301}"
+  expect lit(inspected(text)) == "61 U+0061 [a]"
+  expect lit(inspected(text, right)) == "65 CC 81 U+0065 U+0301 [e\u{301}]"
+  expect lit(inspected(text, right + up + right)) == "CC 81 [U+0301] e\u{301}"
+  expect lit(inspected(text, up + up + right.repeat(3))) == "[81] U+0301 e\u{301}"
+  expect lit(inspected(text, up + up + right.repeat(3) + down + left)) == "65 [U+0065] e\u{301}"
 }
 
 // What the screen says of one band. It has a light for each piece, from the first.
@@ -308,7 +270,7 @@ test "after any arrows, the lights and the titles agree with a plain model" (
 
 test "the screen is as README.md shows it" {
   bytes = concat(["caf\u{e9}\ncafe\u{301}\u{200b}", [0xc0, 0xaf], "\n"])
-  expect frame_after(bytes, "n").text().lines().filter(line => not line.is_blank()) == [
+  expect inspected(bytes, "n").text().lines().filter(line => not line.is_blank()) == [
     "suspect.txt                              18 bytes, 13 code points, 12 characters",
     "─ Bytes ─────────────────────────────────────────────────────────── at 9 to 11 ─",
     "  0 │  63  │  61  │  66  │C3 A9 │  0A  │",
@@ -335,11 +297,11 @@ test "the cursor doesn't move while the terminal is too small" {
 
 test "Home, End and the page keys scroll a long file" {
   text = "<" + "\n".repeat(98) + ">"
-  expect lit(frame_after(text, end)) == "3E U+003E [>]"
-  expect lit(frame_after(text, end + home)) == "3C U+003C [<]"
-  expect lit(frame_after(text, page_down)) == "0A U+000A [<LF>]"
-  expect lit(frame_after(text, page_down + page_up)) == "3C U+003C [<]"
-  expect lit(frame_after(text, page_down.repeat(40))) == "3E U+003E [>]"
+  expect lit(inspected(text, end)) == "3E U+003E [>]"
+  expect lit(inspected(text, end + home)) == "3C U+003C [<]"
+  expect lit(inspected(text, page_down)) == "0A U+000A [<LF>]"
+  expect lit(inspected(text, page_down + page_up)) == "3C U+003C [<]"
+  expect lit(inspected(text, page_down.repeat(40))) == "3E U+003E [>]"
 }
 
 // Returns the position in each row's gutter.
@@ -352,10 +314,10 @@ test "paging through a file shows every row, and never turns less than a page" {
   text = "\n".repeat(30)
   size = (80, each(12, 15, 18, 24, 40))
   (start, key) = each((home, page_down), (end, page_up))
-  height = band_rows(frame_after(text, start, size))[0].size
+  height = band_rows(inspected(text, start, size))[0].size
   var seen = Set<Int>()
   for page in 0..=30.ceil_div(height) {
-    frame = frame_after(text, start + key.repeat(page), size)
+    frame = inspected(text, start + key.repeat(page), size)
     seen.extend(gutters(band_rows(frame)[0]))
     moved = min(page * height, 29)
     expect frame.text().contains(" at {if key == page_down { moved } else { 29 - moved }} ━")
@@ -366,16 +328,16 @@ test "paging through a file shows every row, and never turns less than a page" {
 
 test "n and p jump between oddities, and go around the ends" {
   text = concat(["a\u{200b}b", [0xc3], "c\u{202e}d"])
-  expect lit(frame_after(text, "n")) == "E2 80 8B U+200B [<ZWSP>]"
-  expect lit(frame_after(text, "nn")) == "C3 truncated [<BAD>]"
-  expect lit(frame_after(text, "nnnn")) == "E2 80 8B U+200B [<ZWSP>]"
-  expect lit(frame_after(text, "p")) == "E2 80 AE U+202E [<RLO>]"
-  expect lit(frame_after(text, up + up + "pp")) == "[C3] truncated <BAD>"
-  expect lit(frame_after("abc", right + "n")) == "62 U+0062 [b]"
+  expect lit(inspected(text, "n")) == "E2 80 8B U+200B [<ZWSP>]"
+  expect lit(inspected(text, "nn")) == "C3 truncated [<BAD>]"
+  expect lit(inspected(text, "nnnn")) == "E2 80 8B U+200B [<ZWSP>]"
+  expect lit(inspected(text, "p")) == "E2 80 AE U+202E [<RLO>]"
+  expect lit(inspected(text, up + up + "pp")) == "[C3] truncated <BAD>"
+  expect lit(inspected("abc", right + "n")) == "62 U+0062 [b]"
 }
 
 test "oddities are yellow and bad sequences are red, in every band" {
-  runs = frame_after(concat(["ae\u{301}", [0xff]]), "").runs().flat_map(row => row)
+  runs = inspected(concat(["ae\u{301}", [0xff]])).runs().flat_map(row => row)
   colored = runs.filter(run => run.style.color is :yellow | :red and not run.text.is_blank())
   expect colored.map(run => "{run.style.color} {run.text.trim()}") == [
     "yellow CC",
@@ -390,27 +352,27 @@ test "oddities are yellow and bad sequences are red, in every band" {
 
 test "the explanation's title has the color of what it explains" {
   (keys, color) = each(("", tui.Color.usual), ("n", tui.Color.yellow), ("nn", tui.Color.red))
-  runs = frame_after(concat(["a\t", [0xff]]), keys).runs().flat_map(row => row)
+  runs = inspected(concat(["a\t", [0xff]]), keys).runs().flat_map(row => row)
   expect runs.first_where(run => run.text.lower_ascii().contains("oddit"))?.style.color == color
 }
 
 test "a linked piece stands out by its background" {
-  runs = frame_after("a", "").runs().flat_map(row => row)
+  runs = inspected("a").runs().flat_map(row => row)
   expect runs.filter(run => run.style.background is :cyan).map(run => run.text.trim())
     == ["61", "U+0061"]
 }
 
 test "the oddity under the cursor is counted and explained" {
   text = "a\u{200b}e\u{301}"
-  expect frame_after(text, "").text().contains("2 oddities elsewhere")
-  expect frame_after(text, "n").text().contains("Oddity 1 of 2")
-  expect frame_after(text, "n").text().contains("U+200B (zero-width space)")
-  expect frame_after(text, right + right).text().contains("Oddity 2 of 2")
-  expect frame_after("a", "n").text().contains("No oddities found")
+  expect inspected(text).text().contains("2 oddities elsewhere")
+  expect inspected(text, "n").text().contains("Oddity 1 of 2")
+  expect inspected(text, "n").text().contains("U+200B (zero-width space)")
+  expect inspected(text, right + right).text().contains("Oddity 2 of 2")
+  expect inspected("a", "n").text().contains("No oddities found")
 }
 
 test "a spare Korean vowel and its final consonant are one character, with one oddity" {
-  frame = frame_after("\u{1161}\u{11ab}", "")
+  frame = inspected("\u{1161}\u{11ab}")
   expect band_rows(frame)[2] == [" 0 │  <MARK><MARK>   │"]
   expect frame.text().contains(" 1 character\n") and frame.text().contains("Oddity 1 of 1 ")
   expect frame.text().contains("U+1161 is part of a Korean syllable, but has no syllable to join.")
@@ -420,23 +382,26 @@ test "an explanation is shown whole" (fragments: List<Fragment>, columns: u8) {
   bytes = samples.join(fragments.first_items(2))
   if bytes.is_empty() { return }
   input = Input.new("f", bytes)
-  screen = frame_after(bytes, "", (40 + columns % 90, 18)).text()
+  screen = inspected(bytes, "", (40 + columns % 90, 18)).text()
   said = explain.sentence(input.document, input.focus())
   expect screen.words().list().join("").contains(said.words().list().join(""))
 }
 
-test "the longest explanations fit the rows that are kept for them" {
+test "the longest sentence fits its lines, and in a comparison so does an oddity's number" {
   var longest = ""
-  for code in 0..0x2_0000 {
-    char = Char.of(u32(code)) else continue
+  for char in samples.all_chars().filter(char => char < '\u{20000}') {
     said = explain.sentence(document.Document.new("{char}".bytes), 0)
     if said.size > longest.size { longest = said }
   }
 
-  mode = screens.inspect("").mode
-  for columns in 40..=250 {
-    expect tui.wrap([tui.Run { text: longest }], columns).size
-      <= explanation.sentence_lines(mode, columns)
+  cases = [
+    (screens.inspect("").mode, longest),
+    (screens.compare("", "").mode, "Oddity 67108864 of 67108864: {longest}"),
+  ]
+  for (mode, text) in cases {
+    for columns in 40..=250 {
+      expect tui.wrap([tui.Run { text }], columns).size <= explanation.sentence_lines(mode, columns)
+    }
   }
 }
 
@@ -449,14 +414,14 @@ test "after a resize, the screen is as if it had always been that size" (
   for width in [30, 120] + widths.first_items(4) {
     size = (Int(width), 24)
     frame = screen.resize(size)
-    expect frame.runs() == frame_after(bytes, "", size).runs()
+    expect frame.runs() == inspected(bytes, "", size).runs()
   }
 }
 
 test "a row holds as many slots as the screen has room for, and is closed by a divider" {
   // The gutter takes 4 columns, each of these slots 7, and the last divider 1.
   columns = each(17..=90)
-  for rows in band_rows(frame_after("x".repeat(50), "", (columns, 24))) {
+  for rows in band_rows(inspected("x".repeat(50), "", (columns, 24))) {
     expect rows[0].ends_with("│") and rows[0].count("│") == (columns - 5) / 7 + 1
   }
 }
