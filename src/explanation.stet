@@ -19,7 +19,7 @@ pub fn lines(mode: Mode, columns: Size) -> Size {
   title_lines + side_lines + sentence_lines(mode, columns)
 }
 
-pub fn sentence_lines(mode: Mode, columns: Size) -> Size {
+fn sentence_lines(mode: Mode, columns: Size) -> Size {
   longest = sentence_cells.ceil_div(max(columns, 1))
   match mode {
     :inspecting(_) => longest

@@ -8,7 +8,7 @@ import ./mode { Mode }
 const inspection_list =
   "q quit   Enter print spot   n/p oddity   ←→ step   ↑↓ band   PgUp PgDn Home End"
 
-const comparison_list =
+pub const comparison_list =
   "q quit  Enter print  d/D diff  Tab A/B  n/p oddity  ←→ step  ↑↓ band  PgUp PgDn"
 
 // A comparison is short of room, so its list only gets a line that the explanation leaves free.

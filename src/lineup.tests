@@ -1,5 +1,6 @@
 import random
 import ./samples { Change, characters }
+import ./screens
 
 fn line_up(a: [u8], b: [u8]) -> Lineup { Lineup.new(Document.new(a), Document.new(b)) }
 
@@ -191,5 +192,49 @@ test "it does so for every two short texts of letters and line feeds" {
 
   for a in texts {
     for b in texts { expect_owed_matches(a, b, max_edits: 1) }
+  }
+}
+
+fn numbered_lines(start: Size, stop: Size) -> Text {
+  var text = ""
+  for number in start..stop {
+    text.add("{number}: {(number * 2_654_435_761 % 4_294_967_296).hex(1)}\n")
+  }
+
+  text
+}
+
+test "a long block that's added or dropped doesn't bury a later difference" {
+  whole = numbered_lines(0, 5000)
+  expect whole.size == 73_551 and whole.ends_with("4999: 8d494f57\n")
+  added = "#".repeat(2500) + "\n" + numbered_lines(0, 4999) + "4999: 8d494f58\n"
+  dropped = numbered_lines(0, 1000) + numbered_lines(3000, 4999) + "4999: 8d494f58\n"
+
+  expect_two_differences(
+    whole,
+    added,
+    ["only in B", "A, line 1: ", "B, line 1: "],
+    ["A, line 5000: U+0037", "B, line 5001: U+0038"],
+  )
+  expect_two_differences(
+    added,
+    whole,
+    ["only in A", "A, line 1: ", "B, line 1: "],
+    ["A, line 5001: U+0038", "B, line 5000: U+0037"],
+  )
+  expect_two_differences(
+    whole,
+    dropped,
+    ["only in A"],
+    ["A, line 5000: U+0037", "B, line 3000: U+0038"],
+  )
+}
+
+fn expect_two_differences(a: Str, b: Str, first: [Str], second: [Str]) {
+  var screen = screens.compare(a, b)
+  for (keys, phrases) in [("", first), ("d", second)] {
+    text = screen.press(keys).text()
+    expect text.lines()[2].starts_with("2 differences ")
+    for phrase in phrases { expect text.contains(phrase) }
   }
 }

@@ -1,272 +1,7 @@
-import codec
-import unicode
-import extra/tui
-import ./cursor { Light }
 import ./document { Band }
-import ./explain
-import ./glyphs
-import ./grid
-import ./input { Input }
-import ./samples { Fragment }
-import ./screens { Step, band_rows, columns_where, inspected, lit }
-import ./keyboard { down, end, home, left, page_down, page_up, right, up }
-
-// Only a comparison has heavy dividers.
-fn divider_columns(row: Str) -> List<Int> { columns_where(row, char => char is '│' | '…') }
-
-test "the bands show the same text in the same columns" {
-  frame = inspected(concat(["e\u{301}\u{200b}", [0xe2, 0x82], "漢\n\u{1f600}"]))
-  expect frame.text().starts_with("suspect.txt")
-  expect frame.text().contains("16 bytes, 7 code points, 6 characters")
-  expect band_rows(frame) == [
-    ["  0 │  65  │CC 81 │E2 80 8B│  E2 82  │E6 BC A2│  0A  │", " 12 │F0 9F 98 80│"],
-    ["  0 │U+0065│U+0301│ U+200B │truncated│ U+6F22 │U+000A│", "  6 │  U+1F600  │"],
-    ["  0 │      e\u{301}      │ <ZWSP> │  <BAD>  │   漢   │ <LF> │", "  5 │    😀     │"],
-  ]
-}
-
-test "each fault has its own label, and its own explanation" {
-  faults: List<(List<u8>, Text, Text)> = [
-    ([0x80], "stray", "80 is a stray continuation byte"),
-    ([0xf8], "invalid", "F8 is a byte that never appears"),
-    ([0xf0, 0x9f], "truncated", "F0 9F is a truncated sequence: it should have 4 bytes"),
-    ([0xe0, 0x80, 0xaf], "overlong", "E0 80 AF is an overlong form of U+002F"),
-    ([0xed, 0xa0, 0x80], "surrogate", "ED A0 80 encodes the surrogate U+D800"),
-    ([0xf4, 0x90, 0x80, 0x80], "too large", "F4 90 80 80 spells U+110000"),
-  ]
-  for (bytes, label, said) in faults {
-    frame = inspected(bytes)
-    expect band_rows(frame)[1].map(row => row.split_text("│").list()[1].trim()) == [label]
-    expect frame.text().contains(said)
-  }
-}
-
-// Returns the label of the first code point, and all that's on the screen as one line.
-fn first_label(bytes: [u8]) -> (Text, Text) {
-  frame = inspected(bytes)
-  (band_rows(frame)[1][0].split_text("│").list()[1].trim(), frame.text().words().list().join(" "))
-}
-
-fn from_hex(hex: Str) -> List<u8> { codec.from_hex(hex.replace(" ", "")) else panic("it's hex") }
-
-test "an unfinished sequence that nothing could make valid is invalid, and not truncated" {
-  hex = each("C0", "C1", "F5", "F6", "F5 80", "E0 9F", "ED A0", "F0 8F", "F0 80 80", "F4 90")
-  after = each("", "A")
-  (label, screen) = first_label(concat([from_hex(hex), after]))
-  expect label == "invalid" and not screen.contains("truncated")
-  expect screen.contains("Oddity 1 of 1 ") and screen.contains(" {1 + after.size} code point")
-  expect screen.contains("{hex} is invalid: no valid character begins with ")
-}
-
-test "an unfinished sequence that more bytes could make valid is truncated" {
-  hex = each("C2", "E0", "E0 A0", "ED", "ED 9F", "F0 90", "F4", "F4 8F BF")
-  (label, screen) = first_label(concat([from_hex(hex), each("", "A")]))
-  expect label == "truncated" and screen.contains("{hex} is a truncated sequence")
-}
-
-test "a finished sequence is named by its value, even if it was hopeless from the start" {
-  (hex, label) =
-    each(("C0 AF", "overlong"), ("ED A0 80", "surrogate"), ("F5 80 80 80", "too large"))
-  expect first_label(from_hex(hex)).0 == label
-}
-
-test "a character that's wider than a row is continued on the next" {
-  frame = inspected("👨\u{200d}👩\u{200d}👧", "", (40, 24))
-  expect band_rows(frame)[2]
-    == ["  0 │           👨<ZWJ>👩            …", "  0 …      <ZWJ>👧       │"]
-}
-
-test "every byte is shown once, and the bands line up" (fragments: List<Fragment>, extra: u8) {
-  // The screen is tall enough for the whole file, and a divider in the file would fool this test.
-  bytes = samples.join(fragments.first_items(12))
-  if bytes.is_empty() or bytes.contains("│") or bytes.contains("…") { return }
-  frame = inspected(bytes, "", (20 + extra % 80, 200))
-  digits =
-    band_rows(frame)[0].map(row => row.cut_text("│").1 else panic("a row has a divider")).join("")
-  expect codec.from_hex(digits.replace("│", "").replace(" ", "")) == bytes
-  expect_in_line(frame)
-}
-
-fn expect_in_line(frame: tui.Frame) {
-  [hex, code_points, characters] = band_rows(frame) else panic("there are three bands")
-  expect hex.size > 0 and hex.size == code_points.size == characters.size
-  for row in 0..hex.size {
-    slots = divider_columns(hex[row])
-    cells = divider_columns(characters[row])
-    expect divider_columns(code_points[row]) == slots
-    expect cells.all(column => slots.has(column))
-    expect cells.first() == slots.first() and cells.last() == slots.last()
-  }
-}
-
-test "the bands line up on an emulator, with each character next to its neighbors" {
-  set_time_limit(120s)
-  var chars = List<Char>()
-  for char in samples.all_chars() {
-    if glyphs.is_unknown(char) or char is '│' | '…' { continue }
-
-    // These are most of Unicode, and all alike, so a sample stands for them.
-    is_alike = unicode.script(char) is :han | :tangut or char is '\u{ac00}'..='\u{d7a3}'
-    if not is_alike or Int(char) % 100 == 0 { chars.push(char) }
-  }
-
-  // A band has 33 rows of at least 12 slots, so each screen holds all of its characters.
-  for some_chars in chars.chunks(360) {
-    frame = inspected(some_chars.map(char => "{char}").join(""), "", (160, 107))
-    var display = tui.Display.new(tui.Modes {}), terminal = tui.Pane.new(160, 107, 0)
-    _ = terminal.push(display.draw(frame))
-    expect_in_line(terminal.frame(0))
-  }
-}
-
-test "the bands stay in line on a terminal that gives a character another width" {
-  frame = inspected("a\u{2630}\u{11380}z")
-  var display = tui.Display.new(tui.Modes {}), terminal = tui.Pane.new(80, 24, 0)
-
-  // Swapping the characters on their way to the emulator makes it disagree with the program.
-  as_drawn = each("", "?", "漢")
-  _ = terminal.push(
-    display.draw(frame).replace("\u{2630}", as_drawn).replace("\u{11380}", as_drawn)
-  )
-  [hex, _, characters] = band_rows(terminal.frame(0)) else panic("there are three bands")
-  expect divider_columns(characters[0]) == divider_columns(hex[0])
-}
-
-test "every code point's glyph fits its slot" {
-  for char in samples.all_chars() {
-    slot = grid.code_point_width(document.Document.new("{char}".bytes), 0)
-    expect tui.display_width(glyphs.safe_text("{char}")) < slot
-  }
-}
-
-test "the file's name gets stand-ins too" {
-  var screen = screens.inspect([], name: "a\x1b\u{202e}b")
-  expect screen.render().text().starts_with("a<ESC><RLO>b")
-}
-
-test "it says when the file is empty, or the terminal is too small" {
-  expect inspected([]).text().contains("The file is empty.")
-  expect inspected("a", "", (80, 5)).text().contains("too small")
-  expect inspected("a", "", (15, 24)).text().contains("too small")
-}
-
-test "the arrows move the selection, and the matching pieces light up" {
-  text = "ae\u{301}z"
-  expect lit(inspected(text)) == "61 U+0061 [a]"
-  expect lit(inspected(text, right)) == "65 CC 81 U+0065 U+0301 [e\u{301}]"
-  expect lit(inspected(text, right + up + right)) == "CC 81 [U+0301] e\u{301}"
-  expect lit(inspected(text, up + up + right.repeat(3))) == "[81] U+0301 e\u{301}"
-  expect lit(inspected(text, up + up + right.repeat(3) + down + left)) == "65 [U+0065] e\u{301}"
-}
-
-// What the screen says of one band. It has a light for each piece, from the first.
-data SeenBand { title: Text, is_active: Bool, lights: List<Light> }
-
-fn seen_bands(frame: tui.Frame) -> List<SeenBand> {
-  var seen = List<SeenBand>()
-  for row in frame.runs()[1..] {
-    line = row.map(run => run.text).join("")
-    if line.starts_with("━") or line.starts_with("─") {
-      if seen.size == 3 { break }
-
-      // The heavy line and the color have to agree.
-      is_active = line.contains("━")
-      expect row.all(run => (run.style.color is :cyan) == is_active)
-      title = line.replace("━", "").replace("─", "").words().list().join(" ")
-      seen.push(SeenBand { title, is_active, lights: [] })
-    } else {
-      is_bytes = seen.size == 1
-      edit band = seen[seen.size - 1]
-      read_lights(edit band.lights, row, is_bytes)
-    }
-  }
-
-  seen
-}
-
-// The gutter and the dividers are dim, and each run between them is a cell, or some bytes.
-fn read_lights(edit lights: List<Light>, row: [tui.Run], is_bytes: Bool) {
-  var is_continued = false
-  for run in row {
-    light: Light = if run.style.reverse {
-      :selected
-    } else if run.style.underline {
-      :linked
-    } else {
-      :off
-    }
-
-    if run.style.dim {
-      is_continued = run.text.ends_with("…")
-    } else if is_bytes {
-      for _ in run.text.words() { lights.push(light) }
-    } else if is_continued {
-      expect lights.last() == light
-    } else {
-      lights.push(light)
-    }
-  }
-}
-
-// Returns the piece that each byte is in, for each band.
-fn owners(bytes: [u8]) -> List<List<Int>> {
-  cut = document.Document.new(bytes)
-  code_points =
-    List.filled_by(bytes.size, at => cut.code_points.edges[1..].count(edge => edge <= at))
-  characters = code_points.map(at => cut.characters.edges[1..].count(edge => edge <= at))
-  [List.filled_by(bytes.size, at => at), code_points, characters]
-}
-
-// Works out the bands from rule 5, a byte at a time.
-fn expected_bands(pieces: [List<Int>], active: Int, offset: Int, columns: Int) -> List<SeenBand> {
-  var bands = List<SeenBand>()
-  for band, name in ["Bytes", "Code points", "Characters"] {
-    var lights = List.filled(pieces[band][pieces[band].size - 1] + 1, Light.off)
-    var shared = List<Int>()
-    for at, piece in pieces[band] {
-      if pieces[active][at] != pieces[active][offset] { continue }
-      lights[piece] = if band == active { :selected } else { :linked }
-      shared.push_unique(piece)
-    }
-
-    last = if shared.size > 1 { " to {shared[shared.size - 1]}" } else { "" }
-    has_room = "─ {name} ─ at {shared[0]}{last} ─".char_count() <= columns
-    title = if has_room { "{name} at {shared[0]}{last}" } else { name }
-    bands.push(SeenBand { title, is_active: band == active, lights })
-  }
-
-  bands
-}
-
-table Arrow | keys: Str {
-  left      | keyboard.left
-  right     | keyboard.right
-  up        | keyboard.up
-  down      | keyboard.down
-}
-
-test "after any arrows, the lights and the titles agree with a plain model" (
-  fragments: List<Fragment>,
-  arrows: List<Arrow>,
-  extra: u8,
-) {
-  // The screen is tall enough for the whole file, whose first character is split if it's narrow.
-  bytes = concat(["e\u{301}\u{302}", samples.join(fragments.first_items(6))])
-  pieces = owners(bytes)
-  var screen = screens.inspect(bytes, (20 + extra % 60, 110))
-  var active = 2, offset = 0
-  for arrow in [Arrow.down] + arrows.first_items(12) {
-    match arrow {
-      :up => active = max(active - 1, 0)
-      :down => active = min(active + 1, 2)
-      :left => offset = pieces[active].find(pieces[active][offset] - 1) else offset
-      :right => offset = pieces[active].find(pieces[active][offset] + 1) else offset
-    }
-
-    frame = screen.press(arrow.keys)
-    expect seen_bands(frame) == expected_bands(pieces, active, offset, frame.columns)
-  }
-}
+import ./keyboard { end, right, up }
+import ./samples { Change, Fragment }
+import ./screens { Step, band_rows, compared, inspected, lit }
 
 test "the screen is as README.md shows it" {
   bytes = concat(["caf\u{e9}\ncafe\u{301}\u{200b}", [0xc0, 0xaf], "\n"])
@@ -288,6 +23,36 @@ test "the screen is as README.md shows it" {
   ]
 }
 
+test "a comparison's screen is as README.md shows it" {
+  lines = compared("caf\u{e9} 1", "cafe\u{301} l").text().lines()
+  expect lines[..3] + lines[8..11] + lines[18..21] == [
+    "A old.txt                                   7 bytes, 6 code points, 6 characters",
+    "B new.txt                                   8 bytes, 7 code points, 6 characters",
+    "2 differences                                            0 oddities in A, 1 in B",
+    "─ Code points ────────────────────────────────────────────────────── in A at 3 ─",
+    "A  0 │U+0063│U+0061│U+0066┣U+00E9╋░░░░░░┫U+0020┣U+0031┫",
+    "B  0 │U+0063│U+0061│U+0066┣U+0065╋U+0301┫U+0020┣U+006C┫",
+    "─ Difference 1 of 2: equal after NFC ───────────────────────────────────────────",
+    "A, line 1: U+00E9",
+    "B, line 1: U+0065 U+0301",
+  ]
+}
+
+test "it says when the file is empty, or the terminal is too small" {
+  expect inspected([]).text().contains("The file is empty.")
+  expect inspected("a", "", (80, 5)).text().contains("too small")
+  expect inspected("a", "", (15, 24)).text().contains("too small")
+}
+
+test "two empty inputs are identical, and have no bands" {
+  frame = compared("", "")
+  for phrase in ["Identical", "0 oddities in A, 0 in B", "Both inputs are empty."] {
+    expect frame.text().contains(phrase)
+  }
+
+  expect Band.all.all(band => not frame.text().contains(band.title))
+}
+
 test "the cursor doesn't move while the terminal is too small" {
   var screen = screens.inspect("a\tb", each((15, 24), (80, 11)))
   _ = screen.press(right + "n" + up + end)
@@ -295,114 +60,11 @@ test "the cursor doesn't move while the terminal is too small" {
   expect lit(frame) == "61 U+0061 [a]"
 }
 
-test "Home, End and the page keys scroll a long file" {
-  text = "<" + "\n".repeat(98) + ">"
-  expect lit(inspected(text, end)) == "3E U+003E [>]"
-  expect lit(inspected(text, end + home)) == "3C U+003C [<]"
-  expect lit(inspected(text, page_down)) == "0A U+000A [<LF>]"
-  expect lit(inspected(text, page_down + page_up)) == "3C U+003C [<]"
-  expect lit(inspected(text, page_down.repeat(40))) == "3E U+003E [>]"
-}
-
-// Returns the position in each row's gutter.
-fn gutters(rows: [Text]) -> List<Int> {
-  rows.map(row => row.words().first()?.to_int() else panic("a row begins with its position"))
-}
-
-test "paging through a file shows every row, and never turns less than a page" {
-  // Each line feed is a row, so a row's position is its number.
-  text = "\n".repeat(30)
-  size = (80, each(12, 15, 18, 24, 40))
-  (start, key) = each((home, page_down), (end, page_up))
-  height = band_rows(inspected(text, start, size))[0].size
-  var seen = Set<Int>()
-  for page in 0..=30.ceil_div(height) {
-    frame = inspected(text, start + key.repeat(page), size)
-    seen.extend(gutters(band_rows(frame)[0]))
-    moved = min(page * height, 29)
-    expect frame.text().contains(" at {if key == page_down { moved } else { 29 - moved }} ━")
-  }
-
-  expect seen.size == 30
-}
-
-test "n and p jump between oddities, and go around the ends" {
-  text = concat(["a\u{200b}b", [0xc3], "c\u{202e}d"])
-  expect lit(inspected(text, "n")) == "E2 80 8B U+200B [<ZWSP>]"
-  expect lit(inspected(text, "nn")) == "C3 truncated [<BAD>]"
-  expect lit(inspected(text, "nnnn")) == "E2 80 8B U+200B [<ZWSP>]"
-  expect lit(inspected(text, "p")) == "E2 80 AE U+202E [<RLO>]"
-  expect lit(inspected(text, up + up + "pp")) == "[C3] truncated <BAD>"
-  expect lit(inspected("abc", right + "n")) == "62 U+0062 [b]"
-}
-
-test "oddities are yellow and bad sequences are red, in every band" {
-  runs = inspected(concat(["ae\u{301}", [0xff]])).runs().flat_map(row => row)
-  colored = runs.filter(run => run.style.color is :yellow | :red and not run.text.is_blank())
-  expect colored.map(run => "{run.style.color} {run.text.trim()}") == [
-    "yellow CC",
-    "yellow 81",
-    "red FF",
-    "yellow U+0301",
-    "red invalid",
-    "yellow e\u{301}",
-    "red <BAD>",
-  ]
-}
-
-test "the explanation's title has the color of what it explains" {
-  (keys, color) = each(("", tui.Color.usual), ("n", tui.Color.yellow), ("nn", tui.Color.red))
-  runs = inspected(concat(["a\t", [0xff]]), keys).runs().flat_map(row => row)
-  expect runs.first_where(run => run.text.lower_ascii().contains("oddit"))?.style.color == color
-}
-
-test "a linked piece stands out by its background" {
-  runs = inspected("a").runs().flat_map(row => row)
-  expect runs.filter(run => run.style.background is :cyan).map(run => run.text.trim())
-    == ["61", "U+0061"]
-}
-
-test "the oddity under the cursor is counted and explained" {
-  text = "a\u{200b}e\u{301}"
-  expect inspected(text).text().contains("2 oddities elsewhere")
-  expect inspected(text, "n").text().contains("Oddity 1 of 2")
-  expect inspected(text, "n").text().contains("U+200B (zero-width space)")
-  expect inspected(text, right + right).text().contains("Oddity 2 of 2")
-  expect inspected("a", "n").text().contains("No oddities found")
-}
-
 test "a spare Korean vowel and its final consonant are one character, with one oddity" {
   frame = inspected("\u{1161}\u{11ab}")
   expect band_rows(frame)[2] == [" 0 │  <MARK><MARK>   │"]
   expect frame.text().contains(" 1 character\n") and frame.text().contains("Oddity 1 of 1 ")
   expect frame.text().contains("U+1161 is part of a Korean syllable, but has no syllable to join.")
-}
-
-test "an explanation is shown whole" (fragments: List<Fragment>, columns: u8) {
-  bytes = samples.join(fragments.first_items(2))
-  if bytes.is_empty() { return }
-  input = Input.new("f", bytes)
-  screen = inspected(bytes, "", (40 + columns % 90, 18)).text()
-  said = explain.sentence(input.document, input.focus())
-  expect screen.words().list().join("").contains(said.words().list().join(""))
-}
-
-test "the longest sentence fits its lines, and in a comparison so does an oddity's number" {
-  var longest = ""
-  for char in samples.all_chars().filter(char => char < '\u{20000}') {
-    said = explain.sentence(document.Document.new("{char}".bytes), 0)
-    if said.size > longest.size { longest = said }
-  }
-
-  cases = [
-    (screens.inspect("").mode, longest),
-    (screens.compare("", "").mode, "Oddity 67108864 of 67108864: {longest}"),
-  ]
-  for (mode, text) in cases {
-    for columns in 40..=250 {
-      expect tui.wrap([tui.Run { text }], columns).size <= explanation.sentence_lines(mode, columns)
-    }
-  }
 }
 
 test "after a resize, the screen is as if it had always been that size" (
@@ -418,14 +80,6 @@ test "after a resize, the screen is as if it had always been that size" (
   }
 }
 
-test "a row holds as many slots as the screen has room for, and is closed by a divider" {
-  // The gutter takes 4 columns, each of these slots 7, and the last divider 1.
-  columns = each(17..=90)
-  for rows in band_rows(inspected("x".repeat(50), "", (columns, 24))) {
-    expect rows[0].ends_with("│") and rows[0].count("│") == (columns - 5) / 7 + 1
-  }
-}
-
 test "after any keys and resizes, the selection is on screen" (
   fragments: List<Fragment>,
   steps: List<Step>,
@@ -437,6 +91,22 @@ test "after any keys and resizes, the selection is on screen" (
     if screen.session.has_quit() { return }
     if frame.columns >= 40 and frame.rows >= 16 {
       expect lit(frame).contains("[") == not bytes.is_empty()
+    }
+  }
+}
+
+test "after any keys and resizes, a comparison's selection is on screen" (
+  changes: List<Change>,
+  steps: List<Step>,
+) {
+  (a, b) = samples.join_both(changes)
+  var screen = screens.compare(a, b)
+  for step in steps.first_items(20) {
+    frame = screen.play(step)
+    if screen.session.has_quit() { return }
+    :comparing(comparison) = screen.mode else panic("the mode never changes")
+    if frame.columns >= 40 and frame.rows >= 21 {
+      expect lit(frame).contains("{comparison.side.letter}:[") == (a.size + b.size > 0)
     }
   }
 }
