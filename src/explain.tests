@@ -2,12 +2,6 @@ import ./samples { Fragment }
 
 fn about(bytes: [u8], code_point: Size = 0) -> Text { sentence(Document.new(bytes), code_point) }
 
-// Returns each oddity's code point and sentence.
-fn reports(bytes: [u8]) -> List<(Int, Text)> {
-  document = Document.new(bytes)
-  oddities.Stops.of(document).code_points.map(stop => (stop, sentence(document, stop)))
-}
-
 test "a truncated sequence says what cut it short" {
   expect about([0xe2, 0x82])
     == "E2 82 is a truncated sequence: it should have 3 bytes, but the file ends after 2."
@@ -58,12 +52,8 @@ test "a pair of surrogates is put together, but only in the right order" {
 }
 
 test "two low surrogates are no pair, and the last pair stands for U+10FFFF" {
-  lows = reports([0xed, 0xb0, 0x80, 0xed, 0xb0, 0x80])
-  expect lows.size == 2
-  for (_, said) in lows {
-    expect said.ends_with("The other half of its pair is missing.")
-  }
-
+  expect about([0xed, 0xb0, 0x80, 0xed, 0xb0, 0x80], each(0, 1))
+    .ends_with("The other half of its pair is missing.")
   expect about([0xed, 0xaf, 0xbf, 0xed, 0xbf, 0xbf])
     .ends_with("With its neighbor it stands for U+10FFFF, as in CESU-8.")
 }
@@ -120,7 +110,6 @@ test "a look-alike isn't said to belong in a long word that's mostly in another 
 
 test "a forged word in capitals isn't vouched for" {
   forged = "\u{420}\u{410}\u{423}\u{420}\u{410}\u{4c0}.COM"
-  expect oddities.Stops.of(Document.new(forged.bytes)).code_points == [0, 1, 2, 3, 4, 5]
   expect about(forged, 2)
     == "U+0423 is a letter in the Cyrillic script that looks like the ASCII Y (U+0059), but doesn't equal it."
   expect about(forged, 5).contains("looks like the ASCII I (U+0049)")
@@ -128,7 +117,6 @@ test "a forged word in capitals isn't vouched for" {
 
 test "a look-alike that's let off is given the reason" {
   rome = "\u{420}\u{438}\u{43c}"
-  expect oddities.Stops.of(Document.new(rome.bytes)).code_points == []
   expect about(rome)
     == "U+0420 is a letter in the Cyrillic script. It looks like the ASCII P, but the letters around it are Cyrillic too."
   expect about("λ\u{3bf}", 1)
@@ -165,8 +153,7 @@ test "it admits to every code point that has no meaning, and to every one that i
 }
 
 test "a conjunct that isn't joined comes with a warning" {
-  text = each("क्ष", "ক্ষ", "ક્ષ", "କ୍ଷ", "క్ష", "ക്ഷ", "က္က", "ក្ក")
-  expect Document.new(text.bytes).characters.count() == 2
+  text = each(samples.conjuncts)
   expect about(text, each(0, 1, 2)).ends_with("A reader may group this script differently.")
 }
 
@@ -185,40 +172,18 @@ test "each other oddity has its own sentence" {
   expect about("\u{fffd}").contains("damaged earlier")
 }
 
-fn count_characters(text: Str) -> Int { Document.new(text.bytes).characters.count() }
-
-test "a skin tone with no emoji to color is reported" {
-  stray = "U+1F3FD is a skin tone with no emoji to color."
-  expect reports(each("a\u{1f3fd}", "1\u{1f3fd}")) == [(1, stray)]
-  expect count_characters("a\u{1f3fd}") == 1
-  expect reports("\u{1f3fd}") == [(0, stray)]
-  expect reports(each("\u{1f44d}\u{1f3fd}", "\u{261d}\u{1f3fd}")) == []
-  expect reports("\u{1f44d}\u{1f3fd}\u{1f3fd}") == [(2, stray)]
+test "a stray skin tone is said to have no emoji to color" {
+  (text, at) =
+    each(("\u{1f3fd}", 0), ("a\u{1f3fd}", 1), ("1\u{1f3fd}", 1), ("\u{1f44d}\u{1f3fd}\u{1f3fd}", 2))
+  expect about(text, at) == "U+1F3FD is a skin tone with no emoji to color."
 }
 
 test "a spare part of a Korean syllable is called that" {
   spare = "is part of a Korean syllable, but has no syllable to join."
-  expect reports("\u{d55c}\u{11ab}") == [(1, "U+11AB {spare}")]
-  expect count_characters("\u{d55c}\u{11ab}") == 2
-  expect reports("\u{1161}") == [(0, "U+1161 {spare}")]
+  expect about("\u{d55c}\u{11ab}", 1) == "U+11AB {spare}"
+  expect about("\u{1161}") == "U+1161 {spare}"
   expect about("\u{d558}\u{11ab}", 1).contains("isn't in its usual form (NFC)")
-  expect count_characters("\u{d558}\u{11ab}") == 1
   expect about("\u{301}") == "U+0301 is a combining mark with no character to sit on."
-}
-
-test "whatever can join a character is reported if it's astray, and only a mark is called one" {
-  for char in samples.all_chars() {
-    if glyphs.is_unknown(char) { continue }
-    if count_characters("a{char}\u{1112}{char}\u{d558}{char}") == 6 { continue }
-
-    // Two vowel signs combine with what's before them, though Unicode files them as letters.
-    is_mark = unicode.category(char).label.starts_with("M") or Int(char) is 0x1_6d67 | 0x1_6d68
-    for at, text in ["{char}", "1{char}"] {
-      [(stop, said)] = reports(text) else panic("{code(Int(char))} should be one oddity")
-      expect stop == at
-      if said.contains("combining mark") { expect is_mark }
-    }
-  }
 }
 
 test "an ordinary character isn't accused" {

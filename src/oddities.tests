@@ -1,4 +1,5 @@
 import ./samples { Fragment }
+import ./explain
 
 fn found(bytes: [u8]) -> List<(Int, Oddity)> {
   document = Document.new(bytes)
@@ -6,6 +7,8 @@ fn found(bytes: [u8]) -> List<(Int, Oddity)> {
 }
 
 fn stops(bytes: [u8]) -> List<Size> { Stops.of(Document.new(bytes)).code_points }
+
+fn is_mark(char: Char) -> Bool { unicode.category(char).label.starts_with("M") }
 
 test "ordinary text has no oddities" {
   expect found(
@@ -16,6 +19,10 @@ test "ordinary text has no oddities" {
 test "invisible characters, controls and bad sequences are oddities" {
   expect stops(concat(["a\u{200b}b\u{202e}\t\r\n\u{a0}", [0xe2, 0x82], "z"])) == [1, 3, 4, 5, 7, 8]
   expect found("\u{206a}\u{e000}\u{ffff}") == [(0, :hidden), (1, :unknown), (2, :unknown)]
+}
+
+test "each of two surrogates is an oddity" {
+  expect stops([0xed, 0xb0, 0x80, 0xed, 0xb0, 0x80]) == [0, 1]
 }
 
 test "a space is odd only at the end of a line" {
@@ -94,7 +101,15 @@ test "every code point that NFC or NFKC would change is an oddity" {
 test "a Korean vowel or final consonant is odd if the syllable has no place for it" {
   expect found(each("한\u{1161}", "하\u{1161}", "한\u{11ab}", "\u{1112}\u{11ab}"))
     == [(1, :lone_syllable_part)]
+  expect found("\u{1161}") == [(0, :lone_syllable_part)]
   expect found(each("\u{1112}\u{119e}\u{11ab}", "\u{a960}\u{d7b0}\u{d7cb}", "하\u{11eb}")) == []
+}
+
+test "a skin tone with no emoji to color is an oddity" {
+  expect found(each("a\u{1f3fd}", "1\u{1f3fd}")) == [(1, :lone_skin_tone)]
+  expect found("\u{1f3fd}") == [(0, :lone_skin_tone)]
+  expect found(each("\u{1f44d}\u{1f3fd}", "\u{261d}\u{1f3fd}")) == []
+  expect found("\u{1f44d}\u{1f3fd}\u{1f3fd}") == [(2, :lone_skin_tone)]
 }
 
 test "a skin tone passes directly after any emoji, and not with anything between them" {
@@ -110,9 +125,32 @@ test "a skin tone passes directly after any emoji, and not with anything between
   expect found(concat(["\u{1f44d}", [0xff], "{tone}"])).last() == (2, :lone_skin_tone)
 }
 
+test "whatever can join a character is reported if it's astray, and only a mark is called one" {
+  for char in samples.all_chars() {
+    if glyphs.is_unknown(char) { continue }
+    if Document.new("a{char}\u{1112}{char}\u{d558}{char}".bytes).characters.count() == 6 {
+      continue
+    }
+
+    // Two vowel signs combine with what's before them, though Unicode files them as letters.
+    combines = is_mark(char) or Int(char) is 0x1_6d67 | 0x1_6d68
+    for at, text in ["{char}", "1{char}"] {
+      expect stops(text) == [at]
+      if explain.sentence(Document.new(text.bytes), at).contains("combining mark") {
+        expect combines
+      }
+    }
+  }
+}
+
 test "look-alikes and variants are oddities" {
   expect found("p\u{430}y") == [(1, :look_alike('a'))]
   expect found("\u{fb01}\u{b5}") == [(0, :variant("fi")), (1, :variant("\u{3bc}"))]
+}
+
+test "a forged word in capitals is odd throughout, and a real one isn't odd" {
+  expect stops("\u{420}\u{410}\u{423}\u{420}\u{410}\u{4c0}.COM") == [0, 1, 2, 3, 4, 5]
+  expect stops("\u{420}\u{438}\u{43c}") == []
 }
 
 test "a letter that doesn't belong in its word is an oddity, even an ASCII one" {
@@ -233,8 +271,6 @@ fn first_letters() -> Map<Text, Char> {
 
   letters
 }
-
-fn is_mark(char: Char) -> Bool { unicode.category(char).label.starts_with("M") }
 
 test "no mark passes twice on one letter, however either copy is spelled" {
   letters = first_letters()

@@ -20,6 +20,9 @@ fn chars_in(ranges: [Int]) -> List<Char> {
   chars
 }
 
+// Each is two letters with a sign between them, which a reader sees as one character.
+pub const conjuncts: List<Text> = ["क्ष", "ক্ষ", "ક્ષ", "କ୍ଷ", "క్ష", "ക്ഷ", "က္က", "ក្ក"]
+
 // A piece of a generated file. Random bytes are seldom interesting, so they're mixed with known
 // trouble.
 pub type Fragment = byte(u8) | char(Char) | tricky(u8) | broken(u8)
