@@ -190,7 +190,7 @@ fn owners(bytes: [u8]) -> List<List<Int>> {
   [List.filled_by(bytes.size, at => at), code_points, characters]
 }
 
-// Works out the bands from rule 5, a byte at a time.
+// Works out the bands from rule 5 in NOTES.md, a byte at a time.
 fn expected_bands(pieces: [List<Int>], active: Int, offset: Int, columns: Int) -> List<SeenBand> {
   var bands = List<SeenBand>()
   for band, name in ["Bytes", "Code points", "Characters"] {

@@ -33,7 +33,7 @@ test "d and D pass over the difference that the cursor is in" {
   expect places("axyb", "ab", ">d>D") == "A1 A2 A1 A2 A1"
 }
 
-test "a gap is behind the character that follows it" {
+test "d and D count a gap as being before the character that follows it" {
   expect places("1ab2", "3a-b4", ">>D") == "A0 A1 A2 B2"
   expect places("1ab2", "3a-b4", ">>d") == "A0 A1 A2 A3"
 }

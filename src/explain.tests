@@ -14,7 +14,7 @@ test "a sequence that no bytes could complete says so, and a single byte keeps i
   expect about([0xed, 0xa0]) == "ED A0 is invalid: no valid character begins with those bytes."
 }
 
-test "each other fault is named" {
+test "an overlong, stray, too large or impossible sequence is named, with a hint if one fits" {
   expect about([0xc0, 0xaf]).starts_with("C0 AF is an overlong form of U+002F.")
   expect about([0x80]).starts_with("80 is a stray continuation byte")
   expect about([0xf4, 0x90, 0x80, 0x80]).starts_with("F4 90 80 80 spells U+110000")
@@ -123,7 +123,7 @@ test "a look-alike that's let off is given the reason" {
     == "U+03BF is a letter in the Greek script. It looks like the ASCII o, but the letters around it are Greek too."
 }
 
-test "it admits what it doesn't know" {
+test "a sentence admits what the program doesn't know" {
   expect about(each("\u{e000}", "\u{378}", "\u{ffff}", "\u{206a}", "漢", "\u{915}", "\u{5d0}"))
     .contains("beyond what this program knows")
   expect about("\u{915}").ends_with("A reader may group this script differently.")
@@ -138,7 +138,7 @@ test "no sentence repeats anything risky from the file" (fragments: List<Fragmen
   }
 }
 
-test "it admits to every code point that has no meaning, and to every one that it can't name" {
+test "every code point with no meaning or no known name gets a sentence that admits it" {
   for char in samples.all_chars() {
     if char is ' '..='~' or troublemakers.find(char) is not none { continue }
     has_no_meaning = unicode.category(char) is :unassigned | :private_use
@@ -157,13 +157,13 @@ test "a conjunct that isn't joined comes with a warning" {
   expect about(text, each(0, 1, 2)).ends_with("A reader may group this script differently.")
 }
 
-test "it says why a code point has no meaning" {
+test "a sentence says why a code point has no meaning" {
   expect about(each("\u{e000}", "\u{f0000}", "\u{10fffd}")).contains("for private use")
   expect about(each("\u{fdd0}", "\u{fdef}", "\u{fffe}", "\u{10ffff}")).contains("a noncharacter")
   expect about(each("\u{378}", "\u{3fffd}", "\u{e0080}")).contains("doesn't assign it")
 }
 
-test "each other oddity has its own sentence" {
+test "a trailing space, a misplaced mark, a blank and U+FFFD each have their own sentence" {
   expect about("a \n", 1).contains("at the end of a line")
   expect about("\u{301}").contains("no character to sit on")
   expect about("i\u{307}", 1).contains("added to the character before it")

@@ -1,7 +1,7 @@
 import ./keyboard { tab }
 import ./screens { compared }
 
-test "the file's name gets stand-ins too" {
+test "the file's name gets stand-ins in the heading" {
   var screen = screens.inspect([], name: "a\x1b\u{202e}b")
   expect screen.render().text().starts_with("a<ESC><RLO>b")
 }

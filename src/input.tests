@@ -9,7 +9,7 @@ test "a selected character is explained by its oddity" {
   expect input.focus() == 1
 }
 
-test "a character is explained by its oddity when the cursor is past that, too" {
+test "a character is explained by its oddity even if the cursor is past that oddity" {
   var input = Input.new("f", "\u{1f468}\u{200d}\u{1f469}".bytes)
   input.go_to_end(:forward)
   expect input.focus() == 1

@@ -86,7 +86,7 @@ test "in a comparison, a page is as many rows as a band shows of one input" {
   expect place(compared(text, text, page_down + page_down + page_up)) == "in A at 20"
 }
 
-test "at 80 columns, the list of keys is whole, and mentions Enter" {
+test "at 80 columns, a comparison's list of keys is whole, and mentions Enter" {
   keys = compared("a", "b").text().lines()[23]
   expect keys == comparison_list and keys.contains("Enter")
 }

@@ -77,7 +77,7 @@ test "a lineup has the fewest edits, unless it needs too many and is called roug
   expect_like_model(a, b, each(0, 1, 3, exact_edits))
 }
 
-test "so does the lineup of every two short words of two letters" {
+test "every two short words of two letters are lined up with the fewest edits, or called rough" {
   // The digits after a number's leading 1 spell each word once.
   words = List.filled_by(127, at => copy (at + 1).to_radix(2, 1)[1..])
   for a in words {
@@ -184,7 +184,7 @@ test "a rough lineup matches the lines that each input has once, and the ends of
   expect_owed_matches(a, b, each(0, 1, 3, 10))
 }
 
-test "it does so for every two short texts of letters and line feeds" {
+test "a rough lineup of any two short texts matches their unrepeated lines and common ends" {
   var texts: List<Text> = [""]
   for _ in 0..4 {
     texts = [""] + texts.flat_map(text => ["x", "y", "\n"].map(last => "{text}{last}"))

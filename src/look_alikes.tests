@@ -18,7 +18,7 @@ test "a Cyrillic letter is caught in a Latin word, or in a word of nothing but l
 
 test "a Russian or Greek word is left alone" { expect twins("привет λόγος") == "............" }
 
-test "a word goes on past an accent, or an apostrophe that's filed as a letter" {
+test "a look-alike's neighbors go on past an accent, or an apostrophe that's filed as a letter" {
   expect twins("п\u{430}\u{301}\u{440}\u{430}") == "....."
   expect twins("м\u{2bc}я\u{441}\u{43e}") == ".'..."
   expect twins("e\u{301}\u{430}ж") == "..a."
@@ -52,7 +52,9 @@ test "a letter of no script neither vouches for a look-alike nor accuses it" {
   }
 }
 
-test "punctuation is caught anywhere" { expect twins("ж\u{2013}\u{2019}") == ".-'" }
+test "look-alike punctuation is caught beside letters of any script" {
+  expect twins("ж\u{2013}\u{2019}") == ".-'"
+}
 
 // Each string of look-alikes, in Unicode's order, is paired with what it's mistaken for.
 const impostors: List<(Text, Text)> = [
@@ -74,7 +76,7 @@ test "every look-alike is caught in a Latin word" {
   for (fakes, ascii) in impostors { expect twins("x{fakes}x") == ".{ascii}." }
 }
 
-test "nothing else is called a look-alike" {
+test "only the listed impostors are called look-alikes" {
   listed = impostors.flat_map(pair => pair.0.char_list())
   for char in samples.all_chars() {
     if twin(char) is not none { expect listed.has(char) }
@@ -93,7 +95,7 @@ test "a forged word can't get past by being put in capitals" {
   expect missed == "\u{4ba}\u{500}"
 }
 
-test "a word is judged by the 16 letters on each side" {
+test "a look-alike is judged by the 16 letters on each side" {
   expect twins("\u{430}" + "ж".repeat(15) + "z").starts_with("a")
   expect twins("\u{430}" + "ж".repeat(16) + "z").starts_with(".")
   expect twins("z" + "ж".repeat(15) + "\u{430}").ends_with("a")

@@ -34,6 +34,19 @@ test "q quits, and the terminal is put back" {
   expect Stdout.out.contains("suspect.txt")
 }
 
+test "two names are compared, and q exits with 0 whether or not they differ" {
+  run_as_written()
+  (other, verdict) = each(("paypal", "1 difference"), ("pay\u{200b}pal", "Identical"))
+  Env.arguments = ["suspect.txt", "other.txt"]
+  Fs.files["other.txt"] = copy other.bytes
+  Stdin.after(1s, tab)
+  Stdin.after(2s, "q")
+  expect main() == 0 and Terminal.mode is :normal
+  screen = last_screen(Stdout.out, 80)
+  expect screen.starts_with("A suspect.txt") and screen.contains("\nB other.txt")
+  expect screen.contains(verdict) and screen.contains(" in B at ")
+}
+
 test "the file is read as it is, with nothing trimmed or converted" {
   run_as_written()
   Fs.files["suspect.txt"] = concat([each("\u{feff}", "\u{200b}", " \t "), [0xff], "a\0 \r\n"])
@@ -57,6 +70,24 @@ test "commands in the file never reach the terminal" {
   Fs.files["suspect.txt"] = copy commands.join("").bytes
   for second in 1..=12 { Stdin.after(1s * second, "n") }
   Stdin.after(20s, "q")
+  expect main() == 0 and Stdout.out.contains("<ESC>") and Stdout.out.contains("<RLO>")
+  for command in commands { expect not Stdout.out.contains(command) }
+}
+
+test "commands in either input never reach the terminal" {
+  run_as_written()
+  Fs.files["\x1bc"] = copy commands.join("").bytes
+  Env.arguments = if each(true, false) {
+    ["\x1bc", "suspect.txt"]
+  } else {
+    ["suspect.txt", "\x1bc"]
+  }
+
+  for second in 1..=24 {
+    Stdin.after(1s * second, if second == 12 { tab } else { "n" })
+  }
+
+  Stdin.after(30s, "q")
   expect main() == 0 and Stdout.out.contains("<ESC>") and Stdout.out.contains("<RLO>")
   for command in commands { expect not Stdout.out.contains(command) }
 }
@@ -87,7 +118,7 @@ test "the terminal is put back after SIGTERM" {
   expect Terminal.mode is :normal and Signals.exit_signal == :term
 }
 
-test "it says so if there's no terminal" {
+test "with no terminal, the program says so and exits with 1" {
   Terminal.attached = false
   expect main() == 1 and Log.lines.any(line => line.contains("can't use the terminal"))
 }
@@ -107,42 +138,6 @@ test "a file over 64 MiB is refused in one line, before the screen is taken over
   expect Log.lines == [`inspect: "huge\x0a\x1bc.txt": over the limit of 64 MiB (67108864 bytes)`]
 }
 
-test "it needs a file" {
-  Env.arguments = []
-  expect main() == 2
-}
-
-test "given two names, it compares them, and q exits with 0 whether or not they differ" {
-  run_as_written()
-  (other, verdict) = each(("paypal", "1 difference"), ("pay\u{200b}pal", "Identical"))
-  Env.arguments = ["suspect.txt", "other.txt"]
-  Fs.files["other.txt"] = copy other.bytes
-  Stdin.after(1s, tab)
-  Stdin.after(2s, "q")
-  expect main() == 0 and Terminal.mode is :normal
-  screen = last_screen(Stdout.out, 80)
-  expect screen.starts_with("A suspect.txt") and screen.contains("\nB other.txt")
-  expect screen.contains(verdict) and screen.contains(" in B at ")
-}
-
-test "commands in either input never reach the terminal" {
-  run_as_written()
-  Fs.files["\x1bc"] = copy commands.join("").bytes
-  Env.arguments = if each(true, false) {
-    ["\x1bc", "suspect.txt"]
-  } else {
-    ["suspect.txt", "\x1bc"]
-  }
-
-  for second in 1..=24 {
-    Stdin.after(1s * second, if second == 12 { tab } else { "n" })
-  }
-
-  Stdin.after(30s, "q")
-  expect main() == 0 and Stdout.out.contains("<ESC>") and Stdout.out.contains("<RLO>")
-  for command in commands { expect not Stdout.out.contains(command) }
-}
-
 test "if either input is missing or too large, one line names it, and the screen never opens" {
   run_as_written()
   bad = each("missing.txt", "huge.txt")
@@ -152,13 +147,18 @@ test "if either input is missing or too large, one line names it, and the screen
   expect Log.lines.size == 1 and Log.lines[0].contains(bad) and not Log.lines[0].contains("suspect")
 }
 
+test "giving no name is a wrong command line" {
+  Env.arguments = []
+  expect main() == 2
+}
+
 test "naming standard input twice is a wrong command line" {
   names = ["-", "/dev/stdin", "/dev/fd/0", "/proc/self/fd/0"]
   Env.arguments = [names[each(0..4)], names[each(0..4)]]
   expect main() == 2 and not Terminal.has_set_mode
 }
 
-test "so are three names" {
+test "giving three names is a wrong command line" {
   Env.arguments = ["suspect.txt", "suspect.txt", "suspect.txt"]
   expect main() == 2
 }

@@ -32,7 +32,7 @@ test "the shorter side of a difference gets a gap" {
   expect paired_rows("", "") == []
 }
 
-test "so does the shorter character of a pair" {
+test "the shorter character of a pair gets a gap" {
   expect paired_rows("\u{e9}\u{e9}", "e\u{301}e\u{301}") == ["0-1-/0123"]
 }
 

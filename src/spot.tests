@@ -17,7 +17,7 @@ fn spot_at(bytes: [u8], offset: Size, band: Band = :characters) -> (Text, Text) 
   (first.trim_prefix("f.txt:").cut_text(": ").0, second)
 }
 
-test "it gives the name, the line, the column and the sentence, and then the line's text" {
+test "the spot gives the name, the line, the column and the sentence, and then the line's text" {
   expect report_at("one\nlinux.org\n", 8)
     == "f.txt:2:5: U+0078 is the ASCII character x\nlinux.org\n"
   expect report(Input.new("f.txt", [])) == ""
@@ -68,7 +68,7 @@ test "the name is as it was given, unless it could control the terminal" {
   expect report(Input.new(risky, "x".bytes)).starts_with("a<LF><ESC>c<BAD>:1:1: ")
 }
 
-// Works out the spot of every byte from the ticket's words, a line and a character at a time.
+// Works out the spot of every byte as README.md describes it, a line and a character at a time.
 fn expected_spots(bytes: [u8]) -> List<(Text, Text)> {
   var spots = List<(Text, Text)>()
   lines = bytes.split('\n').list()

@@ -41,7 +41,7 @@ test "a truncated sequence stops at the end, or before the next character" {
   expect is_broken([0xf0, 0x41, 0x80, 0x80], 1, :truncated(4))
 }
 
-test "it agrees with the standard library's decoder" {
+test "the decoder agrees with the standard library's" {
   edges: List<u8> = [0x00, 0x7f, 0x80, 0x8f, 0x90, 0x9f, 0xa0, 0xbf, 0xc0, 0xff]
   for lead in 0..256 {
     for second in edges {

@@ -3,7 +3,7 @@ import ./keyboard { end, right, up }
 import ./samples { Change, Fragment }
 import ./screens { Step, band_rows, compared, inspected, lit }
 
-test "the screen is as README.md shows it" {
+test "the screen of one input is as README.md shows it" {
   bytes = concat(["caf\u{e9}\ncafe\u{301}\u{200b}", [0xc0, 0xaf], "\n"])
   expect inspected(bytes, "n").text().lines().filter(line => not line.is_blank()) == [
     "suspect.txt                              18 bytes, 13 code points, 12 characters",
@@ -38,7 +38,7 @@ test "a comparison's screen is as README.md shows it" {
   ]
 }
 
-test "it says when the file is empty, or the terminal is too small" {
+test "the screen says when the file is empty, or the terminal is too small" {
   expect inspected([]).text().contains("The file is empty.")
   expect inspected("a", "", (80, 5)).text().contains("too small")
   expect inspected("a", "", (15, 24)).text().contains("too small")
