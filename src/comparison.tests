@@ -1,5 +1,5 @@
 import ./document { Band }
-import ./samples { Change }
+import ./testing/samples { Change }
 
 fn compare(a: [u8], b: [u8]) -> Comparison { Comparison.new(Input.new("a", a), Input.new("b", b)) }
 

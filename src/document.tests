@@ -1,4 +1,4 @@
-import ./samples { Fragment }
+import ./testing/samples { Fragment }
 
 fn values(bytes: [u8]) -> List<Value> {
   document = Document.new(bytes)

@@ -1,4 +1,4 @@
-import ./samples { Fragment }
+import ./testing/samples { Fragment }
 
 fn about(bytes: [u8], code_point: Size = 0) -> Text { sentence(Document.new(bytes), code_point) }
 

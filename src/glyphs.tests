@@ -1,4 +1,4 @@
-import ./samples
+import ./testing/samples
 
 test "ordinary text is drawn as it is" { expect safe_text("a é漢👍ж") == "a é漢👍ж" }
 

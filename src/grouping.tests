@@ -1,5 +1,5 @@
 import ./document { Document }
-import ./samples
+import ./testing/samples
 
 fn characters(bytes: [u8]) -> List<Text> {
   samples.characters(Document.new(bytes)).map(character => character.utf8_lossy())

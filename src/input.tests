@@ -1,5 +1,5 @@
 import ./document { Band }
-import ./samples { Fragment }
+import ./testing/samples { Fragment }
 
 test "a selected character is explained by its oddity" {
   var input = Input.new("f", "ae\u{301}".bytes)

@@ -1,6 +1,6 @@
 import random
-import ./samples { Change, characters }
-import ./screens
+import ./testing/samples { Change, characters }
+import ./testing/screens
 
 fn line_up(a: [u8], b: [u8]) -> Lineup { Lineup.new(Document.new(a), Document.new(b)) }
 

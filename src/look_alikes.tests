@@ -1,4 +1,4 @@
-import ./samples
+import ./testing/samples
 
 fn twins(text: Str) -> Text {
   document = Document.new(text.bytes)

@@ -14,7 +14,7 @@ import ./input { Input }
 import ./mode { Mode }
 import ./sources
 import ./spot
-import ./view
+import ./screen/view
 
 // No read goes on past 64 MiB, and nothing smaller is refused for its size.
 claim before io.read(_, limit) { limit == 67_108_864 }

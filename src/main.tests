@@ -3,7 +3,7 @@ import sockets { FakeSignals }
 import system { FakeDisk, FakeEnv, FakeLog, FakeStdin, FakeStdout }
 import unix { FakeTerminal }
 import extra/tui
-import ./keyboard { ctrl_c, end, enter, left, right, tab, up }
+import ./testing/keyboard { ctrl_c, end, enter, left, right, tab, up }
 
 fn disk_with_suspect() -> FakeDisk {
   var disk = FakeDisk.new()

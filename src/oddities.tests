@@ -1,4 +1,4 @@
-import ./samples { Fragment }
+import ./testing/samples { Fragment }
 import ./explain
 
 fn found(bytes: [u8]) -> List<(Int, Oddity)> {

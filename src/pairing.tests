@@ -1,6 +1,6 @@
 import ./lineup { Lineup }
 import ./rows { Rows }
-import ./samples { Change }
+import ./testing/samples { Change }
 
 fn pair_up(a: Document, b: Document) -> Pairing { Pairing.new(a, b, Lineup.new(a, b).differences) }
 

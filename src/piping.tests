@@ -3,8 +3,8 @@ import tasks
 import extra/tui
 import server/scenarios { HostProcess, start_command, write_file }
 import ./main
-import ./samples { Fragment }
-import ./keyboard { end, up }
+import ./testing/samples { Fragment }
+import ./testing/keyboard { end, up }
 
 // Returns what's on the screen at first and after each key, and then quits. The input's name is
 // left out.

@@ -1,5 +1,5 @@
 import ./document { Document }
-import ./samples { Fragment }
+import ./testing/samples { Fragment }
 
 fn row_edges(bytes: [u8], columns: Size) -> List<Size> { wrap(Document.new(bytes), columns).edges }
 

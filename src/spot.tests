@@ -1,6 +1,6 @@
 import ./cursor { Cursor }
 import ./document { Band }
-import ./samples { Fragment }
+import ./testing/samples { Fragment }
 
 fn report_at(bytes: [u8], offset: Size, band: Band = :characters) -> Text {
   var input = Input.new("f.txt", bytes)

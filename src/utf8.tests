@@ -1,4 +1,4 @@
-import ./samples
+import ./testing/samples
 
 fn is_broken(bytes: [u8], size: Int, fault: Fault) -> Bool {
   decode(bytes, 0) == Sequence { size, value: :broken(fault) }

@@ -1,7 +1,7 @@
-import ./document
-import ./keyboard { right, tab }
-import ./samples { Fragment }
-import ./screens { band_rows, compared, inspected }
+import ../document
+import ../testing/keyboard { right, tab }
+import ../testing/samples { Fragment }
+import ../testing/screens { band_rows, compared, inspected }
 import ./keys { comparison_list }
 
 test "the explanation's title has the color of what it explains" {

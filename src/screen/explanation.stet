@@ -2,11 +2,11 @@
 import extra/term_ui as ui
 import extra/tui { Run, Style }
 import ./bands
-import ./comparison { Comparison }
-import ./explain
-import ./input { Input }
-import ./mode { Mode }
-import ./sides { Side }
+import ../comparison { Comparison }
+import ../explain
+import ../input { Input }
+import ../mode { Mode }
+import ../sides { Side }
 
 // The longest sentence fits in this many cells, with what's lost at the ends of its lines.
 const sentence_cells = 240

@@ -1,5 +1,5 @@
-import ./keyboard { tab }
-import ./screens { compared }
+import ../testing/keyboard { tab }
+import ../testing/screens { compared }
 
 test "the file's name gets stand-ins in the heading" {
   var screen = screens.inspect([], name: "a\x1b\u{202e}b")

@@ -1,9 +1,9 @@
 // What the keys that move the cursor do, and the list of keys at the bottom of the screen.
 import extra/term_ui as ui
 import ./bands
-import ./cursor { Direction }
-import ./input { Move }
-import ./mode { Mode }
+import ../cursor { Direction }
+import ../input { Move }
+import ../mode { Mode }
 
 const inspection_list =
   "q quit   Enter print spot   n/p oddity   ←→ step   ↑↓ band   PgUp PgDn Home End"

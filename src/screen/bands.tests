@@ -1,8 +1,8 @@
 import codec
 import unicode
-import ./keyboard { down, end, left, page_down, right, tab, up }
-import ./samples { Change, Fragment }
-import ./screens { band_rows, columns_where, compared, inspected }
+import ../testing/keyboard { down, end, left, page_down, right, tab, up }
+import ../testing/samples { Change, Fragment }
+import ../testing/screens { band_rows, columns_where, compared, inspected }
 
 // Only a comparison has heavy dividers.
 fn divider_columns(row: Str) -> List<Int> { columns_where(row, char => char is '│' | '…') }

@@ -2,11 +2,11 @@
 import unicode
 import extra/term_ui as ui
 import extra/tui
-import ./comparison { Comparison }
-import ./input { Input }
-import ./inspection { Inspection }
-import ./mode { Mode }
-import ./view
+import ../comparison { Comparison }
+import ../input { Input }
+import ../inspection { Inspection }
+import ../mode { Mode }
+import ../screen/view
 
 pub data Screen { mode: Mode, session: ui.Session }
 

@@ -2,10 +2,10 @@
 import extra/term_ui as ui
 import extra/tui { Style }
 import ./bands { Scene }
-import ./comparison { Comparison }
-import ./document { Band }
-import ./glyphs
-import ./mode { Mode }
+import ../comparison { Comparison }
+import ../document { Band }
+import ../glyphs
+import ../mode { Mode }
 
 // There's a line for each input, and one for a verdict.
 pub table lines(mode: Mode) -> Size {

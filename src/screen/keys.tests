@@ -1,6 +1,6 @@
 import extra/tui
-import ./keyboard { down, end, home, left, page_down, page_up, right, tab, up }
-import ./screens { band_rows, compared, inspected, lit }
+import ../testing/keyboard { down, end, home, left, page_down, page_up, right, tab, up }
+import ../testing/screens { band_rows, compared, inspected, lit }
 
 test "the arrows move the selection, and the matching pieces light up" {
   text = "ae\u{301}z"

@@ -4,7 +4,7 @@ import ./bands
 import ./explanation
 import ./heading
 import ./keys
-import ./mode { Mode }
+import ../mode { Mode }
 
 // This runs again after every key, so it moves the cursor only inside a handler.
 pub fn show(edit mode: Mode) {

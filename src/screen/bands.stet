@@ -1,17 +1,17 @@
 // Draws the three bands. Each has a title, and then a line of cells for each input in each row.
 import extra/term_ui as ui
 import extra/tui { Run, Style }
-import ./cursor { Light }
-import ./document { Band, Document }
-import ./glyphs
-import ./grid { Grid, widest_slot }
-import ./input { Input }
-import ./mode { Mode }
-import ./notation
-import ./partition { Span }
-import ./rows { Rows }
-import ./sides { Side }
-import ./utf8 { Value }
+import ../cursor { Light }
+import ../document { Band, Document }
+import ../glyphs
+import ../grid { Grid, widest_slot }
+import ../input { Input }
+import ../mode { Mode }
+import ../notation
+import ../partition { Span }
+import ../rows { Rows }
+import ../sides { Side }
+import ../utf8 { Value }
 
 pub const muted = Style { dim: true }
 pub const active = Style { color: :cyan, bold: true }

@@ -1,7 +1,7 @@
-import ./document { Band }
-import ./keyboard { end, right, up }
-import ./samples { Change, Fragment }
-import ./screens { Step, band_rows, compared, inspected, lit }
+import ../document { Band }
+import ../testing/keyboard { end, right, up }
+import ../testing/samples { Change, Fragment }
+import ../testing/screens { Step, band_rows, compared, inspected, lit }
 
 test "the screen of one input is as README.md shows it" {
   bytes = concat(["caf\u{e9}\ncafe\u{301}\u{200b}", [0xc0, 0xaf], "\n"])

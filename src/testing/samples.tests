@@ -1,6 +1,6 @@
 // Inputs for the tests.
 import unicode
-import ./document { Document }
+import ../document { Document }
 
 // Returns every code point but the surrogates, in order.
 pub fn all_chars() -> List<Char> { chars_in([0, 0xd7ff, 0xe000, 0x10_ffff]) }
