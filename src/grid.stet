@@ -38,7 +38,11 @@ pub trait Grid: Owned {
 pub Document is Grid {
   fn slot_count(self) -> Size { @code_points.count() }
 
-  fn slot_width(self, slot: Size) -> Size { code_point_width(self, slot) }
+  fn slot_width(self, slot: Size) -> Size {
+    claim result >= 3 * @code_points.span(slot).size()
+
+    code_point_width(self, slot)
+  }
 
   fn group_start(self, slot: Size, earliest: Size) -> Size {
     max(@character_around(slot).start, earliest)

@@ -7,6 +7,7 @@ import ./rows { Rows }
 
 pub type Inspection { pub readonly input: Input, pub readonly rows: Rows<Document> }
   claim @rows.grid.value == @input.document.value
+  claim @rows.wrapped.total() == @input.document.code_points.count()
 
 pub fn Inspection.new(name: Str, take bytes: List<u8>) -> Inspection {
   claim result.input.document.bytes == old bytes

@@ -5,6 +5,8 @@ import ../document { Document }
 // Returns every code point but the surrogates, in order.
 pub fn all_chars() -> List<Char> { chars_in([0, 0xd7ff, 0xe000, 0x10_ffff]) }
 
+expect all_chars().size == 0x11_0000 - 0x800
+
 // Returns the code points that have a Unicode property, such as "Script=Greek".
 pub fn chars_with(property: Str) -> List<Char> {
   chars_in(unicode.property_ranges(property) else panic("Unicode has this property"))
