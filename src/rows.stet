@@ -97,6 +97,8 @@ fn row_end<G: Grid>(grid: G, start: Size, columns: Size) -> Size {
   var used = 0, next = start, end = grid.slot_count()
   while next < end {
     invariant used == slots_width(grid, start, next)
+
+    // The row may go back to where a group starts, so each earlier end has to fit too.
     invariant every earlier in start..=next { slots_width(grid, start, earlier) <= columns }
 
     used += grid.slot_width(next)
